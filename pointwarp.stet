@@ -1,0 +1,3 @@
+// Warps evenly spread points onto an editable grid of weights, keeping their even spacing.
+
+pub module
