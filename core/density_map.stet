@@ -1,0 +1,42 @@
+import ./geometry { Cell, Side }
+import ./grid { Grid }
+import ./problem { Problem }
+import ./weights { Weight, checked_total }
+
+// A grid of weights with a pyramid of subtotals above it. Level 0 is the cells, a block of level n
+// covers 2^n cells by 2^n, and the top level is one block that covers them all.
+pub type DensityMap { levels: List<Grid> } where levels.size >= 1
+
+// Builds a map from its weights, which go row by row from the top left. They may all be zero.
+pub fn DensityMap.new(width: Int, height: Int, weights: [Int]) -> DensityMap fails Problem {
+  columns = Side.of(width) else fail :bad_size(width, height)
+  rows = Side.of(height) else fail :bad_size(width, height)
+  if weights.size != i128(columns) * rows { fail :wrong_count(weights.size) }
+
+  // No subtotal is more than the total, so none of them can overflow if it fits.
+  _ = checked_total(weights)
+
+  var levels = List<Grid>(), grid = Grid(columns, rows, weights.map(weight => Weight(weight)))
+  while grid.width > 1 or grid.height > 1 {
+    above = grid.halved()
+    levels.push(grid)
+    grid = above
+  }
+
+  levels.push(grid)
+  DensityMap { levels }
+}
+
+pub fn DensityMap.width(self) -> Side { @levels[0].width }
+pub fn DensityMap.height(self) -> Side { @levels[0].height }
+pub fn DensityMap.top_level(self) -> Size { @levels.size - 1 }
+pub fn DensityMap.total(self) -> Weight { @levels[@top_level()].at(0, 0) }
+
+// Returns a cell's weight, or none if the cell isn't on the map.
+pub fn DensityMap.weight(self, cell: Cell) -> Weight? { @subtotal(0, cell) }
+
+// Returns the sum of the cells in one block of a level, or none if there's no such block.
+pub fn DensityMap.subtotal(self, level: Int, block: Cell) -> Weight? {
+  grid = try @levels.get(level)
+  if grid.has(block.column, block.row) { grid.at(block.column, block.row) } else { none }
+}

@@ -1,0 +1,20 @@
+import ./geometry { max_side }
+
+// Why a call was refused. A call that's refused changes nothing.
+pub type Problem =
+  | bad_size(Int, Int)  // the width and the height
+  | wrong_count(Int)    // the number of weights that were given
+  | negative_weight(Int)
+  | too_heavy
+
+Problem is Shown {
+  fn text(self) -> Text {
+    match self {
+      :bad_size(width, height) =>
+        "each side has to be from 1 to {max_side}, not {width} by {height}"
+      :wrong_count(count) => "there are {count} weights, which isn't one for each cell"
+      :negative_weight(weight) => "the weight {weight} is negative"
+      :too_heavy => "the weights add up to more than {Int.max_value()}"
+    }
+  }
+}

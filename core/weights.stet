@@ -1,0 +1,21 @@
+import ./problem { Problem }
+
+// Weights are whole numbers so that their sums are exact, however many edits they go through.
+pub type Weight = Int where it >= 0
+
+// Adds up weights that came from a caller, and refuses them if one is negative or the sum doesn't
+// fit in an Int.
+pub fn checked_total(weights: [Int]) -> Weight fails Problem {
+  var total: Weight = 0
+  for weight in weights {
+    if weight < 0 { fail :negative_weight(weight) }
+    total = total.checked_add(weight) else fail :too_heavy
+  }
+
+  total
+}
+
+// The weights of two blocks by two, which together make one block of the next level up.
+pub data Quad { top_left: Weight, top_right: Weight, bottom_left: Weight, bottom_right: Weight }
+
+pub fn Quad.total(self) -> Weight { @top_left + @top_right + @bottom_left + @bottom_right }

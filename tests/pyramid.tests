@@ -1,0 +1,51 @@
+import pointwarp { Cell, DensityMap, Problem }
+import ./model { Model, Sketch }
+
+fn expect_exact_subtotals(map: DensityMap, model: Model) {
+  expect map.width() == model.width and map.height() == model.height
+  expect map.total() == model.weights.sum()
+
+  for level in 0..=map.top_level() {
+    size = 1 << level
+    for row in 0..model.height.ceil_div(size) {
+      for column in 0..model.width.ceil_div(size) {
+        sum = model.sum_where((x, y) => x / size == column and y / size == row)
+        expect map.subtotal(level, Cell { column, row }) == sum
+      }
+    }
+  }
+}
+
+test "each subtotal of a new map is the sum of its cells" (sketch: Sketch) {
+  model = sketch.model()
+  expect_exact_subtotals(model.build(), model)
+}
+
+test "the blocks at an odd edge cover fewer cells" {
+  map = DensityMap(3, 2, [1, 2, 3, 4, 5, 6])
+  expect map.top_level() == 2 and map.total() == 21
+  expect map.weight(Cell { column: 0, row: 1 }) == 4
+  expect map.subtotal(1, Cell { column: 0, row: 0 }) == 12
+  expect map.subtotal(1, Cell { column: 1, row: 0 }) == 9
+}
+
+test "there's nothing to read off the map or above its top" {
+  map = DensityMap(3, 2, [1, 2, 3, 4, 5, 6])
+  expect map.weight(Cell { column: each(-1, 3), row: 0 }) is none
+  expect map.weight(Cell { column: 0, row: each(-1, 2) }) is none
+  expect map.subtotal(each(-1, 3), Cell { column: 0, row: 0 }) is none
+}
+
+test "a map that makes no sense is refused" {
+  expect DensityMap(0, 1, []) fails :bad_size(0, 1)
+  expect DensityMap(-1, -1, [1]) fails :bad_size(-1, -1)
+  expect DensityMap(1, Int.max_value(), [1]) fails :bad_size(1, _)
+  expect DensityMap(1 << 32, 1 << 32, []) fails :wrong_count(0)
+  expect DensityMap(2, 2, [1, 2, 3]) fails :wrong_count(3)
+  expect DensityMap(2, 1, [5, -1]) fails :negative_weight(-1)
+}
+
+test "the weights may add up to the largest Int, and no more" {
+  expect DensityMap(2, 1, [Int.max_value() - 1, 1]).total() == Int.max_value()
+  expect DensityMap(2, 1, [Int.max_value(), 1]) fails :too_heavy
+}
