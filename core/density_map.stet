@@ -40,3 +40,17 @@ pub fn DensityMap.subtotal(self, level: Int, block: Cell) -> Weight? {
   grid = try @levels.get(level)
   if grid.has(block.column, block.row) { grid.at(block.column, block.row) } else { none }
 }
+
+// Changes one cell's weight, and the one subtotal above it in each level.
+pub fn DensityMap.set(edit self, cell: Cell, weight: Int) fails Problem {
+  previous = @weight(cell) else fail :cell_off_map(cell)
+  _ = checked_total([@total() - previous, weight])
+
+  var column = cell.column, row = cell.row
+  @levels[0].set(column, row, weight)
+  for level in 1..@levels.size {
+    (column, row) = (column / 2, row / 2)
+    subtotal = @levels[level - 1].quad(column, row).total()
+    @levels[level].set(column, row, subtotal)
+  }
+}

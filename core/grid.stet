@@ -18,6 +18,12 @@ pub fn Grid.at(self, column: Int, row: Int) -> Weight {
   if @has(column, row) { @weights[row * @width + column] } else { 0 }
 }
 
+pub fn Grid.set(edit self, column: Int, row: Int, weight: Weight) {
+  require @has(column, row)
+
+  @weights[row * @width + column] = weight
+}
+
 // Returns the weights that lie under one block of the next level up.
 pub fn Grid.quad(self, column: Int, row: Int) -> Quad {
   Quad {

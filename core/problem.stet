@@ -1,4 +1,4 @@
-import ./geometry { max_side }
+import ./geometry { Cell, max_side }
 
 // Why a call was refused. A call that's refused changes nothing.
 pub type Problem =
@@ -6,6 +6,7 @@ pub type Problem =
   | wrong_count(Int)    // the number of weights that were given
   | negative_weight(Int)
   | too_heavy
+  | cell_off_map(Cell)
 
 Problem is Shown {
   fn text(self) -> Text {
@@ -15,6 +16,7 @@ Problem is Shown {
       :wrong_count(count) => "there are {count} weights, which isn't one for each cell"
       :negative_weight(weight) => "the weight {weight} is negative"
       :too_heavy => "the weights add up to more than {Int.max_value()}"
+      :cell_off_map(cell) => "column {cell.column}, row {cell.row} isn't on the map"
     }
   }
 }

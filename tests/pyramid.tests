@@ -1,5 +1,5 @@
 import pointwarp { Cell, DensityMap, Problem }
-import ./model { Model, Sketch }
+import ./model { Mass, Model, Sketch }
 
 fn expect_exact_subtotals(map: DensityMap, model: Model) {
   expect map.width() == model.width and map.height() == model.height
@@ -48,4 +48,47 @@ test "a map that makes no sense is refused" {
 test "the weights may add up to the largest Int, and no more" {
   expect DensityMap(2, 1, [Int.max_value() - 1, 1]).total() == Int.max_value()
   expect DensityMap(2, 1, [Int.max_value(), 1]) fails :too_heavy
+}
+
+// A generated column or row may be one past either edge.
+data Edit { column: u8, row: u8, mass: Mass }
+
+test "each subtotal is still exact after any edits" (sketch: Sketch, edits: List<Edit>) {
+  var model = sketch.model()
+  var map = model.build()
+  for change in edits {
+    column = Int(change.column) % (model.width + 2) - 1
+    row = Int(change.row) % (model.height + 2) - 1
+    weight = change.mass.weight()
+    if 0 <= column < model.width and 0 <= row < model.height {
+      map.set(Cell { column, row }, weight)
+      model.weights[row * model.width + column] = weight
+    } else {
+      expect map.set(Cell { column, row }, weight) fails :cell_off_map(_)
+    }
+
+    expect map.total() == model.weights.sum()
+  }
+
+  expect_exact_subtotals(map, model)
+}
+
+test "a huge weight that comes and goes leaves no trace" {
+  model = Model { width: 3, height: 1, weights: [1, 0, 1] }
+  var map = model.build()
+  map.set(Cell { column: 1, row: 0 }, Int.max_value() - 2)
+  map.set(Cell { column: 1, row: 0 }, 0)
+  expect_exact_subtotals(map, model)
+}
+
+test "an edit that's refused changes nothing" {
+  model = Model { width: 2, height: 1, weights: [Int.max_value() - 5, 5] }
+  var map = model.build()
+  expect map.set(Cell { column: 1, row: 0 }, 6) fails :too_heavy
+  expect map.set(Cell { column: 1, row: 0 }, -1) fails :negative_weight(-1)
+  expect map.set(Cell { column: Int.min_value(), row: 0 }, 1) fails :cell_off_map(_)
+  expect_exact_subtotals(map, model)
+
+  // The weight that's replaced doesn't count toward the limit.
+  expect map.set(Cell { column: 1, row: 0 }, 5) succeeds
 }
