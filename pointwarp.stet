@@ -5,9 +5,13 @@ pub module
 import ./core/density_map
 import ./core/geometry
 import ./core/problem
+import ./core/region
 import ./core/weights
 
 pub type DensityMap = density_map.DensityMap
+pub type Region = region.Region
+pub type Sample = region.Sample
+pub type Point = geometry.Point
 pub type Cell = geometry.Cell
 pub type Side = geometry.Side
 pub type Weight = weights.Weight

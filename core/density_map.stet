@@ -1,11 +1,12 @@
-import ./geometry { Cell, Side }
+import ./axis
+import ./geometry { Cell, Point, Side }
 import ./grid { Grid }
 import ./problem { Problem }
 import ./weights { Weight, checked_total }
 
 // A grid of weights with a pyramid of subtotals above it. Level 0 is the cells, a block of level n
 // covers 2^n cells by 2^n, and the top level is one block that covers them all.
-pub type DensityMap { levels: List<Grid> } where levels.size >= 1
+pub type DensityMap { internal readonly levels: List<Grid> } where levels.size >= 1
 
 // Builds a map from its weights, which go row by row from the top left. They may all be zero.
 pub fn DensityMap.new(width: Int, height: Int, weights: [Int]) -> DensityMap fails Problem {
@@ -31,6 +32,12 @@ pub fn DensityMap.width(self) -> Side { @levels[0].width }
 pub fn DensityMap.height(self) -> Side { @levels[0].height }
 pub fn DensityMap.top_level(self) -> Size { @levels.size - 1 }
 pub fn DensityMap.total(self) -> Weight { @levels[@top_level()].at(0, 0) }
+
+// Returns the cell that a position is in.
+pub fn DensityMap.cell_at(self, position: Point) -> Cell fails Problem {
+  if not position.is_in_square() { fail :off_square(position) }
+  Cell { column: axis.index_at(position.x, @width()), row: axis.index_at(position.y, @height()) }
+}
 
 // Returns a cell's weight, or none if the cell isn't on the map.
 pub fn DensityMap.weight(self, cell: Cell) -> Weight? { @subtotal(0, cell) }

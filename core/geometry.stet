@@ -7,3 +7,10 @@ pub const max_side = 1 << 32
 pub type Side = Int where 1 <= it <= max_side
 
 pub data Cell { column: Int, row: Int }
+
+// A point of the unit square, in which x runs along the columns and y along the rows. Both inputs
+// and positions on a map are Points, whatever the map's size.
+pub data Point { x: F64, y: F64 }
+
+// This is false for a NaN.
+pub fn Point.is_in_square(self) -> Bool { 0.0 <= @x <= 1.0 and 0.0 <= @y <= 1.0 }

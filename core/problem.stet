@@ -1,4 +1,4 @@
-import ./geometry { Cell, max_side }
+import ./geometry { Cell, Point, max_side }
 
 // Why a call was refused. A call that's refused changes nothing.
 pub type Problem =
@@ -7,6 +7,8 @@ pub type Problem =
   | negative_weight(Int)
   | too_heavy
   | cell_off_map(Cell)
+  | weightless
+  | off_square(Point)
 
 Problem is Shown {
   fn text(self) -> Text {
@@ -17,6 +19,8 @@ Problem is Shown {
       :negative_weight(weight) => "the weight {weight} is negative"
       :too_heavy => "the weights add up to more than {Int.max_value()}"
       :cell_off_map(cell) => "column {cell.column}, row {cell.row} isn't on the map"
+      :weightless => "there's no weight there for a point to follow"
+      :off_square(point) => "({point.x}, {point.y}) isn't in the unit square"
     }
   }
 }

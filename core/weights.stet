@@ -19,3 +19,13 @@ pub fn checked_total(weights: [Int]) -> Weight fails Problem {
 pub data Quad { top_left: Weight, top_right: Weight, bottom_left: Weight, bottom_right: Weight }
 
 pub fn Quad.total(self) -> Weight { @top_left + @top_right + @bottom_left + @bottom_right }
+
+// Returns the total of the left column and of the right one.
+pub fn Quad.columns(self) -> (Weight, Weight) {
+  (@top_left + @bottom_left, @top_right + @bottom_right)
+}
+
+// Returns the top and bottom weights of one column.
+pub fn Quad.column(self, is_right: Bool) -> (Weight, Weight) {
+  if is_right { (@top_right, @bottom_right) } else { (@top_left, @bottom_left) }
+}

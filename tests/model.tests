@@ -1,5 +1,5 @@
 // A plain version of a map, written from the spec, for the other tests to compare with.
-import pointwarp { DensityMap }
+import pointwarp { DensityMap, Point }
 
 // Half of the generated cells are empty, and the rest differ by up to 17 orders of magnitude.
 pub type Mass = empty | also_empty | light(u8) | heavy(u8, Shift)
@@ -35,4 +35,27 @@ pub fn Model.sum_where(self, matches: fn(Int, Int) -> Bool) -> Int {
   }
 
   sum
+}
+
+// Generated inputs favor the ends of the range and simple fractions, which fall right on a cut.
+pub type Coordinate = fine(u64) | sixteenths(u8) | almost_one | tiny
+
+pub fn Coordinate.value(self) -> F64 {
+  match self {
+    :fine(bits) => F64((bits *% 0x9e37_79b9_7f4a_7c15) >> 11).ldexp(-53)
+    :sixteenths(count) => F64(count % 17) / 16.0
+    :almost_one => F64(1).nextafter(0.0)
+    :tiny => F64(0).nextafter(1.0)
+  }
+}
+
+pub data Input { x: Coordinate, y: Coordinate }
+
+pub fn Input.point(self) -> Point { Point { x: @x.value(), y: @y.value() } }
+
+// Returns evenly spread points, in a lattice that's based on the golden ratio.
+pub fn lattice(count: Size) -> List<Point> {
+  List.filled_by(count, i => {
+    Point { x: (F64(i) + 0.5) / F64(count), y: (F64(i) * 0.6180339887498949 + 0.5).floor_mod(1.0) }
+  })
 }

@@ -1,0 +1,17 @@
+// Converts between cells and positions along one side of a map, where positions run from 0 to 1.
+import ./geometry { Side }
+
+// A position stays this far from its cell's edges, so that rounding can't put it in the next cell,
+// which may have no weight.
+const margin = 1e-15
+
+// Returns the cell that a position is in. The far edge belongs to the last cell.
+pub fn index_at(position: F64, count: Side) -> Int {
+  (position * F64(count)).to_int_clamped(0, count - 1)
+}
+
+// Returns the position that's a fraction of the way across a cell.
+pub fn position_in(index: Int, fraction: F64, count: Side) -> F64 {
+  inset = F64(count) * margin
+  (F64(index) + fraction.clamp(inset, 1.0 - inset)) / F64(count)
+}

@@ -1,0 +1,43 @@
+// The inputs that lead to one block of the pyramid.
+//
+// Rescaling a coordinate at every level would round it each time. So a descent leaves the input as
+// it is, narrows the span around it, and rescales just once, from the span that it ends with.
+import ./geometry { Point }
+import ./problem { Problem }
+import ./weights { Weight }
+
+// The values of one coordinate, from low up to but not including high.
+pub type Span { low: F64, high: F64 }
+
+pub fn Span.full() -> Span { Span { low: 0.0, high: 1.0 } }
+
+// Returns where the span divides in proportion to two weights. A zero weight gets exactly nothing,
+// which the formula alone wouldn't ensure.
+pub fn Span.cut(self, weights: (Weight, Weight)) -> F64 {
+  (first, second) = weights
+  if second == 0 { return @high }
+  share = F64(first) / (F64(first) + F64(second))
+  (@low + (@high - @low) * share).clamp(@low, @high)
+}
+
+// Returns the part of the span on one side of a cut.
+pub fn Span.part(self, cut: F64, is_second: Bool) -> Span {
+  if is_second { Span { low: cut, high: @high } } else { Span { low: @low, high: cut } }
+}
+
+// Returns how far across the span a value is, from 0 to 1.
+pub fn Span.fraction_at(self, value: F64) -> F64 { (value - @low) / (@high - @low) }
+
+// A rectangle of inputs.
+pub data Patch { x: Span, y: Span }
+
+pub fn Patch.full() -> Patch { Patch { x: Span.full(), y: Span.full() } }
+
+const just_below_one = 1.0 - F64.epsilon() / 2.0
+
+// Checks a caller's input. Grids and rounding both produce coordinates of exactly 1, which no span
+// includes, so those stand for the float just below.
+pub fn checked_input(input: Point) -> Point fails Problem {
+  if not input.is_in_square() { fail :off_square(input) }
+  Point { x: min(input.x, just_below_one), y: min(input.y, just_below_one) }
+}
