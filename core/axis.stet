@@ -15,3 +15,12 @@ pub fn position_in(index: Int, fraction: F64, count: Side) -> F64 {
   inset = F64(count) * margin
   (F64(index) + fraction.clamp(inset, 1.0 - inset)) / F64(count)
 }
+
+// Returns how far across its cell a position is, from 0 to 1.
+pub fn fraction_at(position: F64, count: Side) -> F64 {
+  position * F64(count) - F64(index_at(position, count))
+}
+
+// Returns how far an input may be from what comes back after it's warped and mapped back. The more
+// cells there are, the fewer of a position's bits are left for its place in one of them.
+pub fn tolerance(count: Side) -> F64 { F64(count) * 1e-14 }

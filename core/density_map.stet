@@ -33,6 +33,9 @@ pub fn DensityMap.height(self) -> Side { @levels[0].height }
 pub fn DensityMap.top_level(self) -> Size { @levels.size - 1 }
 pub fn DensityMap.total(self) -> Weight { @levels[@top_level()].at(0, 0) }
 
+// Returns the most that either coordinate of an input can change if it's warped and mapped back.
+pub fn DensityMap.tolerance(self) -> F64 { axis.tolerance(max(@width(), @height())) }
+
 // Returns the cell that a position is in.
 pub fn DensityMap.cell_at(self, position: Point) -> Cell fails Problem {
   if not position.is_in_square() { fail :off_square(position) }

@@ -9,6 +9,7 @@ pub type Problem =
   | cell_off_map(Cell)
   | weightless
   | off_square(Point)
+  | unreachable(Cell)
 
 Problem is Shown {
   fn text(self) -> Text {
@@ -21,6 +22,7 @@ Problem is Shown {
       :cell_off_map(cell) => "column {cell.column}, row {cell.row} isn't on the map"
       :weightless => "there's no weight there for a point to follow"
       :off_square(point) => "({point.x}, {point.y}) isn't in the unit square"
+      :unreachable(cell) => "no point lands in column {cell.column}, row {cell.row}"
     }
   }
 }

@@ -27,12 +27,9 @@ pub fn Region.warp(self, input: Point) -> Sample fails Problem {
   var patch = Patch.full(), column = 0, row = 0
   for level in reverse 0..@map.top_level() {
     quad = @map.levels[level].quad(column, row)
-    cut_x = patch.x.cut(quad.columns())
-    is_right = point.x >= cut_x
-    cut_y = patch.y.cut(quad.column(is_right))
-    is_lower = point.y >= cut_y
-
-    patch = Patch { x: patch.x.part(cut_x, is_right), y: patch.y.part(cut_y, is_lower) }
+    is_right = point.x >= patch.x.cut(quad.columns())
+    is_lower = point.y >= patch.y.cut(quad.column(is_right))
+    patch = patch.corner(quad, is_right, is_lower)
     (column, row) = (2 * column + Int(is_right), 2 * row + Int(is_lower))
   }
 
@@ -43,6 +40,24 @@ pub fn Region.warp(self, input: Point) -> Sample fails Problem {
   }
 
   Sample { position, cell, density: @density_in(cell) }
+}
+
+// Returns the input that warps to a position. It refuses a position where no point can land.
+pub fn Region.unwarp(self, position: Point) -> Point fails Problem {
+  cell = @map.cell_at(position)
+  if @map.levels[0].at(cell.column, cell.row) == 0 { fail :unreachable(cell) }
+
+  var patch = Patch.full()
+  for level in reverse 0..@map.top_level() {
+    (column, row) = (cell.column >> level, cell.row >> level)
+    patch =
+      patch.corner(@map.levels[level].quad(column / 2, row / 2), column % 2 == 1, row % 2 == 1)
+  }
+
+  Point {
+    x: patch.x.at(axis.fraction_at(position.x, @map.width())),
+    y: patch.y.at(axis.fraction_at(position.y, @map.height())),
+  }
 }
 
 // Returns the density of warped points at a position, which is 0 where none can land.

@@ -4,7 +4,7 @@
 // it is, narrows the span around it, and rescales just once, from the span that it ends with.
 import ./geometry { Point }
 import ./problem { Problem }
-import ./weights { Weight }
+import ./weights { Quad, Weight }
 
 // The values of one coordinate, from low up to but not including high.
 pub type Span { low: F64, high: F64 }
@@ -16,8 +16,7 @@ pub fn Span.full() -> Span { Span { low: 0.0, high: 1.0 } }
 pub fn Span.cut(self, weights: (Weight, Weight)) -> F64 {
   (first, second) = weights
   if second == 0 { return @high }
-  share = F64(first) / (F64(first) + F64(second))
-  (@low + (@high - @low) * share).clamp(@low, @high)
+  @at(F64(first) / (F64(first) + F64(second)))
 }
 
 // Returns the part of the span on one side of a cut.
@@ -28,10 +27,21 @@ pub fn Span.part(self, cut: F64, is_second: Bool) -> Span {
 // Returns how far across the span a value is, from 0 to 1.
 pub fn Span.fraction_at(self, value: F64) -> F64 { (value - @low) / (@high - @low) }
 
+// Returns the value that's a fraction of the way across the span.
+pub fn Span.at(self, fraction: F64) -> F64 { (@low + (@high - @low) * fraction).clamp(@low, @high) }
+
 // A rectangle of inputs.
 pub data Patch { x: Span, y: Span }
 
 pub fn Patch.full() -> Patch { Patch { x: Span.full(), y: Span.full() } }
+
+// Returns the part of the patch that leads to one corner of a quad.
+pub fn Patch.corner(self, quad: Quad, is_right: Bool, is_lower: Bool) -> Patch {
+  Patch {
+    x: @x.part(@x.cut(quad.columns()), is_right),
+    y: @y.part(@y.cut(quad.column(is_right)), is_lower),
+  }
+}
 
 const just_below_one = 1.0 - F64.epsilon() / 2.0
 
