@@ -13,6 +13,7 @@ pub type Region = region.Region
 pub type Sample = region.Sample
 pub type Point = geometry.Point
 pub type Cell = geometry.Cell
+pub type Rect = geometry.Rect
 pub type Side = geometry.Side
 pub type Weight = weights.Weight
 pub type Problem = problem.Problem

@@ -8,6 +8,13 @@ pub type Side = Int where 1 <= it <= max_side
 
 pub data Cell { column: Int, row: Int }
 
+// A rectangle of cells. It includes its left column and top row, and not its right or bottom.
+pub data Rect { left: Int, top: Int, right: Int, bottom: Int }
+
+pub fn Rect.has(self, column: Int, row: Int) -> Bool {
+  @left <= column < @right and @top <= row < @bottom
+}
+
 // A point of the unit square, in which x runs along the columns and y along the rows. Both inputs
 // and positions on a map are Points, whatever the map's size.
 pub data Point { x: F64, y: F64 }

@@ -1,13 +1,20 @@
 import ./axis
+import ./border { Border }
 import ./density_map { DensityMap }
-import ./geometry { Cell, Point }
+import ./geometry { Cell, Point, Rect }
 import ./problem { Problem }
 import ./span { Patch, checked_input }
-import ./weights { Weight }
+import ./weights { Quad, Weight }
 
 // The cells of a map that points may land in. It always has some weight. It borrows the map, so
 // make a new one after an edit.
-pub type Region { map: read DensityMap }
+pub type Region {
+  map: read DensityMap,
+  // There's one for each of the map's levels, or none at all if the region is the whole map.
+  borders: List<Border>,
+  // The sum of the region's cells.
+  pub readonly total: Weight,
+}
 
 // Where a point landed. The density is per unit of area in the unit square, so it's 1 all over a
 // map whose weights are equal.
@@ -16,17 +23,36 @@ pub data Sample { position: Point, cell: Cell, density: F64 }
 // Returns the region that has all of a map's cells. It takes no time or memory to make.
 pub fn Region.whole(map: DensityMap) -> Region fails Problem {
   if map.total() == 0 { fail :weightless }
-  Region { map }
+  Region { map, borders: [], total: map.total() }
 }
 
-pub fn Region.total(self) -> Weight { @map.total() }
+// Returns the region that has those of a map's cells that are inside a rectangle. Making it takes
+// time and memory in proportion to the rectangle's perimeter.
+pub fn Region.within(map: DensityMap, rect: Rect) -> Region fails Problem {
+  cells = Rect {
+    left: max(rect.left, 0),
+    top: max(rect.top, 0),
+    right: min(rect.right, map.width()),
+    bottom: min(rect.bottom, map.height()),
+  }
+
+  if cells.left >= cells.right or cells.top >= cells.bottom { fail :weightless }
+
+  top = map.top_level()
+  var borders: List<Border> = [Border.of_cells(map.levels[0], cells)]
+  for level in 0..top { borders.push(borders[level].halved(map.levels[level])) }
+
+  total = borders[top].at(map.levels[top], 0, 0)
+  if total == 0 { fail :weightless }
+  Region { map, borders, total }
+}
 
 // Steers a point of the unit square down the pyramid to a position on the map.
 pub fn Region.warp(self, input: Point) -> Sample fails Problem {
   point = checked_input(input)
   var patch = Patch.full(), column = 0, row = 0
   for level in reverse 0..@map.top_level() {
-    quad = @map.levels[level].quad(column, row)
+    quad = @quad(level, column, row)
     is_right = point.x >= patch.x.cut(quad.columns())
     is_lower = point.y >= patch.y.cut(quad.column(is_right))
     patch = patch.corner(quad, is_right, is_lower)
@@ -45,13 +71,12 @@ pub fn Region.warp(self, input: Point) -> Sample fails Problem {
 // Returns the input that warps to a position. It refuses a position where no point can land.
 pub fn Region.unwarp(self, position: Point) -> Point fails Problem {
   cell = @map.cell_at(position)
-  if @map.levels[0].at(cell.column, cell.row) == 0 { fail :unreachable(cell) }
+  if @weight(cell) == 0 { fail :unreachable(cell) }
 
   var patch = Patch.full()
   for level in reverse 0..@map.top_level() {
     (column, row) = (cell.column >> level, cell.row >> level)
-    patch =
-      patch.corner(@map.levels[level].quad(column / 2, row / 2), column % 2 == 1, row % 2 == 1)
+    patch = patch.corner(@quad(level, column / 2, row / 2), column % 2 == 1, row % 2 == 1)
   }
 
   Point {
@@ -66,6 +91,18 @@ pub fn Region.density(self, position: Point) -> F64 fails Problem {
 }
 
 fn Region.density_in(self, cell: Cell) -> F64 {
-  weight = @map.levels[0].at(cell.column, cell.row)
-  F64(weight) / F64(@total()) * F64(@map.width()) * F64(@map.height())
+  F64(@weight(cell)) / F64(@total) * F64(@map.width()) * F64(@map.height())
+}
+
+// A cell that's outside the region has no weight in it.
+fn Region.weight(self, cell: Cell) -> Weight {
+  cells = @map.levels[0]
+  border = @borders.first() else return cells.at(cell.column, cell.row)
+  border.at(cells, cell.column, cell.row)
+}
+
+// Returns the region's weights in a level that lie under one block of the next level up.
+fn Region.quad(self, level: Int, column: Int, row: Int) -> Quad {
+  grid = @map.levels[level]
+  if @borders.is_empty() { grid.quad(column, row) } else { @borders[level].quad(grid, column, row) }
 }

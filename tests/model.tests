@@ -1,5 +1,5 @@
 // A plain version of a map, written from the spec, for the other tests to compare with.
-import pointwarp { DensityMap, Point }
+import pointwarp { DensityMap, Point, Rect }
 
 // Half of the generated cells are empty, and the rest differ by up to 17 orders of magnitude.
 pub type Mass = empty | also_empty | light(u8) | heavy(u8, Shift)
@@ -35,6 +35,24 @@ pub fn Model.sum_where(self, matches: fn(Int, Int) -> Bool) -> Int {
   }
 
   sum
+}
+
+// Returns the same map with no weight outside a rectangle.
+pub fn Model.masked(self, rect: Rect) -> Model {
+  weights = List.filled_by(@weights.size, i => {
+    is_inside = rect.left <= i % @width < rect.right and rect.top <= i / @width < rect.bottom
+    if is_inside { @weights[i] } else { 0 }
+  })
+
+  Model { ..self, weights }
+}
+
+// A generated rectangle, as how far each edge is from the map's. It may overhang or be inside out.
+pub type Inset = Int where -1 <= it <= 5
+pub data Insets { left: Inset, top: Inset, right: Inset, bottom: Inset }
+
+pub fn Insets.rect(self, model: Model) -> Rect {
+  Rect { left: @left, top: @top, right: model.width - @right, bottom: model.height - @bottom }
 }
 
 // Generated inputs favor the ends of the range and simple fractions, which fall right on a cut.
