@@ -2,6 +2,7 @@
 
 pub module
 
+import ./core/blend
 import ./core/density_map
 import ./core/geometry
 import ./core/problem
@@ -11,6 +12,9 @@ import ./core/weights
 pub type DensityMap = density_map.DensityMap
 pub type Region = region.Region
 pub type Sample = region.Sample
+pub type Blend = blend.Blend
+pub type Layer = blend.Layer
+pub type BlendSample = blend.BlendSample
 pub type Point = geometry.Point
 pub type Cell = geometry.Cell
 pub type Rect = geometry.Rect

@@ -10,6 +10,7 @@ pub type Problem =
   | weightless
   | off_square(Point)
   | unreachable(Cell)
+  | unused_layer(Int)
 
 Problem is Shown {
   fn text(self) -> Text {
@@ -23,6 +24,7 @@ Problem is Shown {
       :weightless => "there's no weight there for a point to follow"
       :off_square(point) => "({point.x}, {point.y}) isn't in the unit square"
       :unreachable(cell) => "no point lands in column {cell.column}, row {cell.row}"
+      :unused_layer(layer) => "the blend sends no points through layer {layer}"
     }
   }
 }

@@ -49,8 +49,12 @@ pub fn Region.within(map: DensityMap, rect: Rect) -> Region fails Problem {
 
 // Steers a point of the unit square down the pyramid to a position on the map.
 pub fn Region.warp(self, input: Point) -> Sample fails Problem {
-  point = checked_input(input)
-  var patch = Patch.full(), column = 0, row = 0
+  @warp_from(Patch.full(), checked_input(input))
+}
+
+// Spreads just one patch of inputs over the region. The point has to be in that patch.
+internal fn Region.warp_from(self, inputs: Patch, point: Point) -> Sample {
+  var patch = inputs, column = 0, row = 0
   for level in reverse 0..@map.top_level() {
     quad = @quad(level, column, row)
     is_right = point.x >= patch.x.cut(quad.columns())
@@ -70,10 +74,15 @@ pub fn Region.warp(self, input: Point) -> Sample fails Problem {
 
 // Returns the input that warps to a position. It refuses a position where no point can land.
 pub fn Region.unwarp(self, position: Point) -> Point fails Problem {
+  @unwarp_to(Patch.full(), position)
+}
+
+// Undoes warp_from.
+internal fn Region.unwarp_to(self, inputs: Patch, position: Point) -> Point fails Problem {
   cell = @map.cell_at(position)
   if @weight(cell) == 0 { fail :unreachable(cell) }
 
-  var patch = Patch.full()
+  var patch = inputs
   for level in reverse 0..@map.top_level() {
     (column, row) = (cell.column >> level, cell.row >> level)
     patch = patch.corner(@quad(level, column / 2, row / 2), column % 2 == 1, row % 2 == 1)

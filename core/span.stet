@@ -11,6 +11,8 @@ pub type Span { low: F64, high: F64 }
 
 pub fn Span.full() -> Span { Span { low: 0.0, high: 1.0 } }
 
+pub fn Span.has(self, value: F64) -> Bool { @low <= value < @high }
+
 // Returns where the span divides in proportion to two weights. A zero weight gets exactly nothing,
 // which the formula alone wouldn't ensure.
 pub fn Span.cut(self, weights: (Weight, Weight)) -> F64 {

@@ -37,6 +37,14 @@ pub fn Model.sum_where(self, matches: fn(Int, Int) -> Bool) -> Int {
   sum
 }
 
+// Returns the density that points should have at a position, in a map that has some weight.
+pub fn Model.density(self, position: Point) -> F64 {
+  column = (position.x * F64(@width)).to_int_clamped(0, @width - 1)
+  row = (position.y * F64(@height)).to_int_clamped(0, @height - 1)
+  cell_area = 1.0 / F64(@weights.size)
+  F64(@weights[row * @width + column]) / F64(@weights.sum()) / cell_area
+}
+
 // Returns the same map with no weight outside a rectangle.
 pub fn Model.masked(self, rect: Rect) -> Model {
   weights = List.filled_by(@weights.size, i => {

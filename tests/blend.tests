@@ -1,0 +1,97 @@
+import pointwarp { Blend, DensityMap, Layer, Point, Rect, Region }
+import ./model { Input, Insets, Mass, Sketch, gap, lattice }
+
+data LayerSketch { sketch: Sketch, insets: Insets?, share: Mass }
+
+fn LayerSketch.rect(self) -> Rect {
+  (@insets else Insets { left: 0, top: 0, right: 0, bottom: 0 }).rect(@sketch.model())
+}
+
+test "a blend agrees with its layers" (sketches: [LayerSketch], inputs: [Input]) {
+  usable = sketches.filter(layer => layer.sketch.model().masked(layer.rect()).weights.sum() > 0)
+  maps = usable.map(layer => layer.sketch.model().build())
+  models = usable.map(layer => layer.sketch.model().masked(layer.rect()))
+  shares = usable.map(layer => layer.share.weight())
+  var layers = List<Layer>()
+  for i, map in maps {
+    layers.push(Layer { region: Region.within(map, usable[i].rect()), share: shares[i] })
+  }
+
+  if shares.sum() == 0 {
+    expect Blend(layers) fails :weightless
+    return
+  }
+
+  blend = Blend(layers)
+  for input in inputs {
+    sample = blend.warp(input.point())
+    expect shares[sample.layer] > 0 and models[sample.layer].density(sample.position) > 0.0
+    expect maps[sample.layer].cell_at(sample.position) == sample.cell
+
+    var expected = 0.0
+    for i, model in models {
+      expected += F64(shares[i]) / F64(shares.sum()) * model.density(sample.position)
+    }
+
+    expect sample.density.is_near(expected, expected * 1e-13)
+    expect blend.density(sample.position) == sample.density
+
+    back = blend.unwarp(sample.layer, sample.position)
+    expect gap(back, input.point()) <= maps[sample.layer].tolerance()
+  }
+}
+
+test "points land as often as the combined density says" {
+  (coarse, fine) = (DensityMap(2, 1, [1, 3]), DensityMap(3, 2, [5000, 0, 1000, 0, 2000, 9000]))
+  blend = Blend([
+    Layer { region: Region.whole(coarse), share: 2 },
+    Layer { region: Region.whole(fine), share: 5 },
+    Layer { region: Region.within(fine, Rect { left: 1, top: 0, right: 3, bottom: 2 }), share: 1 },
+  ])
+
+  // The density is constant in each of these 6 by 2 bins.
+  bins = DensityMap(6, 2, List.filled(12, 0))
+  var counts = [0; 12]
+  for input in lattice(12_000) {
+    bin = bins.cell_at(blend.warp(input).position)
+    counts[bin.row * 6 + bin.column] += 1
+  }
+
+  for i, count in counts {
+    middle = Point { x: (F64(i % 6) + 0.5) / 6.0, y: (F64(i / 6) + 0.5) / 2.0 }
+    expect F64(count).is_near(1000.0 * blend.density(middle), 5.0)
+  }
+}
+
+test "a point's density counts the layers that it didn't come from" {
+  (left, even) = (DensityMap(2, 1, [7, 0]), DensityMap(1, 1, [1000]))
+  blend = Blend([
+    Layer { region: Region.whole(left), share: 3 },
+    Layer { region: Region.whole(even), share: 1 },
+  ])
+
+  overlapped = blend.warp(Point { x: 0.8, y: 0.5 })
+  expect overlapped.layer == 1 and overlapped.density == 0.75 * 2.0 + 0.25
+  expect blend.warp(Point { x: 0.95, y: 0.5 }).density == 0.25
+}
+
+test "a layer with no share gets no points, even at the edge of its strip" {
+  map = DensityMap(1, 1, [1])
+  blend = Blend([0, 1, 0, 1, 0].map(share => Layer { region: Region.whole(map), share }))
+  expect [0.0, 0.5, 1.0].map(x => blend.warp(Point { x, y: 0.0 }).layer) == [1, 3, 3]
+  expect blend.unwarp(each(-1, 0, 2, 5), Point { x: 0.5, y: 0.5 }) fails :unused_layer(_)
+}
+
+test "shares and points that make no sense are refused" {
+  map = DensityMap(1, 1, [1])
+  region = Region.whole(map)
+  expect Blend([]) fails :weightless
+  expect Blend([Layer { region, share: -1 }]) fails :negative_weight(-1)
+  expect Blend([Int.max_value(), 1].map(share => Layer { region, share })) fails :too_heavy
+
+  blend = Blend([Layer { region, share: 1 }])
+  bad = Point { x: F64.nan(), y: 0.5 }
+  expect blend.warp(bad) fails :off_square(_)
+  expect blend.density(bad) fails :off_square(_)
+  expect blend.unwarp(0, bad) fails :off_square(_)
+}
