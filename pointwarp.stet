@@ -7,6 +7,7 @@ import ./core/density_map
 import ./core/geometry
 import ./core/problem
 import ./core/region
+import ./core/scale
 import ./core/weights
 
 pub type DensityMap = density_map.DensityMap
@@ -15,6 +16,7 @@ pub type Sample = region.Sample
 pub type Blend = blend.Blend
 pub type Layer = blend.Layer
 pub type BlendSample = blend.BlendSample
+pub type Scale = scale.Scale
 pub type Point = geometry.Point
 pub type Cell = geometry.Cell
 pub type Rect = geometry.Rect

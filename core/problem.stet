@@ -5,6 +5,7 @@ pub type Problem =
   | bad_size(Int, Int)  // the width and the height
   | wrong_count(Int)    // the number of weights that were given
   | negative_weight(Int)
+  | bad_value(F64)
   | too_heavy
   | cell_off_map(Cell)
   | weightless
@@ -19,6 +20,7 @@ Problem is Shown {
         "each side has to be from 1 to {max_side}, not {width} by {height}"
       :wrong_count(count) => "there are {count} weights, which isn't one for each cell"
       :negative_weight(weight) => "the weight {weight} is negative"
+      :bad_value(value) => "the value {value} is negative or isn't finite"
       :too_heavy => "the weights add up to more than {Int.max_value()}"
       :cell_off_map(cell) => "column {cell.column}, row {cell.row} isn't on the map"
       :weightless => "there's no weight there for a point to follow"

@@ -1,0 +1,39 @@
+import pointwarp { Cell, DensityMap, Scale }
+
+test "a fitted scale keeps proportions, and only zero becomes zero" (floats: [F64]) {
+  values = floats.filter(value => value.is_finite()).map(value => value.abs())
+  weights = Scale.fit(values).weights(values)
+  largest = values.max() else return
+  heaviest = weights.max() else panic("there's a weight for each value")
+  for i, value in values {
+    expect (weights[i] == 0) == (value == 0.0)
+    if value > 0.0 {
+      expect (F64(weights[i]) / F64(heaviest)).is_near(value / largest, 1e-12)
+    }
+  }
+
+  if largest > 0.0 {
+    expect (1 << 51) - values.size <= weights.sum() <= (1 << 52) + values.size
+  }
+}
+
+test "values at both ends of the floats' range" {
+  (tiny, huge) = (F64(0).nextafter(1.0), F64.max_value())
+  expect Scale.fit([huge, huge]).weights([huge, tiny, 0.0, -0.0]) == [1 << 51, 1, 0, 0]
+  expect Scale.fit([tiny]).weight(tiny) == 1 << 51
+}
+
+test "an edit can use the scale that its map was made with" {
+  values = [0.25, 0.75]
+  scale = Scale.fit(values)
+  var map = DensityMap(2, 1, scale.weights(values))
+  map.set(Cell { column: 0, row: 0 }, scale.weight(1999.25))
+  expect map.total() == 2000 * scale.weight(1.0)
+  expect scale.weight(1e6) fails :too_heavy
+}
+
+test "a value that's negative or isn't finite is refused" {
+  bad = each(-1e-300, F64.nan(), F64.infinity())
+  expect Scale.fit([1.0, bad]) fails :bad_value(_)
+  expect Scale.fit([1.0]).weights([1.0, bad]) fails :bad_value(_)
+}
