@@ -37,6 +37,9 @@ fn main() {
   report("warp, 64 by 64", calls, i => cached.warp(inputs[i]).position.x)
   report("warp", calls, i => whole.warp(inputs[i]).position.x)
   report("warp in a rectangle", calls, i => part.warp(inputs[i]).position.x)
+  report("1,000 warps, 64 by 64", 1000, i => cached.warp_all(inputs[i * 1000..][..1000])[0].density)
+  report("1,000 warps", 1000, i => whole.warp_all(inputs[i * 1000..][..1000])[0].density)
+  report("1,000 in a rectangle", 1000, i => part.warp_all(inputs[i * 1000..][..1000])[0].density)
   report("density", calls, i => whole.density(inputs[i]))
 
   positions = inputs.map(input => whole.warp(input).position)

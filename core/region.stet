@@ -1,6 +1,7 @@
 import ./axis
 import ./border { Border }
 import ./density_map { DensityMap }
+import ./descent { Descent }
 import ./geometry { Cell, Point, Rect }
 import ./problem { Problem }
 import ./span { Patch, checked_input }
@@ -52,21 +53,42 @@ pub fn Region.warp(self, input: Point) -> Sample fails Problem {
   @warp_from(Patch.full(), checked_input(input))
 }
 
-// Spreads just one patch of inputs over the region. The point has to be in that patch.
-internal fn Region.warp_from(self, inputs: Patch, point: Point) -> Sample {
-  var patch = inputs, column = 0, row = 0
-  for level in reverse 0..@map.top_level() {
-    quad = @quad(level, column, row)
-    is_right = point.x >= patch.x.cut(quad.columns())
-    is_lower = point.y >= patch.y.cut(quad.column(is_right))
-    patch = patch.corner(quad, is_right, is_lower)
-    (column, row) = (2 * column + Int(is_right), 2 * row + Int(is_lower))
+// Gives the same samples as warp. It's faster on a large map, because a batch of points goes down
+// each level together, so their waits for memory overlap.
+pub fn Region.warp_all(self, inputs: [Point]) -> List<Sample> fails Problem {
+  var samples = List<Sample>()
+  samples.reserve(inputs.size)
+  for batch in inputs.chunks(batch_size) {
+    var descents = batch.map(input => Descent(Patch.full(), checked_input(input)))
+    for level in reverse 0..@map.top_level() {
+      quads = descents.map(descent => @quad(level, descent.block.column, descent.block.row))
+      for i, quad in quads { descents[i] = descents[i].step(quad) }
+    }
+
+    for descent in descents { samples.push(@landing(descent)) }
   }
 
-  cell = Cell { column, row }
+  samples
+}
+
+const batch_size = 64
+
+// Spreads just one patch of inputs over the region. The point has to be in that patch.
+internal fn Region.warp_from(self, inputs: Patch, point: Point) -> Sample {
+  var descent = Descent(inputs, point)
+  for level in reverse 0..@map.top_level() {
+    descent = descent.step(@quad(level, descent.block.column, descent.block.row))
+  }
+
+  @landing(descent)
+}
+
+// Rescales a point that has reached level 0, from its patch to its cell.
+fn Region.landing(self, descent: Descent) -> Sample {
+  Descent { point, patch, block: cell } = descent
   position = Point {
-    x: axis.position_in(column, patch.x.fraction_at(point.x), @map.width()),
-    y: axis.position_in(row, patch.y.fraction_at(point.y), @map.height()),
+    x: axis.position_in(cell.column, patch.x.fraction_at(point.x), @map.width()),
+    y: axis.position_in(cell.row, patch.y.fraction_at(point.y), @map.height()),
   }
 
   Sample { position, cell, density: @density_in(cell) }

@@ -1,6 +1,6 @@
 import pointwarp { Cell, DensityMap, Point, Region }
 import random
-import ./model { Input, Model, Sketch, lattice }
+import ./model { Input, Insets, Model, Sketch, lattice }
 
 test "a point is rescaled within the cell whose share it falls in" {
   map = DensityMap(2, 2, [1, 1, 0, 2])
@@ -117,4 +117,19 @@ test "points follow an edit" {
   expect Region.whole(map) fails :weightless
   map.set(Cell { column: 1, row: 0 }, 1)
   expect Region.whole(map).warp(Point { x: 0.0, y: 0.0 }).cell.column == 1
+}
+
+test "a batch gives the same samples as one point at a time" (sketch: Sketch, insets: Insets?) {
+  model = sketch.model()
+  map = model.build()
+  region = match insets {
+    none => Region.whole(map)
+    some(edges) => Region.within(map, edges.rect(model))
+  } catch :weightless {
+    return
+  }
+
+  inputs = lattice(each(0, 1, 150))
+  expect region.warp_all(inputs) == inputs.map(input => region.warp(input))
+  expect region.warp_all(inputs + [Point { x: 2.0, y: 0.0 }]) fails :off_square(_)
 }
