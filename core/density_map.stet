@@ -1,15 +1,34 @@
+part lemmas/density_map
+
 import ./axis
-import ./geometry { Cell, Point, Side }
-import ./grid { Grid }
+import ./geometry { Cell, Point, Side, max_side }
+import ./grid { Grid, nothing_past_the_edges, quarters_add_up }
 import ./problem { Problem }
 import ./weights { Weight, checked_total }
 
 // A grid of weights with a pyramid of subtotals above it. Level 0 is the cells, a block of level n
 // covers 2^n cells by 2^n, and the top level is one block that covers them all.
 pub type DensityMap { internal readonly levels: List<Grid> } where levels.size >= 1
+  claim every level in 1..@levels.size { @levels[level].is_above(@levels[level - 1]) }
+  claim @levels[@levels.size - 1].width == 1 and @levels[@levels.size - 1].height == 1
 
 // Builds a map from its weights, which go row by row from the top left. They may all be zero.
 pub fn DensityMap.new(width: Int, height: Int, weights: [Int]) -> DensityMap fails Problem {
+  claim succeeds
+    == (1 <= width <= max_side
+      and 1 <= height <= max_side
+      and weights.size == width * height
+      and weights.all(weight => weight >= 0)
+      and weights.sum() <= Int.max_value())
+
+  claim if succeeds {
+    result.width() == width and result.height() == height and every row in 0..height {
+      every column in 0..width {
+        result.weight(Cell { column, row }) == weights[row * width + column]
+      }
+    }
+  }
+
   columns = Side.of(width) else fail :bad_size(width, height)
   rows = Side.of(height) else fail :bad_size(width, height)
   if weights.size != i128(columns) * rows { fail :wrong_count(weights.size) }
@@ -18,7 +37,13 @@ pub fn DensityMap.new(width: Int, height: Int, weights: [Int]) -> DensityMap fai
   _ = checked_total(weights)
 
   var levels = List<Grid>(), grid = Grid(columns, rows, weights.map(weight => Weight(weight)))
+  spec cells = grid
   while grid.width > 1 or grid.height > 1 {
+    decreases grid.width + grid.height
+    invariant every i in 1..levels.size { levels[i].is_above(levels[i - 1]) }
+    invariant if levels.size > 0 { grid.is_above(levels[levels.size - 1]) }
+    invariant identical(if levels.size > 0 { levels[0] } else { grid }, cells)
+
     above = grid.halved()
     levels.push(grid)
     grid = above
@@ -31,7 +56,12 @@ pub fn DensityMap.new(width: Int, height: Int, weights: [Int]) -> DensityMap fai
 pub fn DensityMap.width(self) -> Side { @levels[0].width }
 pub fn DensityMap.height(self) -> Side { @levels[0].height }
 pub fn DensityMap.top_level(self) -> Size { @levels.size - 1 }
-pub fn DensityMap.total(self) -> Weight { @levels[@top_level()].at(0, 0) }
+
+pub fn DensityMap.total(self) -> Weight {
+  claim result == @levels[0].sum_in(0, 0, @width(), @height()) by { total_is_exact(self) }
+
+  @levels[@top_level()].at(0, 0)
+}
 
 // Returns the most that either coordinate of an input can change if it's warped and mapped back.
 pub fn DensityMap.tolerance(self) -> F64 { axis.tolerance(max(@width(), @height())) }
@@ -47,20 +77,48 @@ pub fn DensityMap.weight(self, cell: Cell) -> Weight? { @subtotal(0, cell) }
 
 // Returns the sum of the cells in one block of a level, or none if there's no such block.
 pub fn DensityMap.subtotal(self, level: Int, block: Cell) -> Weight? {
+  claim if result is some(subtotal) {
+    subtotal == @sum_of_block(level, block.column, block.row)
+  } by {
+    if result is not none { subtotal_is_exact(self, level, block.column, block.row) }
+  }
+
   grid = try @levels.get(level)
   if grid.has(block.column, block.row) { grid.at(block.column, block.row) } else { none }
 }
 
 // Changes one cell's weight, and the one subtotal above it in each level.
 pub fn DensityMap.set(edit self, cell: Cell, weight: Int) fails Problem {
+  claim succeeds
+    == ((old self).weight(cell) is some(before)
+      and weight >= 0
+      and (old self).total() - before + weight <= Int.max_value())
+
+  claim if succeeds { @weight(cell) == weight } else { identical(self, old self) }
+  claim every other: Cell { other == cell or @weight(other) == (old self).weight(other) }
+
   previous = @weight(cell) else fail :cell_off_map(cell)
+  proof fits_in_total(self, 0, cell.column, cell.row)
   _ = checked_total([@total() - previous, weight])
 
   var column = cell.column, row = cell.row
   @levels[0].set(column, row, weight)
+  spec cells = @levels[0]
   for level in 1..@levels.size {
+    invariant @levels.size == old @levels.size and @levels[level - 1].has(column, row)
+    invariant every i in level..@levels.size { identical(@levels[i], old @levels[i]) }
+    invariant every i in 1..level { @levels[i].is_above(@levels[i - 1]) }
+    invariant @levels[level - 1].differs_only_at(old @levels[level - 1], column, row)
+    invariant identical(@levels[0], cells)
+
     (column, row) = (column / 2, row / 2)
     subtotal = @levels[level - 1].quad(column, row).total()
     @levels[level].set(column, row, subtotal)
   }
+}
+
+// The sum of the cells that a block covers, added up one by one.
+pub spec fn DensityMap.sum_of_block(self, level: Size, column: Int, row: Int) -> Int {
+  size = 1 << level
+  @levels[0].sum_in(column * size, row * size, (column + 1) * size, (row + 1) * size)
 }

@@ -1,3 +1,5 @@
+part lemmas/grid
+
 import ./geometry { Side }
 import ./weights { Quad, Weight }
 
@@ -15,11 +17,15 @@ pub fn Grid.has(self, column: Int, row: Int) -> Bool { 0 <= column < @width and 
 
 // There's no weight beyond the edges, which is how a side of any length can be halved.
 pub fn Grid.at(self, column: Int, row: Int) -> Weight {
+  claim result == @weight_at(column, row)
+
   if @has(column, row) { @weights[row * @width + column] } else { 0 }
 }
 
 pub fn Grid.set(edit self, column: Int, row: Int, weight: Weight) {
   require @has(column, row)
+
+  claim @weight_at(column, row) == weight and @differs_only_at(old self, column, row)
 
   @weights[row * @width + column] = weight
 }
@@ -36,7 +42,52 @@ pub fn Grid.quad(self, column: Int, row: Int) -> Quad {
 
 // Builds the next level up.
 pub fn Grid.halved(self) -> Grid {
+  claim result.is_above(self)
+
   width = (@width + 1) / 2
   height = (@height + 1) / 2
   Grid(width, height, List.filled_by(width * height, i => @quad(i % width, i / width).total()))
+}
+
+// The claims are written in terms of these definitions, which are never compiled.
+
+pub spec fn Grid.weight_at(self, column: Int, row: Int) -> Int {
+  claim result >= 0
+
+  if 0 <= column < @width and 0 <= row < @height { @weights[row * @width + column] } else { 0 }
+}
+
+pub spec fn Grid.differs_only_at(self, other: Grid, column: Int, row: Int) -> Bool {
+  @width == other.width and @height == other.height and every y in 0..@height {
+    every x in 0..@width {
+      (x == column and y == row) or @weight_at(x, y) == other.weight_at(x, y)
+    }
+  }
+}
+
+// The sum of the four weights under one block of the next level up.
+pub spec fn Grid.sum_under(self, column: Int, row: Int) -> Int {
+  @weight_at(2 * column, 2 * row)
+    + @weight_at(2 * column + 1, 2 * row)
+    + @weight_at(2 * column, 2 * row + 1)
+    + @weight_at(2 * column + 1, 2 * row + 1)
+}
+
+pub spec fn Grid.is_half_of(self, below: Grid) -> Bool {
+  @width == (below.width + 1) / 2 and @height == (below.height + 1) / 2
+}
+
+pub spec fn Grid.is_above(self, below: Grid) -> Bool {
+  @is_half_of(below) and every row in 0..@height {
+    every column in 0..@width { @weight_at(column, row) == below.sum_under(column, row) }
+  }
+}
+
+// The sum of the weights in a rectangle, added up one by one.
+pub spec fn Grid.sum_in(self, left: Int, top: Int, right: Int, bottom: Int) -> Int {
+  range_list(top, bottom).sum(row => @sum_along(row, left, right))
+}
+
+pub spec fn Grid.sum_along(self, row: Int, left: Int, right: Int) -> Int {
+  range_list(left, right).sum(column => @weight_at(column, row))
 }

@@ -6,6 +6,9 @@ pub type Weight = Int where it >= 0
 // Adds up weights that came from a caller, and refuses them if one is negative or the sum doesn't
 // fit in an Int.
 pub fn checked_total(weights: [Int]) -> Weight fails Problem {
+  claim succeeds == (weights.all(weight => weight >= 0) and weights.sum() <= Int.max_value())
+  claim if succeeds { result == weights.sum() }
+
   var total: Weight = 0
   for weight in weights {
     if weight < 0 { fail :negative_weight(weight) }
