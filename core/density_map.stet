@@ -1,8 +1,8 @@
 part lemmas/density_map
 
 import ./axis
-import ./geometry { Cell, Point, Side, max_side }
-import ./grid { Grid, nothing_past_the_edges, quarters_add_up }
+import ./geometry { Cell, Point, Rect, Side, max_side }
+import ./grid { Grid, clipping_loses_nothing, quarters_add_up }
 import ./problem { Problem }
 import ./weights { Weight, checked_total }
 
@@ -115,6 +115,11 @@ pub fn DensityMap.set(edit self, cell: Cell, weight: Int) fails Problem {
     subtotal = @levels[level - 1].quad(column, row).total()
     @levels[level].set(column, row, subtotal)
   }
+}
+
+// The sum of the cells in a rectangle, added up one by one.
+pub spec fn DensityMap.sum_in(self, rect: Rect) -> Int {
+  @levels[0].sum_in(rect.left, rect.top, rect.right, rect.bottom)
 }
 
 // The sum of the cells that a block covers, added up one by one.

@@ -13,7 +13,16 @@ proof fn subtotal_is_exact(map: DensityMap, level: Size, column: Int, row: Int) 
   prove map.levels[level].weight_at(column, row) == map.levels[level - 1].sum_under(column, row)
   half = 1 << (level - 1)
   prove 1 << level == 2 * half
-  quarters_add_up(map.levels[0], 2 * column * half, 2 * row * half, half)
+  (left, top) = (2 * column * half, 2 * row * half)
+  quarters_add_up(
+    map.levels[0],
+    left,
+    top,
+    left + 2 * half,
+    top + 2 * half,
+    left + half,
+    top + half,
+  )
 }
 
 proof fn total_is_exact(map: DensityMap) {
@@ -22,10 +31,10 @@ proof fn total_is_exact(map: DensityMap) {
 
   subtotal_is_exact(map, top, 0, 0)
   covers_the_cells(map, top)
-  nothing_past_the_edges(map.levels[0], 1 << top, 1 << top)
+  clipping_loses_nothing(map.levels[0], 0, 0, 1 << top, 1 << top)
 }
 
-proof fn covers_the_cells(map: DensityMap, level: Size) {
+internal proof fn covers_the_cells(map: DensityMap, level: Size) {
   require level < map.levels.size
   claim map.levels[level].width * (1 << level) >= map.width()
   claim map.levels[level].height * (1 << level) >= map.height()

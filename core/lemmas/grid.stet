@@ -1,19 +1,25 @@
 part of grid
 
-pub proof fn quarters_add_up(grid: Grid, left: Int, top: Int, half: Int) {
-  require half >= 0
-
-  spec x = left + half
-  spec y = top + half
-  claim grid.sum_in(left, top, x + half, y + half)
+// The rectangle is cut into four at column x and row y.
+pub proof fn quarters_add_up(
+  grid: Grid,
+  left: Int,
+  top: Int,
+  right: Int,
+  bottom: Int,
+  x: Int,
+  y: Int,
+) {
+  require left <= x <= right, top <= y <= bottom
+  claim grid.sum_in(left, top, right, bottom)
     == grid.sum_in(left, top, x, y)
-      + grid.sum_in(x, top, x + half, y)
-      + grid.sum_in(left, y, x, y + half)
-      + grid.sum_in(x, y, x + half, y + half)
+      + grid.sum_in(x, top, right, y)
+      + grid.sum_in(left, y, x, bottom)
+      + grid.sum_in(x, y, right, bottom)
 
-  rows_add_up(grid, left, top, x + half, y + half, y)
-  columns_add_up(grid, left, top, x + half, y, x)
-  columns_add_up(grid, left, y, x + half, y + half, x)
+  rows_add_up(grid, left, top, right, bottom, y)
+  columns_add_up(grid, left, top, right, y, x)
+  columns_add_up(grid, left, y, right, bottom, x)
 }
 
 proof fn rows_add_up(grid: Grid, left: Int, top: Int, right: Int, bottom: Int, cut: Int) {
@@ -28,18 +34,31 @@ proof fn columns_add_up(grid: Grid, left: Int, top: Int, right: Int, bottom: Int
     == grid.sum_in(left, top, cut, bottom) + grid.sum_in(cut, top, right, bottom)
 }
 
-pub proof fn nothing_past_the_edges(grid: Grid, right: Int, bottom: Int) {
-  require right >= grid.width, bottom >= grid.height
-  claim grid.sum_in(0, 0, right, bottom) == grid.sum_in(0, 0, grid.width, grid.height)
+pub proof fn clipping_loses_nothing(grid: Grid, left: Int, top: Int, right: Int, bottom: Int) {
+  spec x0 = max(left, 0)
+  spec y0 = max(top, 0)
+  spec x1 = min(right, grid.width)
+  spec y1 = min(bottom, grid.height)
+  claim grid.sum_in(left, top, right, bottom)
+    == if x0 < x1 and y0 < y1 { grid.sum_in(x0, y0, x1, y1) } else { 0 }
 
-  rows_add_up(grid, 0, 0, right, bottom, grid.height)
-  columns_add_up(grid, 0, 0, right, grid.height, grid.width)
-  empty_sums_to_zero(grid, 0, grid.height, right, bottom)
-  empty_sums_to_zero(grid, grid.width, 0, right, grid.height)
+  if x0 >= x1 or y0 >= y1 {
+    empty_sums_to_zero(grid, left, top, right, bottom)
+    return
+  }
+
+  rows_add_up(grid, left, top, right, bottom, y0)
+  rows_add_up(grid, left, y0, right, bottom, y1)
+  columns_add_up(grid, left, y0, right, y1, x0)
+  columns_add_up(grid, x0, y0, right, y1, x1)
+  empty_sums_to_zero(grid, left, top, right, y0)
+  empty_sums_to_zero(grid, left, y1, right, bottom)
+  empty_sums_to_zero(grid, left, y0, x0, y1)
+  empty_sums_to_zero(grid, x1, y0, right, y1)
 }
 
 proof fn empty_sums_to_zero(grid: Grid, left: Int, top: Int, right: Int, bottom: Int) {
-  require left >= grid.width or top >= grid.height
+  require max(left, 0) >= min(right, grid.width) or max(top, 0) >= min(bottom, grid.height)
   claim grid.sum_in(left, top, right, bottom) == 0
 
   prove every row in top..bottom { grid.sum_along(row, left, right) == 0 }

@@ -1,0 +1,100 @@
+part of region
+
+proof fn quad_adds_up(
+  map: DensityMap,
+  borders: [Border],
+  rect: Rect,
+  level: Int,
+  column: Int,
+  row: Int,
+) {
+  require limits_to(map, borders, rect), 0 <= level < map.levels.size - 1
+  claim weight_at(map, borders, level + 1, column, row)
+    == weight_at(map, borders, level, 2 * column, 2 * row)
+      + weight_at(map, borders, level, 2 * column + 1, 2 * row)
+      + weight_at(map, borders, level, 2 * column, 2 * row + 1)
+      + weight_at(map, borders, level, 2 * column + 1, 2 * row + 1)
+}
+
+proof fn only_inner_cells_count(
+  map: DensityMap,
+  borders: [Border],
+  rect: Rect,
+  column: Int,
+  row: Int,
+) {
+  require limits_to(map, borders, rect)
+
+  spec is_inside = rect.left <= column < rect.right and rect.top <= row < rect.bottom
+  claim weight_at(map, borders, 0, column, row)
+    == if is_inside { map.levels[0].weight_at(column, row) } else { 0 }
+}
+
+// These move a line between cells to the nearest one that's in the rectangle.
+spec fn x_in(rect: Rect, x: Int) -> Int { max(rect.left, min(x, rect.right)) }
+spec fn y_in(rect: Rect, y: Int) -> Int { max(rect.top, min(y, rect.bottom)) }
+
+spec fn sum_in_square(map: DensityMap, rect: Rect, x: Int, y: Int, size: Int) -> Int {
+  map.levels[0].sum_in(x_in(rect, x), y_in(rect, y), x_in(rect, x + size), y_in(rect, y + size))
+}
+
+proof fn squares_add_up(map: DensityMap, rect: Rect, x: Int, y: Int, half: Int) {
+  require half >= 0
+  claim sum_in_square(map, rect, x, y, 2 * half)
+    == sum_in_square(map, rect, x, y, half)
+      + sum_in_square(map, rect, x + half, y, half)
+      + sum_in_square(map, rect, x, y + half, half)
+      + sum_in_square(map, rect, x + half, y + half, half)
+
+  (left, right) = (x_in(rect, x), x_in(rect, x + 2 * half))
+  (top, bottom) = (y_in(rect, y), y_in(rect, y + 2 * half))
+  quarters_add_up(
+    map.levels[0],
+    left,
+    top,
+    right,
+    bottom,
+    x_in(rect, x + half),
+    y_in(rect, y + half),
+  )
+}
+
+proof fn block_is_exact(
+  map: DensityMap,
+  borders: [Border],
+  rect: Rect,
+  level: Size,
+  column: Int,
+  row: Int,
+) {
+  require limits_to(map, borders, rect), level < map.levels.size
+  decreases level
+
+  spec size = 1 << level
+  claim weight_at(map, borders, level, column, row)
+    == sum_in_square(map, rect, column * size, row * size, size)
+
+  if level == 0 {
+    only_inner_cells_count(map, borders, rect, column, row)
+    return
+  }
+
+  block_is_exact(map, borders, rect, level - 1, 2 * column, 2 * row)
+  block_is_exact(map, borders, rect, level - 1, 2 * column + 1, 2 * row)
+  block_is_exact(map, borders, rect, level - 1, 2 * column, 2 * row + 1)
+  block_is_exact(map, borders, rect, level - 1, 2 * column + 1, 2 * row + 1)
+  quad_adds_up(map, borders, rect, level - 1, column, row)
+  half = 1 << (level - 1)
+  prove size == 2 * half
+  squares_add_up(map, rect, 2 * column * half, 2 * row * half, half)
+}
+
+proof fn top_is_exact(map: DensityMap, borders: [Border], rect: Rect) {
+  require limits_to(map, borders, rect)
+
+  spec top = map.levels.size - 1
+  claim weight_at(map, borders, top, 0, 0) == map.sum_in(rect)
+
+  block_is_exact(map, borders, rect, top, 0, 0)
+  covers_the_cells(map, top)
+}
