@@ -12,6 +12,10 @@ pub fn index_at(position: F64, count: Side) -> Int {
 
 // Returns the position that's a fraction of the way across a cell.
 pub fn position_in(index: Int, fraction: F64, count: Side) -> F64 {
+  proved require 0 <= index < count, 0.0 <= fraction <= 1.0
+
+  claim is_inside(result, index, count) and index_at(result, count) == index
+
   inset = F64(count) * margin
   (F64(index) + fraction.clamp(inset, 1.0 - inset)) / F64(count)
 }
@@ -24,3 +28,10 @@ pub fn fraction_at(position: F64, count: Side) -> F64 {
 // Returns how far an input may be from what comes back after it's warped and mapped back. The more
 // cells there are, the fewer of a position's bits are left for its place in one of them.
 pub fn tolerance(count: Side) -> F64 { F64(count) * 1e-14 }
+
+// The position is strictly between the cell's edges.
+pub spec fn is_inside(position: F64, index: Int, count: Side) -> Bool {
+  0 <= index < count
+    and 0.0 < position < 1.0
+    and F64(index) < position * F64(count) < F64(index) + 1.0
+}

@@ -84,22 +84,25 @@ pub fn Region.within(map: DensityMap, rect: Rect) -> Region fails Problem {
 
 // Steers a point of the unit square down the pyramid to a position on the map.
 pub fn Region.warp(self, input: Point) -> Sample fails Problem {
+  claim succeeds == input.is_in_square()
+  claim if succeeds { @allows(result.position, result.cell) }
+
   @warp_from(Patch.full(), checked_input(input))
 }
 
 // Gives the same samples as warp. It's faster on a large map, because a batch of points goes down
 // each level together, so their waits for memory overlap.
 pub fn Region.warp_all(self, inputs: [Point]) -> List<Sample> fails Problem {
+  claim if succeeds {
+    every sample in result { @allows(sample.position, sample.cell) }
+  }
+
   var samples = List<Sample>()
   samples.reserve(inputs.size)
   for batch in inputs.chunks(batch_size) {
-    var descents = batch.map(input => Descent(Patch.full(), checked_input(input)))
-    for level in reverse 0..@map.top_level() {
-      quads = descents.map(descent => @quad(level, descent.block.column, descent.block.row))
-      for i, quad in quads { descents[i] = descents[i].step(quad) }
-    }
+    invariant every sample in samples { @allows(sample.position, sample.cell) }
 
-    for descent in descents { samples.push(@landing(descent)) }
+    samples.append(@warp_batch(batch.map(input => checked_input(input))))
   }
 
   samples
@@ -107,10 +110,41 @@ pub fn Region.warp_all(self, inputs: [Point]) -> List<Sample> fails Problem {
 
 const batch_size = 64
 
-// Spreads just one patch of inputs over the region. The point has to be in that patch.
+fn Region.warp_batch(self, points: [Point]) -> List<Sample> {
+  proved require every point in points { Patch.full().has(point) }
+
+  claim every sample in result { @allows(sample.position, sample.cell) }
+
+  var descents = points.map(point => Descent(Patch.full(), point))
+  for level in reverse 0..@map.top_level() {
+    invariant every descent in descents { @is_on_course(descent, level) }
+
+    quads = descents.map(descent => @quad(level, descent.block.column, descent.block.row))
+    for i, quad in quads {
+      invariant descents.size == quads.size
+      invariant every j in 0..i { @is_on_course(descents[j], level) }
+      invariant every j in i..quads.size {
+        @is_on_course(descents[j], level + 1)
+          and quads[j] == @quad(level, descents[j].block.column, descents[j].block.row)
+      }
+
+      descents[i] = descents[i].step(quad)
+    }
+  }
+
+  descents.map(descent => @landing(descent))
+}
+
+// Spreads just one patch of inputs over the region.
 internal fn Region.warp_from(self, inputs: Patch, point: Point) -> Sample {
+  proved require inputs.has(point)
+
+  claim @allows(result.position, result.cell)
+
   var descent = Descent(inputs, point)
   for level in reverse 0..@map.top_level() {
+    invariant @is_on_course(descent, level)
+
     descent = descent.step(@quad(level, descent.block.column, descent.block.row))
   }
 
@@ -119,7 +153,12 @@ internal fn Region.warp_from(self, inputs: Patch, point: Point) -> Sample {
 
 // Rescales a point that has reached level 0, from its patch to its cell.
 fn Region.landing(self, descent: Descent) -> Sample {
+  proved require @is_on_course(descent, 0)
+
+  claim @allows(result.position, result.cell)
+
   Descent { point, patch, block: cell } = descent
+  proof only_inner_cells_count(@map, @borders, @rect, cell.column, cell.row)
   position = Point {
     x: axis.position_in(cell.column, patch.x.fraction_at(point.x), @map.width()),
     y: axis.position_in(cell.row, patch.y.fraction_at(point.y), @map.height()),
@@ -168,11 +207,35 @@ fn Region.weight(self, cell: Cell) -> Weight {
 
 // Returns the region's weights in a level that lie under one block of the next level up.
 fn Region.quad(self, level: Int, column: Int, row: Int) -> Quad {
+  require 0 <= level < @map.top_level()
+
+  claim result.top_left == weight_at(@map, @borders, level, 2 * column, 2 * row)
+  claim result.top_right == weight_at(@map, @borders, level, 2 * column + 1, 2 * row)
+  claim result.bottom_left == weight_at(@map, @borders, level, 2 * column, 2 * row + 1)
+  claim result.bottom_right == weight_at(@map, @borders, level, 2 * column + 1, 2 * row + 1)
+  claim result.top_left + result.top_right + result.bottom_left + result.bottom_right
+      == weight_at(@map, @borders, level + 1, column, row) by {
+    quad_adds_up(@map, @borders, @rect, level, column, row)
+  }
+
   grid = @map.levels[level]
   if @borders.is_empty() { grid.quad(column, row) } else { @borders[level].quad(grid, column, row) }
 }
 
 // The claims are written in terms of these definitions, which are never compiled.
+
+// The position is inside the cell, which has some weight and is inside the rectangle.
+pub spec fn Region.allows(self, position: Point, cell: Cell) -> Bool {
+  axis.is_inside(position.x, cell.column, @map.width())
+    and axis.is_inside(position.y, cell.row, @map.height())
+    and @map.levels[0].weight_at(cell.column, cell.row) > 0
+    and @rect.has(cell.column, cell.row)
+}
+
+spec fn Region.is_on_course(self, descent: Descent, level: Int) -> Bool {
+  descent.patch.has(descent.point)
+    and weight_at(@map, @borders, level, descent.block.column, descent.block.row) > 0
+}
 
 // The weight of the part of a block that's inside a region.
 spec fn weight_at(map: DensityMap, borders: [Border], level: Int, column: Int, row: Int) -> Int {

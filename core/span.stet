@@ -7,7 +7,8 @@ import ./problem { Problem }
 import ./weights { Quad, Weight }
 
 // The values of one coordinate, from low up to but not including high.
-pub type Span { low: F64, high: F64 }
+pub type Span { pub readonly low: F64, pub readonly high: F64 }
+  claim 0.0 <= @low <= @high <= 1.0
 
 pub fn Span.full() -> Span { Span { low: 0.0, high: 1.0 } }
 
@@ -16,6 +17,9 @@ pub fn Span.has(self, value: F64) -> Bool { @low <= value < @high }
 // Returns where the span divides in proportion to two weights. A zero weight gets exactly nothing,
 // which the formula alone wouldn't ensure.
 pub fn Span.cut(self, weights: (Weight, Weight)) -> F64 {
+  claim @low <= result <= @high
+  claim if weights.1 == 0 { result == @high } else if weights.0 == 0 { result == @low }
+
   (first, second) = weights
   if second == 0 { return @high }
   @at(F64(first) / (F64(first) + F64(second)))
@@ -23,11 +27,19 @@ pub fn Span.cut(self, weights: (Weight, Weight)) -> F64 {
 
 // Returns the part of the span on one side of a cut.
 pub fn Span.part(self, cut: F64, is_second: Bool) -> Span {
+  proved require @low <= cut <= @high
+
   if is_second { Span { low: cut, high: @high } } else { Span { low: @low, high: cut } }
 }
 
 // Returns how far across the span a value is, from 0 to 1.
-pub fn Span.fraction_at(self, value: F64) -> F64 { (value - @low) / (@high - @low) }
+pub fn Span.fraction_at(self, value: F64) -> F64 {
+  proved require @has(value)
+
+  claim 0.0 <= result <= 1.0
+
+  (value - @low) / (@high - @low)
+}
 
 // Returns the value that's a fraction of the way across the span.
 pub fn Span.at(self, fraction: F64) -> F64 { (@low + (@high - @low) * fraction).clamp(@low, @high) }
@@ -36,6 +48,8 @@ pub fn Span.at(self, fraction: F64) -> F64 { (@low + (@high - @low) * fraction).
 pub data Patch { x: Span, y: Span }
 
 pub fn Patch.full() -> Patch { Patch { x: Span.full(), y: Span.full() } }
+
+pub fn Patch.has(self, point: Point) -> Bool { @x.has(point.x) and @y.has(point.y) }
 
 // Returns the part of the patch that leads to one corner of a quad.
 pub fn Patch.corner(self, quad: Quad, is_right: Bool, is_lower: Bool) -> Patch {
@@ -50,6 +64,9 @@ const just_below_one = 1.0 - F64.epsilon() / 2.0
 // Checks a caller's input. Grids and rounding both produce coordinates of exactly 1, which no span
 // includes, so those stand for the float just below.
 pub fn checked_input(input: Point) -> Point fails Problem {
+  claim succeeds == input.is_in_square()
+  claim if succeeds { Patch.full().has(result) }
+
   if not input.is_in_square() { fail :off_square(input) }
   Point { x: min(input.x, just_below_one), y: min(input.y, just_below_one) }
 }
