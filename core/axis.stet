@@ -15,6 +15,8 @@ pub fn position_in(index: Int, fraction: F64, count: Side) -> F64 {
   proved require 0 <= index < count, 0.0 <= fraction <= 1.0
 
   claim is_inside(result, index, count) and index_at(result, count) == index
+  claim 0.0 <= fraction_at(result, count) <= 1.0
+  claim (fraction_at(result, count) - fraction).abs() <= F64(count) * 2e-15
 
   inset = F64(count) * margin
   (F64(index) + fraction.clamp(inset, 1.0 - inset)) / F64(count)

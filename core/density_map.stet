@@ -1,7 +1,7 @@
 part lemmas/density_map
 
 import ./axis
-import ./geometry { Cell, Point, Rect, Side, max_side }
+import ./geometry { Cell, Point, Rect, Side, max_halvings, max_side }
 import ./grid { Grid, clipping_loses_nothing, quarters_add_up }
 import ./problem { Problem }
 import ./weights { Weight, checked_total }
@@ -9,6 +9,7 @@ import ./weights { Weight, checked_total }
 // A grid of weights with a pyramid of subtotals above it. Level 0 is the cells, a block of level n
 // covers 2^n cells by 2^n, and the top level is one block that covers them all.
 pub type DensityMap { internal readonly levels: List<Grid> } where levels.size >= 1
+  claim @levels.size <= max_halvings + 1
   claim every level in 1..@levels.size { @levels[level].is_above(@levels[level - 1]) }
   claim @levels[@levels.size - 1].width == 1 and @levels[@levels.size - 1].height == 1
 
@@ -40,6 +41,8 @@ pub fn DensityMap.new(width: Int, height: Int, weights: [Int]) -> DensityMap fai
   spec cells = grid
   while grid.width > 1 or grid.height > 1 {
     decreases grid.width + grid.height
+    invariant levels.size <= max_halvings
+      and max(grid.width, grid.height) <= 1 << (max_halvings - levels.size)
     invariant every i in 1..levels.size { levels[i].is_above(levels[i - 1]) }
     invariant if levels.size > 0 { grid.is_above(levels[levels.size - 1]) }
     invariant identical(if levels.size > 0 { levels[0] } else { grid }, cells)

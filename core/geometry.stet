@@ -1,7 +1,8 @@
 // The shapes that the package's calls take and return.
 
 // A position is an F64, which has to tell apart both the cells and the places inside one cell.
-pub const max_side = 1 << 32
+pub const max_halvings = 32
+pub const max_side = 1 << max_halvings
 
 // The number of cells along one side of a map.
 pub type Side = Int where 1 <= it <= max_side
@@ -21,3 +22,8 @@ pub data Point { x: F64, y: F64 }
 
 // This is false for a NaN.
 pub fn Point.is_in_square(self) -> Bool { 0.0 <= @x <= 1.0 and 0.0 <= @y <= 1.0 }
+
+// Neither coordinate differs by more than the tolerance.
+pub spec fn Point.is_near(self, other: Point, tolerance: F64) -> Bool {
+  (@x - other.x).abs() <= tolerance and (@y - other.y).abs() <= tolerance
+}

@@ -4,10 +4,10 @@ import ./axis
 import ./border { Border }
 import ./density_map { DensityMap, covers_the_cells }
 import ./descent { Descent }
-import ./geometry { Cell, Point, Rect }
+import ./geometry { Cell, Point, Rect, Side, max_side }
 import ./grid { clipping_loses_nothing, quarters_add_up }
 import ./problem { Problem }
-import ./span { Patch, checked_input }
+import ./span { Patch, Span, checked_input }
 import ./weights { Quad, Weight }
 
 // The cells of a map that points may land in. It always has some weight. It borrows the map, so
@@ -86,8 +86,11 @@ pub fn Region.within(map: DensityMap, rect: Rect) -> Region fails Problem {
 pub fn Region.warp(self, input: Point) -> Sample fails Problem {
   claim succeeds == input.is_in_square()
   claim if succeeds { @allows(result.position, result.cell) }
+  claim if succeeds { @unwarp(result.position).is_near(input, @map.tolerance()) }
 
-  @warp_from(Patch.full(), checked_input(input))
+  point = checked_input(input)
+  proof is_within_tolerance(self, point, input)
+  @warp_from(Patch.full(), point)
 }
 
 // Gives the same samples as warp. It's faster on a large map, because a batch of points goes down
@@ -140,10 +143,15 @@ internal fn Region.warp_from(self, inputs: Patch, point: Point) -> Sample {
   proved require inputs.has(point)
 
   claim @allows(result.position, result.cell)
+  claim @unwarp_to(inputs, result.position).is_near(point, @rounding())
 
   var descent = Descent(inputs, point)
   for level in reverse 0..@map.top_level() {
-    invariant @is_on_course(descent, level)
+    invariant @is_on_course(descent, level) and identical(descent.point, point)
+    invariant identical(
+      descent.patch,
+      @patch_at(inputs, level, descent.block.column, descent.block.row),
+    )
 
     descent = descent.step(@quad(level, descent.block.column, descent.block.row))
   }
@@ -155,10 +163,13 @@ internal fn Region.warp_from(self, inputs: Patch, point: Point) -> Sample {
 fn Region.landing(self, descent: Descent) -> Sample {
   proved require @is_on_course(descent, 0)
 
-  claim @allows(result.position, result.cell)
+  claim @allows(result.position, result.cell) and result.cell == descent.block
+  claim @rescaled_to(descent.patch, result.position).is_near(descent.point, @rounding())
 
   Descent { point, patch, block: cell } = descent
   proof only_inner_cells_count(@map, @borders, @rect, cell.column, cell.row)
+  proof axis_comes_back(patch.x, point.x, cell.column, @map.width())
+  proof axis_comes_back(patch.y, point.y, cell.row, @map.height())
   position = Point {
     x: axis.position_in(cell.column, patch.x.fraction_at(point.x), @map.width()),
     y: axis.position_in(cell.row, patch.y.fraction_at(point.y), @map.height()),
@@ -174,15 +185,33 @@ pub fn Region.unwarp(self, position: Point) -> Point fails Problem {
 
 // Undoes warp_from.
 internal fn Region.unwarp_to(self, inputs: Patch, position: Point) -> Point fails Problem {
+  claim succeeds == (@map.cell_at(position) returns target and @weight(target) > 0)
+  claim if succeeds {
+    identical(
+      result,
+      @rescaled_to(
+        @patch_at(inputs, 0, @map.cell_at(position).column, @map.cell_at(position).row),
+        position,
+      ),
+    )
+  }
+
   cell = @map.cell_at(position)
   if @weight(cell) == 0 { fail :unreachable(cell) }
 
   var patch = inputs
   for level in reverse 0..@map.top_level() {
+    invariant identical(patch, @patch_at(inputs, level, cell.column >> level, cell.row >> level))
+
     (column, row) = (cell.column >> level, cell.row >> level)
     patch = patch.corner(@quad(level, column / 2, row / 2), column % 2 == 1, row % 2 == 1)
   }
 
+  @rescaled_to(patch, position)
+}
+
+// Rescales a position from its cell to the patch that leads there.
+fn Region.rescaled_to(self, patch: Patch, position: Point) -> Point {
   Point {
     x: patch.x.at(axis.fraction_at(position.x, @map.width())),
     y: patch.y.at(axis.fraction_at(position.y, @map.height())),
@@ -231,6 +260,21 @@ pub spec fn Region.allows(self, position: Point, cell: Cell) -> Bool {
     and @map.levels[0].weight_at(cell.column, cell.row) > 0
     and @rect.has(cell.column, cell.row)
 }
+
+// The inputs that lead to a block.
+spec fn Region.patch_at(self, inputs: Patch, level: Size, column: Int, row: Int) -> Patch {
+  decreases @map.levels.size - level
+
+  if level >= @map.levels.size - 1 or not (0 <= column < max_side and 0 <= row < max_side) {
+    return inputs
+  }
+
+  above = @patch_at(inputs, level + 1, column / 2, row / 2)
+  above.corner(@quad(level, column / 2, row / 2), column % 2 == 1, row % 2 == 1)
+}
+
+// This is less than the map's tolerance, to leave room for an input of exactly 1.
+internal spec fn Region.rounding(self) -> F64 { F64(max(@map.width(), @map.height())) * 8e-15 }
 
 spec fn Region.is_on_course(self, descent: Descent, level: Int) -> Bool {
   descent.patch.has(descent.point)

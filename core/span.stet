@@ -37,6 +37,7 @@ pub fn Span.fraction_at(self, value: F64) -> F64 {
   proved require @has(value)
 
   claim 0.0 <= result <= 1.0
+  claim (@low + (@high - @low) * result - value).abs() <= 1e-15
 
   (value - @low) / (@high - @low)
 }
@@ -65,7 +66,7 @@ const just_below_one = 1.0 - F64.epsilon() / 2.0
 // includes, so those stand for the float just below.
 pub fn checked_input(input: Point) -> Point fails Problem {
   claim succeeds == input.is_in_square()
-  claim if succeeds { Patch.full().has(result) }
+  claim if succeeds { Patch.full().has(result) and result.is_near(input, 2e-16) }
 
   if not input.is_in_square() { fail :off_square(input) }
   Point { x: min(input.x, just_below_one), y: min(input.y, just_below_one) }

@@ -98,3 +98,31 @@ proof fn top_is_exact(map: DensityMap, borders: [Border], rect: Rect) {
   block_is_exact(map, borders, rect, top, 0, 0)
   covers_the_cells(map, top)
 }
+
+proof fn axis_comes_back(span: Span, value: F64, index: Int, count: Side) {
+  require span.has(value), 0 <= index < count
+
+  spec position = axis.position_in(index, span.fraction_at(value), count)
+  claim (span.at(axis.fraction_at(position, count)) - value).abs() <= F64(count) * 6e-15
+}
+
+internal proof fn is_within_tolerance(region: Region, point: Point, input: Point) {
+  require input.is_in_square(), point.is_near(input, 2e-16)
+
+  spec side = max(region.map.width(), region.map.height())
+  claim every back: Point {
+    if back.is_near(point, region.rounding()) { back.is_near(input, region.map.tolerance()) }
+  } by {
+    if back.is_near(point, region.rounding()) {
+      errors_add_up(back.x, point.x, input.x, side)
+      errors_add_up(back.y, point.y, input.y, side)
+    }
+  }
+}
+
+proof fn errors_add_up(back: F64, value: F64, input: F64, count: Side) {
+  require 0.0 <= input <= 1.0,
+    (value - input).abs() <= 2e-16,
+    (back - value).abs() <= F64(count) * 8e-15
+  claim (back - input).abs() <= axis.tolerance(count)
+}
