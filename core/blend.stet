@@ -4,7 +4,7 @@
 // evenly spread points is evenly spread too, so each layer's points keep their spacing.
 import ./geometry { Cell, Point }
 import ./problem { Problem }
-import ./region { Region }
+import ./region { Region, is_within_tolerance }
 import ./span { Patch, Span, checked_input }
 import ./weights { Weight, checked_total }
 
@@ -17,17 +17,27 @@ pub type Blend {
   // The x coordinates of each layer's inputs.
   strips: List<Span>,
 }
+  claim @total_share > 0 and @total_share == @layers.sum(layer => layer.share)
+  claim @strips.size == @layers.size and are_cut_for(@strips, @layers, 1.0)
 
 // Where a point landed. The layer is an index, and the cell is in that layer's map. The density is
 // that of all the layers together.
 pub data BlendSample { layer: Int, position: Point, cell: Cell, density: F64 }
 
 pub fn Blend.new(take layers: List<Layer>) -> Blend fails Problem {
+  spec sum = (old layers).sum(layer => layer.share)
+  claim succeeds == ((old layers).all(layer => layer.share >= 0) and 0 < sum <= Int.max_value())
+  claim if succeeds { identical(result.layers, old layers) }
+
   total_share = checked_total(layers.map(layer => layer.share))
   if total_share == 0 { fail :weightless }
 
   var strips = List<Span>(), rest = Span.full(), later_shares = total_share
-  for layer in layers {
+  for i, layer in layers {
+    invariant strips.size == i and are_cut_for(strips, layers, rest.low)
+    invariant later_shares == layers[i..].sum(later => later.share)
+    invariant rest.high == 1.0 and (later_shares > 0 or rest.low == 1.0)
+
     later_shares -= layer.share
     cut = rest.cut((layer.share, later_shares))
     strips.push(rest.part(cut, is_second: false))
@@ -39,8 +49,22 @@ pub fn Blend.new(take layers: List<Layer>) -> Blend fails Problem {
 
 // Chooses a layer by the input's x, and steers the point down that layer's pyramid.
 pub fn Blend.warp(self, input: Point) -> BlendSample fails Problem {
+  claim succeeds == input.is_in_square()
+  claim if succeeds {
+    chosen = @layers[result.layer]
+    chosen.share > 0 and chosen.region.allows(result.position, result.cell)
+  }
+
+  claim if succeeds {
+    tolerance = @layers[result.layer].region.map.tolerance()
+    @unwarp(result.layer, result.position).is_near(input, tolerance)
+  }
+
+  claim if succeeds { identical(result.density, @density(result.position)) }
+
   point = checked_input(input)
-  layer = @strips.find_where(strip => strip.has(point.x)) else panic("the strips cover every x")
+  layer = @strips.find_where(strip => strip.has(point.x)) else never
+  proof is_within_tolerance(@layers[layer].region, point, input)
   sample = @layers[layer].region.warp_from(@inputs_of(layer), point)
   density = @density(sample.position)
   BlendSample { layer, position: sample.position, cell: sample.cell, density }
@@ -62,3 +86,16 @@ pub fn Blend.density(self, position: Point) -> F64 fails Problem {
 }
 
 fn Blend.inputs_of(self, layer: Int) -> Patch { Patch { x: @strips[layer], y: Span.full() } }
+
+// The strips cover every x below the end, and a layer that has no share has an empty one.
+spec fn are_cut_for(strips: [Span], layers: [Layer], end: F64) -> Bool {
+  strips.size <= layers.size
+    and (every i, strip in strips {
+      layers[i].share > 0 or (layers[i].share == 0 and strip.low == strip.high)
+    })
+    and every x: F64 {
+      if 0.0 <= x < end {
+        any strip in strips { strip.has(x) }
+      }
+    }
+}

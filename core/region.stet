@@ -86,6 +86,10 @@ pub fn Region.within(map: DensityMap, rect: Rect) -> Region fails Problem {
 pub fn Region.warp(self, input: Point) -> Sample fails Problem {
   claim succeeds == input.is_in_square()
   claim if succeeds { @allows(result.position, result.cell) }
+  claim if succeeds {
+    result.density > 0.0 and identical(result.density, @density(result.position))
+  }
+
   claim if succeeds { @unwarp(result.position).is_near(input, @map.tolerance()) }
 
   point = checked_input(input)
@@ -143,6 +147,7 @@ internal fn Region.warp_from(self, inputs: Patch, point: Point) -> Sample {
   proved require inputs.has(point)
 
   claim @allows(result.position, result.cell)
+  claim identical(result.density, @density_in(result.cell))
   claim @unwarp_to(inputs, result.position).is_near(point, @rounding())
 
   var descent = Descent(inputs, point)
@@ -164,6 +169,7 @@ fn Region.landing(self, descent: Descent) -> Sample {
   proved require @is_on_course(descent, 0)
 
   claim @allows(result.position, result.cell) and result.cell == descent.block
+  claim identical(result.density, @density_in(result.cell))
   claim @rescaled_to(descent.patch, result.position).is_near(descent.point, @rounding())
 
   Descent { point, patch, block: cell } = descent
