@@ -2,6 +2,8 @@
 
 pub module
 
+must only panic explicitly
+
 import ./core/blend
 import ./core/density_map
 import ./core/geometry

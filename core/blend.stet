@@ -85,7 +85,11 @@ pub fn Blend.density(self, position: Point) -> F64 fails Problem {
   sum / F64(@total_share)
 }
 
-fn Blend.inputs_of(self, layer: Int) -> Patch { Patch { x: @strips[layer], y: Span.full() } }
+fn Blend.inputs_of(self, layer: Int) -> Patch {
+  require 0 <= layer < @strips.size
+
+  Patch { x: @strips[layer], y: Span.full() }
+}
 
 // The strips cover every x below the end, and a layer that has no share has an empty one.
 spec fn are_cut_for(strips: [Span], layers: [Layer], end: F64) -> Bool {

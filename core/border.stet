@@ -71,6 +71,8 @@ pub fn Border.at(self, grid: Grid, column: Int, row: Int) -> Weight {
 
 // Returns the weights inside the rectangle that lie under one block of the next level up.
 pub fn Border.quad(self, grid: Grid, column: Int, row: Int) -> Quad {
+  require 0 <= column < max_side, 0 <= row < max_side
+
   Quad {
     top_left: @at(grid, 2 * column, 2 * row),
     top_right: @at(grid, 2 * column + 1, 2 * row),

@@ -1,4 +1,4 @@
-import ./geometry { Cell, Point }
+import ./geometry { Cell, Point, max_side }
 import ./span { Patch }
 import ./weights { Quad }
 
@@ -12,6 +12,9 @@ pub fn Descent.new(inputs: Patch, point: Point) -> Descent {
 // Goes down one level, given the weights under the current block. It chooses a column by x, and
 // then a row within that column by y, so that neighbors stay together.
 pub inline fn Descent.step(self, quad: Quad) -> Descent {
+  require 0 <= @block.column < max_side, 0 <= @block.row < max_side
+  proved require quad.sum() <= Int.max_value()
+
   cut_x = @patch.x.cut(quad.columns())
   is_right = @point.x >= cut_x
   cut_y = @patch.y.cut(quad.column(is_right))

@@ -1,6 +1,6 @@
 part lemmas/grid
 
-import ./geometry { Side }
+import ./geometry { Side, max_side }
 import ./weights { Quad, Weight }
 
 // One level of a pyramid, stored row by row.
@@ -32,6 +32,8 @@ pub fn Grid.set(edit self, column: Int, row: Int, weight: Weight) {
 
 // Returns the weights that lie under one block of the next level up.
 pub fn Grid.quad(self, column: Int, row: Int) -> Quad {
+  require 0 <= column < max_side, 0 <= row < max_side
+
   Quad {
     top_left: @at(2 * column, 2 * row),
     top_right: @at(2 * column + 1, 2 * row),

@@ -242,14 +242,13 @@ fn Region.weight(self, cell: Cell) -> Weight {
 
 // Returns the region's weights in a level that lie under one block of the next level up.
 fn Region.quad(self, level: Int, column: Int, row: Int) -> Quad {
-  require 0 <= level < @map.top_level()
+  require 0 <= level < @map.top_level(), 0 <= column < max_side, 0 <= row < max_side
 
   claim result.top_left == weight_at(@map, @borders, level, 2 * column, 2 * row)
   claim result.top_right == weight_at(@map, @borders, level, 2 * column + 1, 2 * row)
   claim result.bottom_left == weight_at(@map, @borders, level, 2 * column, 2 * row + 1)
   claim result.bottom_right == weight_at(@map, @borders, level, 2 * column + 1, 2 * row + 1)
-  claim result.top_left + result.top_right + result.bottom_left + result.bottom_right
-      == weight_at(@map, @borders, level + 1, column, row) by {
+  claim result.sum() == weight_at(@map, @borders, level + 1, column, row) by {
     quad_adds_up(@map, @borders, @rect, level, column, row)
   }
 

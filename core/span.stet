@@ -54,6 +54,8 @@ pub fn Patch.has(self, point: Point) -> Bool { @x.has(point.x) and @y.has(point.
 
 // Returns the part of the patch that leads to one corner of a quad.
 pub fn Patch.corner(self, quad: Quad, is_right: Bool, is_lower: Bool) -> Patch {
+  proved require quad.sum() <= Int.max_value()
+
   Patch {
     x: @x.part(@x.cut(quad.columns()), is_right),
     y: @y.part(@y.cut(quad.column(is_right)), is_lower),

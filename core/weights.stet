@@ -21,10 +21,17 @@ pub fn checked_total(weights: [Int]) -> Weight fails Problem {
 // The weights of two blocks by two, which together make one block of the next level up.
 pub data Quad { top_left: Weight, top_right: Weight, bottom_left: Weight, bottom_right: Weight }
 
-pub fn Quad.total(self) -> Weight { @top_left + @top_right + @bottom_left + @bottom_right }
+pub spec fn Quad.sum(self) -> Int { @top_left + @top_right + @bottom_left + @bottom_right }
+
+pub fn Quad.total(self) -> Weight {
+  sum = i128(@top_left) + @top_right + @bottom_left + @bottom_right
+  Int.of(sum) else panic("a subtotal is never more than its map's total, which fits")
+}
 
 // Returns the total of the left column and of the right one.
 pub fn Quad.columns(self) -> (Weight, Weight) {
+  proved require @sum() <= Int.max_value()
+
   (@top_left + @bottom_left, @top_right + @bottom_right)
 }
 
