@@ -100,15 +100,20 @@ pub fn Region.warp(self, input: Point) -> Sample fails Problem {
 // Gives the same samples as warp. It's faster on a large map, because a batch of points goes down
 // each level together, so their waits for memory overlap.
 pub fn Region.warp_all(self, inputs: [Point]) -> List<Sample> fails Problem {
+  claim succeeds == inputs.all(input => input.is_in_square())
   claim if succeeds {
-    every sample in result { @allows(sample.position, sample.cell) }
+    result.size == inputs.size and every sample in result { @allows(sample.position, sample.cell) }
   }
 
   var samples = List<Sample>()
   samples.reserve(inputs.size)
-  for batch in inputs.chunks(batch_size) {
+  while samples.size < inputs.size {
+    decreases inputs.size - samples.size
+    invariant samples.size <= inputs.size
+      and every i in 0..samples.size { inputs[i].is_in_square() }
     invariant every sample in samples { @allows(sample.position, sample.cell) }
 
+    batch = inputs[samples.size..].first_items(batch_size)
     samples.append(@warp_batch(batch.map(input => checked_input(input))))
   }
 
@@ -120,10 +125,12 @@ const batch_size = 64
 fn Region.warp_batch(self, points: [Point]) -> List<Sample> {
   proved require every point in points { Patch.full().has(point) }
 
+  claim result.size == points.size
   claim every sample in result { @allows(sample.position, sample.cell) }
 
   var descents = points.map(point => Descent(Patch.full(), point))
   for level in reverse 0..@map.top_level() {
+    invariant descents.size == points.size
     invariant every descent in descents { @is_on_course(descent, level) }
 
     quads = descents.map(descent => @quad(level, descent.block.column, descent.block.row))
