@@ -92,3 +92,9 @@ test "an edit that's refused changes nothing" {
   // The weight that's replaced doesn't count toward the limit.
   expect map.set(Cell { column: 1, row: 0 }, 5) succeeds
 }
+
+test "a problem says what was wrong" {
+  expect "{Problem.bad_size(0, 3)}" == "each side has to be from 1 to 4294967296, not 0 by 3"
+  expect "{Problem.cell_off_map(Cell { column: 4, row: -1 })}"
+    == "column 4, row -1 isn't on the map"
+}

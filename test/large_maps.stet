@@ -1,0 +1,44 @@
+// Checks the rules on maps of a real size, which the generated tests are too small to reach.
+import pointwarp { Cell, DensityMap, Point, Rect, Region }
+import random
+
+fn check(holds: Bool, rule: Str) {
+  if not holds { panic("broken: {rule}") }
+}
+
+fn check_map(width: Int, height: Int) {
+  // Half of the cells are empty, and the rest differ by up to nine orders of magnitude.
+  var rng = random.new(width)
+  var weights = List.filled_by(width * height, _ => rng.below(2) << rng.below(31))
+  var map = DensityMap(width, height, weights)
+  for _ in 0..100_000 {
+    (i, weight) = (rng.below(weights.size), rng.below(2) << rng.below(31))
+    map.set(Cell { column: i % width, row: i / width }, weight)
+    weights[i] = weight
+  }
+
+  check(map.total() == weights.sum(), "the map's total is exact")
+
+  rect = Rect { left: width / 7, top: height / 5, right: width - width / 9, bottom: height }
+  region = Region.within(map, rect)
+  var sum = 0
+  for row in rect.top..rect.bottom { sum += weights[row * width..][rect.left..rect.right].sum() }
+  check(region.total == sum, "the rectangle's total is exact")
+
+  inputs = List.filled_by(100_000, _ => Point { x: rng.float(), y: rng.float() })
+  for i, sample in region.warp_all(inputs) {
+    Cell { column, row } = map.cell_at(sample.position)
+    check(weights[row * width + column] > 0, "a point's cell has weight")
+    check(rect.has(column, row), "a point is in its rectangle")
+
+    back = region.unwarp(sample.position)
+    gap = max((back.x - inputs[i].x).abs(), (back.y - inputs[i].y).abs())
+    check(gap <= map.tolerance(), "a point maps back to its input")
+  }
+}
+
+fn main() {
+  check_map(4096, 2048)
+  check_map(5_000_001, 1)
+  check_map(3, 1_000_003)
+}
