@@ -106,13 +106,11 @@ pub fn DensityMap.set(edit self, cell: Cell, weight: Int) fails Problem {
 
   var column = cell.column, row = cell.row
   @levels[0].set(column, row, weight)
-  spec cells = @levels[0]
   for level in 1..@levels.size {
     invariant @levels.size == old @levels.size and @levels[level - 1].has(column, row)
     invariant every i in level..@levels.size { identical(@levels[i], old @levels[i]) }
     invariant every i in 1..level { @levels[i].is_above(@levels[i - 1]) }
     invariant @levels[level - 1].differs_only_at(old @levels[level - 1], column, row)
-    invariant identical(@levels[0], cells)
 
     (column, row) = (column / 2, row / 2)
     subtotal = @levels[level - 1].quad(column, row).total()

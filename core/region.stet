@@ -109,9 +109,6 @@ pub fn Region.warp_all(self, inputs: [Point]) -> List<Sample> fails Problem {
   samples.reserve(inputs.size)
   while samples.size < inputs.size {
     decreases inputs.size - samples.size
-    invariant samples.size <= inputs.size
-      and every i in 0..samples.size { inputs[i].is_in_square() }
-    invariant every sample in samples { @allows(sample.position, sample.cell) }
 
     batch = inputs[samples.size..].first_items(batch_size)
     samples.append(@warp_batch(batch.map(input => checked_input(input))))

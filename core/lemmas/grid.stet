@@ -17,15 +17,8 @@ pub proof fn quarters_add_up(
       + grid.sum_in(left, y, x, bottom)
       + grid.sum_in(x, y, right, bottom)
 
-  rows_add_up(grid, left, top, right, bottom, y)
   columns_add_up(grid, left, top, right, y, x)
   columns_add_up(grid, left, y, right, bottom, x)
-}
-
-proof fn rows_add_up(grid: Grid, left: Int, top: Int, right: Int, bottom: Int, cut: Int) {
-  require top <= cut <= bottom
-  claim grid.sum_in(left, top, right, bottom)
-    == grid.sum_in(left, top, right, cut) + grid.sum_in(left, cut, right, bottom)
 }
 
 proof fn columns_add_up(grid: Grid, left: Int, top: Int, right: Int, bottom: Int, cut: Int) {
@@ -42,13 +35,8 @@ pub proof fn clipping_loses_nothing(grid: Grid, left: Int, top: Int, right: Int,
   claim grid.sum_in(left, top, right, bottom)
     == if x0 < x1 and y0 < y1 { grid.sum_in(x0, y0, x1, y1) } else { 0 }
 
-  if x0 >= x1 or y0 >= y1 {
-    empty_sums_to_zero(grid, left, top, right, bottom)
-    return
-  }
+  if x0 >= x1 or y0 >= y1 { return }
 
-  rows_add_up(grid, left, top, right, bottom, y0)
-  rows_add_up(grid, left, y0, right, bottom, y1)
   columns_add_up(grid, left, y0, right, y1, x0)
   columns_add_up(grid, x0, y0, right, y1, x1)
   empty_sums_to_zero(grid, left, top, right, y0)

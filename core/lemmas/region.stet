@@ -85,7 +85,6 @@ proof fn block_is_exact(
   block_is_exact(map, borders, rect, level - 1, 2 * column + 1, 2 * row + 1)
   quad_adds_up(map, borders, rect, level - 1, column, row)
   half = 1 << (level - 1)
-  prove size == 2 * half
   squares_add_up(map, rect, 2 * column * half, 2 * row * half, half)
 }
 
@@ -113,6 +112,7 @@ internal proof fn is_within_tolerance(region: Region, point: Point, input: Point
   claim every back: Point {
     if back.is_near(point, region.rounding()) { back.is_near(input, region.map.tolerance()) }
   } by {
+    // Each axis has two errors: one from the round trip, and one if an input of 1 was moved.
     if back.is_near(point, region.rounding()) {
       errors_add_up(back.x, point.x, input.x, side)
       errors_add_up(back.y, point.y, input.y, side)
