@@ -14,3 +14,15 @@
 5. A region with no weight is refused, and a region with any weight at all is accepted.
 6. The density that I'm told is the density that the points really have, in a blend too.
 7. Evenly spread inputs stay evenly spread.
+
+## Other rules that a user would notice
+- A side has from 1 to 2^32 cells, and needn't be a power of two. A map's weights, or a blend's shares, may add up to the largest Int and no more.
+- A map may have no weight at all, so that edits can fill it. It's the region that's refused.
+- A rectangle may overhang the map. One that's empty, inside out or wholly off the map is refused as weightless.
+- A coordinate of exactly 1 is accepted. As an input it stands for the float just below, and as a position it's in the last cell. Anything outside the unit square, or a NaN, is refused.
+- A position where no point can land has a density of 0, and can't be mapped back.
+- One bad input refuses a whole batch.
+- An input has 53 bits on each axis, so a cell with less than about 1e-16 of the weight may never get a point.
+- A blend needs one layer with a share. Shares alone decide how many points each layer gets, so to go by weight, pass each region's total as its share.
+- Each layer of a blend has its own rectangle, in its own map's cells. Points keep their spacing within a layer, but those of two layers may land close together.
+- A `Scale` rounds up, and leaves room for edits to make the total 2,000 times larger.

@@ -1,2 +1,64 @@
 # pointwarp
-Warps evenly spread points onto an editable grid of weights, keeping their even spacing.
+Warps evenly spread points onto an editable grid of weights, keeping their even spacing. Use it to aim rays at the bright parts of a sky, or to scatter dots where people live. It reports each point's density, maps points back to their inputs, and can keep to a rectangle or blend several maps.
+
+Add it to your project with `stet add PATH/TO/THIS/FOLDER maps/pointwarp`, and then:
+
+```stet
+import maps/pointwarp { Blend, Cell, DensityMap, Layer, Point, Rect, Region, Scale }
+
+fn main() {
+  // Weights are whole numbers, row by row from the top left.
+  var towns = DensityMap(3, 2, [1, 0, 3, 0, 2, 0])
+  towns.set(Cell { column: 0, row: 0 }, 3)
+
+  // Inputs and positions are both points of the unit square.
+  everywhere = Region.whole(towns)
+  sample = everywhere.warp(Point { x: 0.7, y: 0.2 })
+  Console.print("column {sample.cell.column}, density {sample.density}")  // column 2, density 2.25
+  Console.print(everywhere.unwarp(sample.position).x.to_fixed(9))  // 0.700000000
+
+  // A Scale turns floats into weights.
+  brightness = [0.5, 1.5]
+  sky = DensityMap(2, 1, Scale.fit(brightness).weights(brightness))
+
+  // Send half of the points to the towns' top row, and half to the sky.
+  north = Region.within(towns, Rect { left: 0, top: 0, right: 3, bottom: 1 })
+  blend = Blend([Layer { region: north, share: 1 }, Layer { region: Region.whole(sky), share: 1 }])
+  Console.print("{blend.warp(Point { x: 0.1, y: 0.5 }).density}")  // 1.75
+}
+```
+
+You supply the inputs, such as a lattice or a Sobol sequence. demo/main.stet makes a lattice in four lines, and draws dot maps with it: `stet build demo/main.stet -o tmp/demo && tmp/demo > tmp/dots.svg`.
+
+## The calls
+| Call | What it does |
+|-|-|
+| `DensityMap(width, height, weights)` | Builds the pyramid of subtotals. |
+| `map.set(cell, weight)` | Edits a cell, and one subtotal in each level. |
+| `map.weight(cell)`, `map.subtotal(level, block)`, `map.total()` | Read the pyramid. A block of level n covers 2^n cells by 2^n. |
+| `map.cell_at(position)` | Returns the cell that a position is in. |
+| `Region.whole(map)`, `Region.within(map, rect)` | Choose the cells that points may land in. A rectangle leaves out its `right` and `bottom`. |
+| `region.warp(input)`, `region.warp_all(inputs)` | Return each point's position, cell and density. |
+| `region.density(position)` | Returns the density per unit of area, which is 1 all over a map of equal weights. |
+| `region.unwarp(position)` | Returns the input, to within `map.tolerance()`, which is 1e-14 times the map's longer side. |
+| `Blend(layers)` | Mixes regions by their shares. Their maps may have different sizes. It has `warp`, `density` and `unwarp(layer, position)`. |
+| `Scale.fit(values)` | Chooses a scale for floats. It has `weights(values)`, and `weight(value)` for an edit. |
+
+A call that's refused fails with a `Problem`. A region borrows its map, so the compiler won't let you use one that's older than an edit. A position can be very near its cell's edge, so if you round it, as to an F32, go by `sample.cell`.
+
+On a map of 4096 by 2048, bench/main.stet measured about 0.2 µs for an edit, 0.9 µs for `warp`, 0.2 µs a point for `warp_all`, and 80 µs to make a large rectangle's region, which is worth keeping. A square map takes about 11 bytes a cell.
+
+## What's proved
+These hold for every map and input, with the floats' rounding counted.
+- No point lands in a cell of zero weight or outside its region's rectangle, and none comes from a layer with no share. Every input in the unit square is accepted.
+- After any edit, each subtotal is the exact sum of its cells. An edit changes just its own cell, and one that's refused changes nothing.
+- A region is refused exactly when its cells have no weight, and its total is their exact sum.
+- A point from a region's or a blend's `warp` maps back to its input within its map's tolerance, and its density is what `density` gives for its position. A region's is more than zero.
+- No call panics, apart from one check at run time, that a subtotal fits in an Int. Weights whose total wouldn't fit are refused before that.
+
+## What's only tested
+- Densities have the right values, in a blend too, and points land as often as they say.
+- Evenly spread inputs stay evenly spread. The warp has seams between blocks, so a few neighbors do end up closer or further apart.
+- `warp_all` gives the same samples as `warp`.
+- A `Scale` keeps its values' proportions, and turns only zero into zero.
+- Which `Problem` a refusal gives.
