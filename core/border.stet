@@ -47,6 +47,8 @@ pub fn Border.halved(self, grid: Grid) -> Border {
 }
 
 inline fn border_by(blocks: Rect, subtotal: fn(Int, Int) -> Weight) -> Border {
+  require 0 <= blocks.left < blocks.right <= max_side, 0 <= blocks.top < blocks.bottom <= max_side
+
   Rect { left, top, right, bottom } = blocks
   Border {
     blocks,
