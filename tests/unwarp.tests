@@ -1,4 +1,3 @@
-import arrays
 import pointwarp { Cell, DensityMap, Point, Region }
 import ./model { Input, Sketch, gap, lattice }
 
@@ -19,11 +18,10 @@ test "the inputs that lead to a cell cover its share of the square" (sketch: Ske
     if weight == 0 { continue }
 
     // These two positions span the middle quarter of the cell.
-    [low, high] = arrays.map([0.25, 0.75], offset => region.unwarp(Point {
-      x: (F64(i % model.width) + offset) / F64(model.width),
-      y: (F64(i / model.width) + offset) / F64(model.height),
-    }))
-
+    (x, y) = (F64(i % model.width), F64(i / model.width))
+    (width, height) = (F64(model.width), F64(model.height))
+    low = region.unwarp(Point { x: (x + 0.25) / width, y: (y + 0.25) / height })
+    high = region.unwarp(Point { x: (x + 0.75) / width, y: (y + 0.75) / height })
     area = 4.0 * (high.x - low.x) * (high.y - low.y)
     expect area.is_near(F64(weight) / F64(model.weights.sum()), 1e-13)
   }
