@@ -1,10 +1,10 @@
 # pointwarp
 Warps evenly spread points onto an editable grid of weights, keeping their even spacing. Use it to aim rays at the bright parts of a sky, or to scatter dots where people live. It reports each point's density, maps points back to their inputs, and can keep to a rectangle or blend several maps.
 
-Add it to your project with `stet add PATH/TO/THIS/FOLDER maps/pointwarp`, and then:
+Add it to your project with `stet add PATH/TO/THIS/FOLDER local/pointwarp`, and then:
 
 ```stet
-import maps/pointwarp { Blend, Cell, DensityMap, Layer, Point, Rect, Region, Scale }
+import local/pointwarp { Blend, Cell, DensityMap, Layer, Point, Rect, Region, Scale }
 
 fn main() {
   // Weights are whole numbers, row by row from the top left.
@@ -54,7 +54,7 @@ These hold for every map and input, with the floats' rounding counted.
 - After any edit, each subtotal is the exact sum of its cells. An edit changes just its own cell, and one that's refused changes nothing.
 - A region is refused exactly when its cells have no weight, and its total is their exact sum.
 - A point from a region's or a blend's `warp` maps back to its input within its map's tolerance, and its density is what `density` gives for its position. A region's is more than zero.
-- No call panics, apart from one check at run time, that a subtotal fits in an Int. Weights whose total wouldn't fit are refused before that.
+- No index or sum in the package goes out of range, with one exception that's checked at run time: that a subtotal fits in an Int. Weights whose total wouldn't fit are refused before that.
 
 ## What's only tested
 - Densities have the right values, in a blend too, and points land as often as they say.
