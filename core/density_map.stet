@@ -15,6 +15,7 @@ pub type DensityMap { internal readonly levels: List<Grid> } where levels.size >
 
 // Builds a map from its weights, which go row by row from the top left. They may all be zero.
 pub fn DensityMap.new(width: Int, height: Int, weights: [Int]) -> DensityMap fails Problem {
+  claim terminates
   claim succeeds
     == (1 <= width <= max_side
       and 1 <= height <= max_side

@@ -100,6 +100,7 @@ pub fn Region.warp(self, input: Point) -> Sample fails Problem {
 // Gives the same samples as warp. It's faster on a large map, because a batch of points goes down
 // each level together, so their waits for memory overlap.
 pub fn Region.warp_all(self, inputs: [Point]) -> List<Sample> fails Problem {
+  claim terminates
   claim succeeds == inputs.all(input => input.is_in_square())
   claim if succeeds {
     result.size == inputs.size and every sample in result { @allows(sample.position, sample.cell) }
