@@ -59,7 +59,13 @@ pub fn DensityMap.new(width: Int, height: Int, weights: [Int]) -> DensityMap fai
 
 pub fn DensityMap.width(self) -> Side { @levels[0].width }
 pub fn DensityMap.height(self) -> Side { @levels[0].height }
-pub fn DensityMap.top_level(self) -> Size { @levels.size - 1 }
+
+// Returns the level whose one block covers the whole map.
+pub fn DensityMap.top_level(self) -> Size {
+  claim max(@width(), @height()) <= 1 << result by { covers_the_cells(self, result) }
+
+  @levels.size - 1
+}
 
 pub fn DensityMap.total(self) -> Weight {
   claim result == @levels[0].sum_in(0, 0, @width(), @height()) by { total_is_exact(self) }
@@ -77,10 +83,19 @@ pub fn DensityMap.cell_at(self, position: Point) -> Cell fails Problem {
 }
 
 // Returns a cell's weight, or none if the cell isn't on the map.
-pub fn DensityMap.weight(self, cell: Cell) -> Weight? { @subtotal(0, cell) }
+pub fn DensityMap.weight(self, cell: Cell) -> Weight? {
+  claim (result is not none) == (0 <= cell.column < @width() and 0 <= cell.row < @height())
+  claim if result is some(weight) { weight == @levels[0].weight_at(cell.column, cell.row) }
+
+  @subtotal(0, cell)
+}
 
 // Returns the sum of the cells in one block of a level, or none if there's no such block.
 pub fn DensityMap.subtotal(self, level: Int, block: Cell) -> Weight? {
+  claim (result is not none) == @has_block(level, block) by {
+    if 0 <= level < @levels.size { has_the_blocks_that_start_on_it(self, level, block) }
+  }
+
   claim if result is some(subtotal) {
     subtotal == @sum_of_block(level, block.column, block.row)
   } by {
@@ -117,6 +132,13 @@ pub fn DensityMap.set(edit self, cell: Cell, weight: Int) fails Problem {
     subtotal = @levels[level - 1].quad(column, row).total()
     @levels[level].set(column, row, subtotal)
   }
+}
+
+// The level is in the pyramid, and the block's first cell is on the map.
+pub spec fn DensityMap.has_block(self, level: Int, block: Cell) -> Bool {
+  0 <= level <= @top_level()
+    and 0 <= block.column * (1 << level) < @width()
+    and 0 <= block.row * (1 << level) < @height()
 }
 
 // The sum of the cells in a rectangle, added up one by one.

@@ -13,12 +13,28 @@ fn expect_exact_subtotals(map: DensityMap, model: Model) {
         expect map.subtotal(level, Cell { column, row }) == sum
       }
     }
+
+    expect map.subtotal(level, Cell { column: model.width.ceil_div(size), row: 0 }) is none
+    expect map.subtotal(level, Cell { column: 0, row: model.height.ceil_div(size) }) is none
   }
 }
 
 test "each subtotal of a new map is the sum of its cells" (sketch: Sketch) {
   model = sketch.model()
   expect_exact_subtotals(model.build(), model)
+}
+
+// A generated map has no more than five levels.
+test "a tall pyramid has every subtotal, before and after an edit" {
+  (width, height, top_level) = each((33, 20, 6), (257, 1, 9), (2, 128, 7))
+  var model = Model { width, height, weights: List.filled_by(width * height, i => i * i % 11) }
+  var map = model.build()
+  expect map.top_level() == top_level
+  expect_exact_subtotals(map, model)
+
+  map.set(Cell { column: width - 1, row: height - 1 }, 1000)
+  model.weights[width * height - 1] = 1000
+  expect_exact_subtotals(map, model)
 }
 
 test "the blocks at an odd edge cover fewer cells" {

@@ -42,6 +42,22 @@ internal proof fn covers_the_cells(map: DensityMap, level: Size) {
   if level > 0 { covers_the_cells(map, level - 1) }
 }
 
+proof fn has_the_blocks_that_start_on_it(map: DensityMap, level: Size, block: Cell) {
+  require level < map.levels.size
+  claim map.levels[level].has(block.column, block.row) == map.has_block(level, block)
+
+  covers_the_cells(map, level)
+  has_no_spare_blocks(map, level)
+}
+
+proof fn has_no_spare_blocks(map: DensityMap, level: Size) {
+  require level < map.levels.size
+  claim (map.levels[level].width - 1) * (1 << level) < map.width()
+  claim (map.levels[level].height - 1) * (1 << level) < map.height()
+
+  if level > 0 { has_no_spare_blocks(map, level - 1) }
+}
+
 proof fn fits_in_total(map: DensityMap, level: Size, column: Int, row: Int) {
   require level < map.levels.size
   decreases map.levels.size - level
