@@ -106,10 +106,18 @@ pub fn Region.warp_all(self, inputs: [Point]) -> List<Sample> fails Problem {
     result.size == inputs.size and every sample in result { @allows(sample.position, sample.cell) }
   }
 
+  // So all that warp claims is true of each sample, and of the input that has the same index.
+  claim if succeeds {
+    every i, input in inputs { identical(result[i], @warp(input)) }
+  }
+
   var samples = List<Sample>()
   samples.reserve(inputs.size)
   while samples.size < inputs.size {
     decreases inputs.size - samples.size
+    invariant every i, sample in samples {
+      identical(sample, @landing(@descent_to(0, Patch.full(), checked_input(inputs[i]))))
+    }
 
     batch = inputs[samples.size..].first_items(batch_size)
     samples.append(@warp_batch(batch.map(input => checked_input(input))))
@@ -125,18 +133,26 @@ fn Region.warp_batch(self, points: [Point]) -> List<Sample> {
 
   claim result.size == points.size
   claim every sample in result { @allows(sample.position, sample.cell) }
+  claim every i, point in points {
+    identical(result[i], @landing(@descent_to(0, Patch.full(), point)))
+  }
 
   var descents = points.map(point => Descent(Patch.full(), point))
   for level in reverse 0..@map.top_level() {
     invariant descents.size == points.size
-    invariant every descent in descents { @is_on_course(descent, level) }
+    invariant every i, point in points {
+      identical(descents[i], @descent_to(level, Patch.full(), point))
+    }
 
     quads = descents.map(descent => @quad(level, descent.block.column, descent.block.row))
     for i, quad in quads {
       invariant descents.size == quads.size
-      invariant every j in 0..i { @is_on_course(descents[j], level) }
+      invariant every j in 0..i {
+        identical(descents[j], @descent_to(level, Patch.full(), points[j]))
+      }
+
       invariant every j in i..quads.size {
-        @is_on_course(descents[j], level + 1)
+        identical(descents[j], @descent_to(level + 1, Patch.full(), points[j]))
           and quads[j] == @quad(level, descents[j].block.column, descents[j].block.row)
       }
 
@@ -151,13 +167,14 @@ fn Region.warp_batch(self, points: [Point]) -> List<Sample> {
 internal fn Region.warp_from(self, inputs: Patch, point: Point) -> Sample {
   proved require inputs.has(point)
 
+  claim identical(result, @landing(@descent_to(0, inputs, point)))
   claim @allows(result.position, result.cell)
   claim identical(result.density, @density_in(result.cell))
   claim @unwarp_to(inputs, result.position).is_near(point, @rounding())
 
   var descent = Descent(inputs, point)
   for level in reverse 0..@map.top_level() {
-    invariant @is_on_course(descent, level) and identical(descent.point, point)
+    invariant identical(descent, @descent_to(level, inputs, point))
     invariant identical(
       descent.patch,
       @patch_at(inputs, level, descent.block.column, descent.block.row),
@@ -269,6 +286,18 @@ pub spec fn Region.allows(self, position: Point, cell: Cell) -> Bool {
     and axis.is_inside(position.y, cell.row, @map.height())
     and @map.levels[0].weight_at(cell.column, cell.row) > 0
     and @rect.has(cell.column, cell.row)
+}
+
+// Where one point has got to when it reaches a level.
+spec fn Region.descent_to(self, level: Size, inputs: Patch, point: Point) -> Descent {
+  require inputs.has(point), level < @map.levels.size
+  decreases @map.levels.size - level
+
+  claim @is_on_course(result, level) and identical(result.point, point)
+
+  if level == @map.levels.size - 1 { return Descent(inputs, point) }
+  above = @descent_to(level + 1, inputs, point)
+  above.step(@quad(level, above.block.column, above.block.row))
 }
 
 // The inputs that lead to a block.

@@ -30,6 +30,7 @@ fn check_map(width: Int, height: Int) {
     Cell { column, row } = map.cell_at(sample.position)
     check(weights[row * width + column] > 0, "a point's cell has weight")
     check(rect.has(column, row), "a point is in its rectangle")
+    check(sample == region.warp(inputs[i]), "a batch gives the same samples as warp")
 
     back = region.unwarp(sample.position)
     gap = max((back.x - inputs[i].x).abs(), (back.y - inputs[i].y).abs())

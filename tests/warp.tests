@@ -133,3 +133,12 @@ test "a batch gives the same samples as one point at a time" (sketch: Sketch, in
   expect region.warp_all(inputs) == inputs.map(input => region.warp(input))
   expect region.warp_all(inputs + [Point { x: 2.0, y: 0.0 }]) fails :off_square(_)
 }
+
+test "a batch keeps its order, with inputs on cuts and edges" (sketch: Sketch, inputs: [Input]) {
+  map = sketch.model().build()
+  region = Region.whole(map) catch :weightless { return }
+
+  // A batch goes down 64 points at a time, so these straddle the end of the first group.
+  points = lattice(62) + inputs.map(input => input.point())
+  expect region.warp_all(points) == points.map(point => region.warp(point))
+}
