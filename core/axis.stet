@@ -7,6 +7,10 @@ const margin = 1e-15
 
 // Returns the cell that a position is in. The far edge belongs to the last cell.
 pub fn index_at(position: F64, count: Side) -> Int {
+  claim if 0.0 <= position <= 1.0 { is_in_cell(position, result, count) } by {
+    prove 0.0 <= position * F64(count) <= F64(count)
+  }
+
   (position * F64(count)).to_int_clamped(0, count - 1)
 }
 
@@ -36,4 +40,11 @@ pub spec fn is_inside(position: F64, index: Int, count: Side) -> Bool {
   0 <= index < count
     and 0.0 < position < 1.0
     and F64(index) < position * F64(count) < F64(index) + 1.0
+}
+
+// A cell includes its near edge. Only the last one includes its far edge.
+pub spec fn is_in_cell(position: F64, index: Int, count: Side) -> Bool {
+  0 <= index < count
+    and F64(index) <= position * F64(count) <= F64(index) + 1.0
+    and (position * F64(count) < F64(index) + 1.0 or index == count - 1)
 }

@@ -74,10 +74,21 @@ pub fn DensityMap.total(self) -> Weight {
 }
 
 // Returns the most that either coordinate of an input can change if it's warped and mapped back.
-pub fn DensityMap.tolerance(self) -> F64 { axis.tolerance(max(@width(), @height())) }
+pub fn DensityMap.tolerance(self) -> F64 {
+  // Other claims are stated in terms of this limit, so it mustn't grow unnoticed.
+  claim result == 1e-14 * F64(max(@width(), @height()))
+
+  axis.tolerance(max(@width(), @height()))
+}
 
 // Returns the cell that a position is in.
 pub fn DensityMap.cell_at(self, position: Point) -> Cell fails Problem {
+  claim succeeds == (0.0 <= position.x <= 1.0 and 0.0 <= position.y <= 1.0)
+  claim if succeeds {
+    axis.is_in_cell(position.x, result.column, @width())
+      and axis.is_in_cell(position.y, result.row, @height())
+  }
+
   if not position.is_in_square() { fail :off_square(position) }
   Cell { column: axis.index_at(position.x, @width()), row: axis.index_at(position.y, @height()) }
 }

@@ -87,9 +87,12 @@ pub fn Region.warp(self, input: Point) -> Sample fails Problem {
   claim succeeds == input.is_in_square()
   claim if succeeds { @allows(result.position, result.cell) }
   claim if succeeds {
-    result.density > 0.0 and identical(result.density, @density(result.position))
+    @is_density_of(result.cell, result.density)
+      and identical(result.density, @density(result.position))
   }
 
+  // Callers divide by the density.
+  claim if succeeds { 1e-20 <= result.density <= 1e20 }
   claim if succeeds { @unwarp(result.position).is_near(input, @map.tolerance()) }
 
   point = checked_input(input)
@@ -248,10 +251,21 @@ fn Region.rescaled_to(self, patch: Patch, position: Point) -> Point {
 
 // Returns the density of warped points at a position, which is 0 where none can land.
 pub fn Region.density(self, position: Point) -> F64 fails Problem {
+  claim succeeds == position.is_in_square()
+  claim if succeeds { @is_density_of(@map.cell_at(position), result) }
+
   @density_in(@map.cell_at(position))
 }
 
 fn Region.density_in(self, cell: Cell) -> F64 {
+  proved require @map.levels[0].has(cell.column, cell.row)
+
+  claim @is_density_of(cell, result)
+  claim if @weight(cell) == 0 { result == 0.0 } else { 1e-20 <= result <= 1e20 }
+
+  proof only_inner_cells_count(@map, @borders, @rect, cell.column, cell.row)
+  proof is_part_of_total(self, 0, cell.column, cell.row)
+  proof density_fits_share(@weight(cell), @total, @map.width(), @map.height())
   F64(@weight(cell)) / F64(@total) * F64(@map.width()) * F64(@map.height())
 }
 
@@ -286,6 +300,18 @@ pub spec fn Region.allows(self, position: Point, cell: Cell) -> Bool {
     and axis.is_inside(position.y, cell.row, @map.height())
     and @map.levels[0].weight_at(cell.column, cell.row) > 0
     and @rect.has(cell.column, cell.row)
+}
+
+// The fraction of the region's weight that's in a cell, and so of the points that it should get.
+pub spec fn Region.share_of(self, cell: Cell) -> F64 {
+  if not @rect.has(cell.column, cell.row) { return 0.0 }
+  F64(@map.levels[0].weight_at(cell.column, cell.row)) / F64(@total)
+}
+
+// The density times the cell's area is the cell's share, to 14 digits.
+pub spec fn Region.is_density_of(self, cell: Cell, density: F64) -> Bool {
+  area = 1.0 / (F64(@map.width()) * F64(@map.height()))
+  (density * area - @share_of(cell)).abs() <= @share_of(cell) * 1e-14
 }
 
 // Where one point has got to when it reaches a level.

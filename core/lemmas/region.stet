@@ -126,3 +126,25 @@ proof fn errors_add_up(back: F64, value: F64, input: F64, count: Side) {
     (back - value).abs() <= F64(count) * 8e-15
   claim (back - input).abs() <= axis.tolerance(count)
 }
+
+proof fn is_part_of_total(region: Region, level: Size, column: Int, row: Int) {
+  require level < region.map.levels.size, region.map.levels[level].has(column, row)
+  decreases region.map.levels.size - level
+  claim weight_at(region.map, region.borders, level, column, row) <= region.total
+
+  if level + 1 < region.map.levels.size {
+    is_part_of_total(region, level + 1, column / 2, row / 2)
+    quad_adds_up(region.map, region.borders, region.rect, level, column / 2, row / 2)
+  }
+}
+
+proof fn density_fits_share(weight: Weight, total: Weight, width: Side, height: Side) {
+  require weight <= total, total > 0
+
+  spec share = F64(weight) / F64(total)
+  spec area = 1.0 / (F64(width) * F64(height))
+  claim (share * F64(width) * F64(height) * area - share).abs() <= share * 1e-14
+
+  if weight == 0 { return }
+  prove 1e-20 <= share <= 2.0
+}
