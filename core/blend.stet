@@ -2,6 +2,8 @@
 //
 // The inputs are divided into one upright strip for each layer, as wide as its share. A strip of
 // evenly spread points is evenly spread too, so each layer's points keep their spacing.
+part lemmas/blend
+
 import ./geometry { Cell, Point }
 import ./problem { Problem }
 import ./region { Region, is_within_tolerance }
@@ -62,6 +64,9 @@ pub fn Blend.warp(self, input: Point) -> BlendSample fails Problem {
 
   claim if succeeds { identical(result.density, @density(result.position)) }
 
+  // Callers divide by the density.
+  claim if succeeds { 1e-40 <= result.density <= 1e57 }
+
   point = checked_input(input)
   layer = @strips.find_where(strip => strip.has(point.x)) else never
   proof is_within_tolerance(@layers[layer].region, point, input)
@@ -80,8 +85,25 @@ pub fn Blend.unwarp(self, layer: Int, position: Point) -> Point fails Problem {
 
 // Returns the density of warped points at a position, counting every layer that reaches it.
 pub fn Blend.density(self, position: Point) -> F64 fails Problem {
+  claim succeeds == position.is_in_square()
+  claim if succeeds {
+    is_close(result, @mixture(@layers.size, position), F64(@layers.size))
+  }
+
+  claim if succeeds {
+    if @reaches(@layers.size, position) { 1e-40 <= result <= 1e57 } else { result == 0.0 }
+  }
+
   var sum = 0.0
-  for layer in @layers { sum += F64(layer.share) * layer.region.density(position) }
+  for i, layer in @layers {
+    invariant i == 0 or position.is_in_square()
+    invariant if @reaches(i, position) { 1e-20 <= sum <= 1e56 } else { sum == 0.0 }
+    invariant is_close(sum / F64(@total_share), @mixture(i, position), F64(i))
+
+    proof mixes_one_more(self, position, i, sum)
+    sum += F64(layer.share) * layer.region.density(position)
+  }
+
   sum / F64(@total_share)
 }
 
@@ -89,6 +111,43 @@ fn Blend.inputs_of(self, layer: Int) -> Patch {
   require 0 <= layer < @strips.size
 
   Patch { x: @strips[layer], y: Span.full() }
+}
+
+// The claims are written in terms of these definitions, which are never compiled.
+
+// The sum of the first few layers' densities, each times its fraction of the shares.
+spec fn Blend.mixture(self, count: Size, position: Point) -> F64 {
+  require count <= @layers.size
+
+  claim 0.0 <= result <= 1e57
+
+  if count == 0 { return 0.0 }
+  layer = @layers[count - 1]
+  fraction = F64(layer.share) / F64(@total_share)
+  prove layer.share >= 0
+  prove 0.0 <= fraction <= 1e19
+  prove 0.0 <= fraction * density_of(layer, position) <= 2e39
+  @mixture(count - 1, position) + fraction * density_of(layer, position)
+}
+
+// One of the first few layers sends points to the position.
+spec fn Blend.reaches(self, count: Size, position: Point) -> Bool {
+  require count <= @layers.size
+
+  any i in 0..count {
+    @layers[i].share > 0 and density_of(@layers[i], position) > 0.0
+  }
+}
+
+spec fn density_of(layer: Layer, position: Point) -> F64 {
+  claim result == 0.0 or 1e-20 <= result <= 1e20
+
+  layer.region.density(position) catch _ { 0.0 }
+}
+
+// The relative error is at most 1e-14 for each term that was added up.
+spec fn is_close(value: F64, expected: F64, terms: F64) -> Bool {
+  (value - expected).abs() <= value * (terms * 1e-14)
 }
 
 // The strips cover every x below the end, and a layer that has no share has an empty one.

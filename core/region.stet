@@ -253,6 +253,7 @@ fn Region.rescaled_to(self, patch: Patch, position: Point) -> Point {
 pub fn Region.density(self, position: Point) -> F64 fails Problem {
   claim succeeds == position.is_in_square()
   claim if succeeds { @is_density_of(@map.cell_at(position), result) }
+  claim if succeeds { result == 0.0 or 1e-20 <= result <= 1e20 }
 
   @density_in(@map.cell_at(position))
 }

@@ -75,6 +75,21 @@ test "a point's density counts the layers that it didn't come from" {
   expect blend.warp(Point { x: 0.95, y: 0.5 }).density == 0.25
 }
 
+test "the density is zero just where no layer with a share reaches" {
+  most = Int.max_value() - 1
+  (left, right) = (DensityMap(3, 1, [most, 1, 0]), DensityMap(3, 1, [0, 0, 1]))
+  first_column = Rect { left: 0, top: 0, right: 1, bottom: 1 }
+  blend = Blend([
+    Layer { region: Region.within(left, first_column), share: most },
+    Layer { region: Region.whole(left), share: 1 },
+    Layer { region: Region.whole(right), share: 0 },
+  ])
+
+  // The middle cell is the faintest part of the faintest layer that there can be.
+  expect [0.1, 0.5, 0.9].map(x => blend.density(Point { x, y: 0.5 }))
+    == [3.0, F64(3).ldexp(-126), 0.0]
+}
+
 test "a layer with no share gets no points, even at the edge of its strip" {
   map = DensityMap(1, 1, [1])
   blend = Blend([0, 1, 0, 1, 0].map(share => Layer { region: Region.whole(map), share }))
