@@ -1,4 +1,4 @@
-part lemmas/region
+part laws/region, lemmas/region
 
 import ./axis
 import ./border { Border }
@@ -7,7 +7,7 @@ import ./descent { Descent }
 import ./geometry { Cell, Point, Rect, Side, max_side }
 import ./grid { clipping_loses_nothing, quarters_add_up }
 import ./problem { Problem }
-import ./span { Patch, Span, checked_input }
+import ./span { Patch, Span, checked_input, corner_is_fair, ratio, shares_multiply }
 import ./weights { Quad, Weight }
 
 // The cells of a map that points may land in. It always has some weight. It borrows the map, so
@@ -178,10 +178,6 @@ internal fn Region.warp_from(self, inputs: Patch, point: Point) -> Sample {
   var descent = Descent(inputs, point)
   for level in reverse 0..@map.top_level() {
     invariant identical(descent, @descent_to(level, inputs, point))
-    invariant identical(
-      descent.patch,
-      @patch_at(inputs, level, descent.block.column, descent.block.row),
-    )
 
     descent = descent.step(@quad(level, descent.block.column, descent.block.row))
   }
@@ -195,6 +191,7 @@ fn Region.landing(self, descent: Descent) -> Sample {
 
   claim @allows(result.position, result.cell) and result.cell == descent.block
   claim identical(result.density, @density_in(result.cell))
+  claim @stretches(descent.patch, descent.point, result.position)
   claim @rescaled_to(descent.patch, result.position).is_near(descent.point, @rounding())
 
   Descent { point, patch, block: cell } = descent
@@ -306,7 +303,7 @@ pub spec fn Region.allows(self, position: Point, cell: Cell) -> Bool {
 // The fraction of the region's weight that's in a cell, and so of the points that it should get.
 pub spec fn Region.share_of(self, cell: Cell) -> F64 {
   if not @rect.has(cell.column, cell.row) { return 0.0 }
-  F64(@map.levels[0].weight_at(cell.column, cell.row)) / F64(@total)
+  ratio(@map.levels[0].weight_at(cell.column, cell.row), @total)
 }
 
 // The density times the cell's area is the cell's share, to 14 digits.
@@ -315,12 +312,23 @@ pub spec fn Region.is_density_of(self, cell: Cell, density: F64) -> Bool {
   (density * area - @share_of(cell)).abs() <= @share_of(cell) * 1e-14
 }
 
+// The position is as far across its cell as the input is across its patch.
+internal spec fn Region.stretches(self, patch: Patch, input: Point, position: Point) -> Bool {
+  (width, height) = (@map.width(), @map.height())
+  patch.has(input)
+    and (axis.fraction_at(position.x, width) - patch.x.fraction_at(input.x)).abs()
+      <= F64(width) * 2e-15
+    and (axis.fraction_at(position.y, height) - patch.y.fraction_at(input.y)).abs()
+      <= F64(height) * 2e-15
+}
+
 // Where one point has got to when it reaches a level.
 spec fn Region.descent_to(self, level: Size, inputs: Patch, point: Point) -> Descent {
   require inputs.has(point), level < @map.levels.size
   decreases @map.levels.size - level
 
   claim @is_on_course(result, level) and identical(result.point, point)
+  claim identical(result.patch, @patch_at(inputs, level, result.block.column, result.block.row))
 
   if level == @map.levels.size - 1 { return Descent(inputs, point) }
   above = @descent_to(level + 1, inputs, point)
@@ -328,8 +336,10 @@ spec fn Region.descent_to(self, level: Size, inputs: Patch, point: Point) -> Des
 }
 
 // The inputs that lead to a block.
-spec fn Region.patch_at(self, inputs: Patch, level: Size, column: Int, row: Int) -> Patch {
+internal spec fn Region.patch_at(self, inputs: Patch, level: Size, column: Int, row: Int) -> Patch {
   decreases @map.levels.size - level
+
+  claim result.x.is_within(inputs.x) and result.y.is_within(inputs.y)
 
   if level >= @map.levels.size - 1 or not (0 <= column < max_side and 0 <= row < max_side) {
     return inputs

@@ -2,6 +2,8 @@
 //
 // Rescaling a coordinate at every level would round it each time. So a descent leaves the input as
 // it is, narrows the span around it, and rescales just once, from the span that it ends with.
+part lemmas/span
+
 import ./geometry { Point }
 import ./problem { Problem }
 import ./weights { Quad, Weight }
@@ -73,3 +75,22 @@ pub fn checked_input(input: Point) -> Point fails Problem {
   if not input.is_in_square() { fail :off_square(input) }
   Point { x: min(input.x, just_below_one), y: min(input.y, just_below_one) }
 }
+
+// The claims are written in terms of these definitions, which are never compiled.
+
+pub spec fn Span.length(self) -> F64 {
+  claim 0.0 <= result <= 1.0
+
+  @high - @low
+}
+
+pub spec fn Span.is_within(self, other: Span) -> Bool { other.low <= @low and @high <= other.high }
+
+pub spec fn Patch.area(self) -> F64 {
+  claim 0.0 <= result <= 1.0
+
+  @x.length() * @y.length()
+}
+
+// The fraction of a whole that a weight is.
+pub spec fn ratio(weight: Int, whole: Int) -> F64 { F64(weight) / F64(whole) }

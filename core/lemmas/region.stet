@@ -148,3 +148,64 @@ proof fn density_fits_share(weight: Weight, total: Weight, width: Side, height: 
   if weight == 0 { return }
   prove 1e-20 <= share <= 2.0
 }
+
+proof fn reaches_its_block(region: Region, inputs: Patch, point: Point, level: Size, block: Cell) {
+  require inputs.has(point), level < region.map.levels.size
+  require region.map.levels[level].has(block.column, block.row)
+  decreases region.map.levels.size - level
+  claim (region.descent_to(level, inputs, point).block == block)
+    == region.patch_at(inputs, level, block.column, block.row).has(point)
+
+  if level + 1 < region.map.levels.size {
+    reaches_its_block(region, inputs, point, level + 1, Cell {
+      column: block.column / 2,
+      row: block.row / 2,
+    })
+  }
+}
+
+internal proof fn lands_in_its_cell(region: Region, inputs: Patch, point: Point, cell: Cell) {
+  require inputs.has(point), region.map.weight(cell) is not none
+
+  spec sample = region.warp_from(inputs, point)
+  spec patch = region.patch_at(inputs, 0, cell.column, cell.row)
+  claim (sample.cell == cell) == patch.has(point)
+  claim if patch.has(point) { region.stretches(patch, point, sample.position) }
+
+  reaches_its_block(region, inputs, point, 0, cell)
+}
+
+proof fn block_gets_its_share(region: Region, inputs: Patch, level: Size, column: Int, row: Int) {
+  spec weight = weight_at(region.map, region.borders, level, column, row)
+
+  require level < region.map.levels.size, region.map.levels[level].has(column, row), weight > 0
+  decreases region.map.levels.size - level
+
+  spec area = region.patch_at(inputs, level, column, row).area()
+  spec steps = region.map.levels.size - 1 - level
+  claim (area - inputs.area() * ratio(weight, region.total)).abs() <= F64(steps + 1) * 1e-14
+
+  if steps == 0 {
+    prove weight == region.total
+    return
+  }
+
+  quad = region.quad(level, column / 2, row / 2)
+  above = region.patch_at(inputs, level + 1, column / 2, row / 2)
+  is_part_of_total(region, level + 1, column / 2, row / 2)
+  block_gets_its_share(region, inputs, level + 1, column / 2, row / 2)
+  corner_is_fair(above, quad, column % 2 == 1, row % 2 == 1)
+  shares_multiply(area, above.area(), inputs.area(), weight, quad.sum(), region.total, steps)
+}
+
+internal proof fn cell_gets_its_share(region: Region, inputs: Patch, cell: Cell) {
+  require region.share_of(cell) > 0.0
+
+  spec area = region.patch_at(inputs, 0, cell.column, cell.row).area()
+  claim (area - inputs.area() * region.share_of(cell)).abs() <= 4e-13
+  claim region.share_of(cell) <= 1.0 and region.map.weight(cell) is not none
+
+  only_inner_cells_count(region.map, region.borders, region.rect, cell.column, cell.row)
+  is_part_of_total(region, 0, cell.column, cell.row)
+  block_gets_its_share(region, inputs, 0, cell.column, cell.row)
+}
