@@ -2,12 +2,12 @@
 //
 // The inputs are divided into one upright strip for each layer, as wide as its share. A strip of
 // evenly spread points is evenly spread too, so each layer's points keep their spacing.
-part lemmas/blend
+part laws/blend, lemmas/blend
 
 import ./geometry { Cell, Point }
 import ./problem { Problem }
-import ./region { Region, is_within_tolerance }
-import ./span { Patch, Span, checked_input }
+import ./region { Region, cell_gets_its_share, is_within_tolerance, lands_in_its_cell }
+import ./span { Patch, Span, checked_input, is_fair, part_gets_its_share, ratio }
 import ./weights { Weight, checked_total }
 
 // Layers get points in proportion to their shares, however heavy their maps are.
@@ -21,6 +21,8 @@ pub type Blend {
 }
   claim @total_share > 0 and @total_share == @layers.sum(layer => layer.share)
   claim @strips.size == @layers.size and are_cut_for(@strips, @layers, 1.0)
+  claim are_in_order(@strips, 1.0)
+  claim every i, strip in @strips { is_fair(strip, @layers[i].share, @total_share, i + 2) }
 
 // Where a point landed. The layer is an index, and the cell is in that layer's map. The density is
 // that of all the layers together.
@@ -39,8 +41,13 @@ pub fn Blend.new(take layers: List<Layer>) -> Blend fails Problem {
     invariant strips.size == i and are_cut_for(strips, layers, rest.low)
     invariant later_shares == layers[i..].sum(later => later.share)
     invariant rest.high == 1.0 and (later_shares > 0 or rest.low == 1.0)
+    invariant are_in_order(strips, rest.low)
+    invariant every j, strip in strips { is_fair(strip, layers[j].share, total_share, j + 2) }
+    invariant later_shares <= total_share and is_fair(rest, later_shares, total_share, i + 1)
 
     later_shares -= layer.share
+    proof part_gets_its_share(rest, layer.share, later_shares, false, total_share, i + 1)
+    proof part_gets_its_share(rest, layer.share, later_shares, true, total_share, i + 1)
     cut = rest.cut((layer.share, later_shares))
     strips.push(rest.part(cut, is_second: false))
     rest = rest.part(cut, is_second: true)
@@ -123,7 +130,7 @@ spec fn Blend.mixture(self, count: Size, position: Point) -> F64 {
 
   if count == 0 { return 0.0 }
   layer = @layers[count - 1]
-  fraction = F64(layer.share) / F64(@total_share)
+  fraction = ratio(layer.share, @total_share)
   prove layer.share >= 0
   prove 0.0 <= fraction <= 1e19
   prove 0.0 <= fraction * density_of(layer, position) <= 2e39
@@ -161,4 +168,11 @@ spec fn are_cut_for(strips: [Span], layers: [Layer], end: F64) -> Bool {
         any strip in strips { strip.has(x) }
       }
     }
+}
+
+// No strip overlaps another, or goes past the end.
+spec fn are_in_order(strips: [Span], end: F64) -> Bool {
+  every i, strip in strips {
+    strip.high <= end and every j in 0..i { strips[j].high <= strip.low }
+  }
 }

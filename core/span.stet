@@ -94,3 +94,8 @@ pub spec fn Patch.area(self) -> F64 {
 
 // The fraction of a whole that a weight is.
 pub spec fn ratio(weight: Int, whole: Int) -> F64 { F64(weight) / F64(whole) }
+
+// The span is as long as a weight's fraction of the total, less the rounding of so many cuts.
+pub spec fn is_fair(span: Span, weight: Int, total: Int, cuts: Int) -> Bool {
+  weight == 0 or (span.length() - ratio(weight, total)).abs() <= F64(cuts) * 1e-14
+}

@@ -52,3 +52,35 @@ proof fn adds_nothing(sum: F64, mixed: F64, terms: F64, share: F64, total: F64, 
   prove terms * 1e-14 <= (terms + 1.0) * 1e-14
   prove sum / total * (terms * 1e-14) <= sum / total * ((terms + 1.0) * 1e-14)
 }
+
+proof fn errors_of_strip_and_cell(
+  area: F64,
+  width: F64,
+  height: F64,
+  of_layer: F64,
+  of_cell: F64,
+  layer: F64,
+) {
+  require 0.0 <= area <= 1.0, 0.0 <= width <= 1.0, 0.0 <= of_cell <= 1.0, 0.0 <= layer <= 3e14
+  require height == 1.0,
+    (area - width * height * of_cell).abs() <= 4e-13,
+    (width - of_layer).abs() <= (layer + 2.0) * 1e-14
+  claim (area - of_layer * of_cell).abs() <= 5e-13 + layer * 2e-14
+
+  prove -4.0 <= of_layer <= 5.0
+  prove (width * of_cell - of_layer * of_cell).abs() <= layer * 1.5e-14 + 5e-14
+}
+
+proof fn goes_by_its_strip(blend: Blend, layer: Size, input: Point) {
+  require layer < blend.layers.size, 0.0 <= input.x < 1.0, 0.0 <= input.y < 1.0
+
+  spec sample = blend.warp(input)
+  spec inputs = blend.inputs_of(layer)
+  claim (sample.layer == layer) == inputs.has(input)
+  claim if inputs.has(input) {
+    own = blend.layers[layer].region.warp_from(inputs, input)
+    identical(sample.position, own.position) and sample.cell == own.cell
+  }
+
+  prove identical(checked_input(input), input)
+}

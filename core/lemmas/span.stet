@@ -108,3 +108,27 @@ proof fn errors_carry_over(
   prove (middle * inner - whole * outer * inner).abs() <= steps * 1e-14 + 1.5e-15
   prove (whole * outer * inner - whole * both).abs() <= 1.5e-15
 }
+
+internal proof fn part_gets_its_share(
+  span: Span,
+  first: Weight,
+  second: Weight,
+  is_second: Bool,
+  total: Weight,
+  cuts: Size,
+) {
+  require first + second <= total <= Int.max_value(),
+    cuts <= 1 << 48,
+    is_fair(span, first + second, total, cuts)
+
+  spec part = span.part(span.cut((first, second)), is_second)
+  spec weight = if is_second { second } else { first }
+  claim is_fair(part, weight, total, cuts + 1)
+
+  if weight == 0 { return }
+  cut_is_fair(span, first, second, is_second)
+  ratios_multiply(weight, first + second, total)
+  prove 1.0 * ratio(first + second, total) == ratio(first + second, total)
+  prove 1.0 * ratio(weight, total) == ratio(weight, total)
+  shares_multiply(part.length(), span.length(), 1.0, weight, first + second, total, cuts)
+}
