@@ -10,7 +10,7 @@
 1. No point lands in a cell of zero weight.
 2. No point lands outside the rectangle that I asked for.
 3. After any edit, each subtotal is the exact sum of its cells, and an edit that's refused changes nothing.
-4. Mapping a point back gives me its input, within the tolerance.
+4. Mapping a point back gives me its input, within the tolerance. Warping what I get by mapping any position back takes me to the same place, in the same cell and layer.
 5. A region with no weight is refused, and a region with any weight at all is accepted.
 6. The density that I'm told is the density that the points really have, in a blend too.
 7. Evenly spread inputs stay evenly spread.
@@ -22,7 +22,7 @@
 - A coordinate of exactly 1 is accepted. As an input it stands for the float just below, and as a position it's in the last cell. Anything outside the unit square, or a NaN, is refused.
 - A position where no point can land has a density of 0, and can't be mapped back.
 - One bad input refuses a whole batch.
-- An input has 53 bits on each axis, so a cell with less than about 1e-16 of the weight may never get a point.
+- An input has 53 bits on each axis, so a cell with less than about 1e-16 of the weight may never get a point. It still reports its density, but if no input leads there, its positions can't be mapped back.
 - A blend needs one layer with a share. Shares alone decide how many points each layer gets, so to go by weight, pass each region's total as its share.
 - Each layer of a blend has its own rectangle, in its own map's cells. Points keep their spacing within a layer, but those of two layers may land close together.
 - A `Scale` rounds up, and leaves room for edits to make the total 2,000 times larger.

@@ -28,6 +28,12 @@ pub fn position_in(index: Int, fraction: F64, count: Side) -> F64 {
 
 // Returns how far across its cell a position is, from 0 to 1.
 pub fn fraction_at(position: F64, count: Side) -> F64 {
+  claim if 0.0 <= position <= 1.0 { 0.0 <= result <= 1.0 } by {
+    index = index_at(position, count)
+    prove F64(index) + 1.0 == F64(index + 1) and F64(index + 1) - F64(index) == 1.0
+    prove position * F64(count) - F64(index) <= F64(index + 1) - F64(index)
+  }
+
   position * F64(count) - F64(index_at(position, count))
 }
 

@@ -213,15 +213,14 @@ pub fn Region.unwarp(self, position: Point) -> Point fails Problem {
 
 // Undoes warp_from.
 internal fn Region.unwarp_to(self, inputs: Patch, position: Point) -> Point fails Problem {
-  claim succeeds == (@map.cell_at(position) returns target and @weight(target) > 0)
+  claim succeeds
+    == (@map.cell_at(position) returns target
+      and @weight(target) > 0
+      and not @patch_at(inputs, 0, target.column, target.row).is_empty())
+
   claim if succeeds {
-    identical(
-      result,
-      @rescaled_to(
-        @patch_at(inputs, 0, @map.cell_at(position).column, @map.cell_at(position).row),
-        position,
-      ),
-    )
+    target = @map.cell_at(position)
+    identical(result, @rescaled_to(@patch_at(inputs, 0, target.column, target.row), position))
   }
 
   cell = @map.cell_at(position)
@@ -235,14 +234,18 @@ internal fn Region.unwarp_to(self, inputs: Patch, position: Point) -> Point fail
     patch = patch.corner(@quad(level, column / 2, row / 2), column % 2 == 1, row % 2 == 1)
   }
 
+  // A cell can be so faint that no float leads to it. Any answer would warp to somewhere else.
+  if patch.is_empty() { fail :unreachable(cell) }
   @rescaled_to(patch, position)
 }
 
 // Rescales a position from its cell to the patch that leads there.
 fn Region.rescaled_to(self, patch: Patch, position: Point) -> Point {
+  proved require not patch.is_empty(), position.is_in_square()
+
   Point {
-    x: patch.x.at(axis.fraction_at(position.x, @map.width())),
-    y: patch.y.at(axis.fraction_at(position.y, @map.height())),
+    x: patch.x.member_at(axis.fraction_at(position.x, @map.width())),
+    y: patch.y.member_at(axis.fraction_at(position.y, @map.height())),
   }
 }
 

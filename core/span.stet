@@ -16,6 +16,8 @@ pub fn Span.full() -> Span { Span { low: 0.0, high: 1.0 } }
 
 pub fn Span.has(self, value: F64) -> Bool { @low <= value < @high }
 
+pub fn Span.is_empty(self) -> Bool { @low == @high }
+
 // Returns where the span divides in proportion to two weights. A zero weight gets exactly nothing,
 // which the formula alone wouldn't ensure.
 pub fn Span.cut(self, weights: (Weight, Weight)) -> F64 {
@@ -47,12 +49,26 @@ pub fn Span.fraction_at(self, value: F64) -> F64 {
 // Returns the value that's a fraction of the way across the span.
 pub fn Span.at(self, fraction: F64) -> F64 { (@low + (@high - @low) * fraction).clamp(@low, @high) }
 
+// Like at, but never returns high, which belongs to the next span and so leads to another cell.
+pub fn Span.member_at(self, fraction: F64) -> F64 {
+  proved require not @is_empty(), 0.0 <= fraction <= 1.0
+
+  claim @has(result) and (@low + (@high - @low) * fraction - result).abs() <= 1e-15
+
+  value = @at(fraction)
+  if value < @high { return value }
+  last = @high * just_below_one
+  if @has(last) { last } else { @low }
+}
+
 // A rectangle of inputs.
 pub data Patch { x: Span, y: Span }
 
 pub fn Patch.full() -> Patch { Patch { x: Span.full(), y: Span.full() } }
 
 pub fn Patch.has(self, point: Point) -> Bool { @x.has(point.x) and @y.has(point.y) }
+
+pub fn Patch.is_empty(self) -> Bool { @x.is_empty() or @y.is_empty() }
 
 // Returns the part of the patch that leads to one corner of a quad.
 pub fn Patch.corner(self, quad: Quad, is_right: Bool, is_lower: Bool) -> Patch {

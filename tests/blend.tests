@@ -110,3 +110,39 @@ test "shares and points that make no sense are refused" {
   expect blend.density(bad) fails :off_square(_)
   expect blend.unwarp(0, bad) fails :off_square(_)
 }
+
+test "a position that's mapped back comes back through its layer" (
+  sketch: Sketch,
+  masses: [Mass],
+  place: Input,
+) {
+  model = sketch.model()
+  map = model.build()
+  region = Region.whole(map) catch :weightless { return }
+  shares = [1] + masses.first_items(3).map(mass => mass.weight())
+  blend = Blend(shares.map(share => Layer { region, share }))
+  for layer, share in shares {
+    if share == 0 { continue }
+
+    for i in 0..model.weights.size {
+      position = model.position_in(i, place.point())
+      chance = F64(share) / F64(shares.sum()) * model.density(position) / F64(model.weights.size)
+      input = blend.unwarp(layer, position) catch :unreachable(_) {
+        expect chance < 1e-14
+        continue
+      }
+
+      again = blend.warp(input)
+      expect again.layer == layer and again.cell == map.cell_at(position)
+      expect gap(again.position, position) <= 2e-15 / chance
+    }
+  }
+}
+
+test "a position at the square's far edge doesn't come back through the next layer" {
+  map = DensityMap(1, 1, [1])
+  blend = Blend([1, 1].map(share => Layer { region: Region.whole(map), share }))
+  position = Point { x: 1.0, y: 0.5 }
+  again = blend.warp(blend.unwarp(0, position))
+  expect again.layer == 0 and gap(again.position, position) < 1e-14
+}

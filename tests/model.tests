@@ -45,6 +45,14 @@ pub fn Model.density(self, position: Point) -> F64 {
   F64(@weights[row * @width + column]) / F64(@weights.sum()) / cell_area
 }
 
+// Returns the position that's some way across the cell with this index.
+pub fn Model.position_in(self, index: Int, fractions: Point) -> Point {
+  Point {
+    x: (F64(index % @width) + fractions.x) / F64(@width),
+    y: (F64(index / @width) + fractions.y) / F64(@height),
+  }
+}
+
 // Returns the same map with no weight outside a rectangle.
 pub fn Model.masked(self, rect: Rect) -> Model {
   weights = List.filled_by(@weights.size, i => {

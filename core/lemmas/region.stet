@@ -102,7 +102,28 @@ proof fn axis_comes_back(span: Span, value: F64, index: Int, count: Side) {
   require span.has(value), 0 <= index < count
 
   spec position = axis.position_in(index, span.fraction_at(value), count)
-  claim (span.at(axis.fraction_at(position, count)) - value).abs() <= F64(count) * 6e-15
+  claim (span.member_at(axis.fraction_at(position, count)) - value).abs() <= F64(count) * 6e-15
+
+  (there, back) = (span.fraction_at(value), axis.fraction_at(position, count))
+  errors_of_a_round_trip(span.low, span.high, value, there, back, span.member_at(back), F64(count))
+}
+
+proof fn errors_of_a_round_trip(
+  low: F64,
+  high: F64,
+  value: F64,
+  there: F64,
+  back: F64,
+  found: F64,
+  count: F64,
+) {
+  require 0.0 <= low <= value <= high <= 1.0, 0.0 <= found <= 1.0, 1.0 <= count <= 5e9
+  require 0.0 <= there <= 1.0, 0.0 <= back <= 1.0, (back - there).abs() <= count * 2e-15
+  require (low + (high - low) * there - value).abs() <= 1e-15
+  require (low + (high - low) * back - found).abs() <= 1e-15
+  claim (found - value).abs() <= count * 6e-15
+
+  prove ((high - low) * back - (high - low) * there).abs() <= count * 3e-15
 }
 
 internal proof fn is_within_tolerance(region: Region, point: Point, input: Point) {
