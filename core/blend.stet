@@ -6,7 +6,10 @@ part laws/blend, lemmas/blend
 
 import ./geometry { Cell, Point }
 import ./problem { Problem }
-import ./region { Region, cell_gets_its_share, is_within_tolerance, lands_in_its_cell }
+import ./region {
+  Region, cell_gets_its_share, comes_back, has_most_of_its_share, is_within_tolerance,
+  lands_in_its_cell,
+}
 import ./span { Patch, Span, checked_input, is_fair, part_gets_its_share, ratio }
 import ./weights { Weight, checked_total }
 
@@ -135,6 +138,13 @@ spec fn Blend.mixture(self, count: Size, position: Point) -> F64 {
   prove 0.0 <= fraction <= 1e19
   prove 0.0 <= fraction * density_of(layer, position) <= 2e39
   @mixture(count - 1, position) + fraction * density_of(layer, position)
+}
+
+// The fraction of all the points that should land in one cell of one layer.
+spec fn Blend.share_of(self, layer: Size, cell: Cell) -> F64 {
+  require layer < @layers.size
+
+  ratio(@layers[layer].share, @total_share) * @layers[layer].region.share_of(cell)
 }
 
 // One of the first few layers sends points to the position.

@@ -305,6 +305,9 @@ pub spec fn Region.allows(self, position: Point, cell: Cell) -> Bool {
 
 // The fraction of the region's weight that's in a cell, and so of the points that it should get.
 pub spec fn Region.share_of(self, cell: Cell) -> F64 {
+  claim (result > 0.0)
+    == (@rect.has(cell.column, cell.row) and @map.levels[0].weight_at(cell.column, cell.row) > 0)
+
   if not @rect.has(cell.column, cell.row) { return 0.0 }
   ratio(@map.levels[0].weight_at(cell.column, cell.row), @total)
 }
@@ -323,6 +326,12 @@ internal spec fn Region.stretches(self, patch: Patch, input: Point, position: Po
       <= F64(width) * 2e-15
     and (axis.fraction_at(position.y, height) - patch.y.fraction_at(input.y)).abs()
       <= F64(height) * 2e-15
+}
+
+// The fewer inputs lead to a cell, the fewer places in it a point can land on.
+pub spec fn Region.is_same_place(self, a: Point, b: Point, share: F64) -> Bool {
+  (a.x - b.x).abs() <= 1e-14 + 1e-14 / (share * F64(@map.width()))
+    and (a.y - b.y).abs() <= 1e-14 + 1e-14 / (share * F64(@map.height()))
 }
 
 // Where one point has got to when it reaches a level.

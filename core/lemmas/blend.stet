@@ -84,3 +84,18 @@ proof fn goes_by_its_strip(blend: Blend, layer: Size, input: Point) {
 
   prove identical(checked_input(input), input)
 }
+
+proof fn is_a_share(blend: Blend, layer: Size, cell: Cell) {
+  require layer < blend.layers.size, blend.share_of(layer, cell) > 0.0
+
+  spec chosen = blend.layers[layer]
+  claim chosen.share > 0
+    and chosen.region.share_of(cell) > 0.0
+    and blend.share_of(layer, cell) <= 1.0
+
+  prove 0 <= chosen.share <= blend.total_share
+  prove 0.0 <= ratio(chosen.share, blend.total_share) <= 1.0
+  prove chosen.region.share_of(cell) >= 0.0
+  prove chosen.region.share_of(cell) > 0.0
+  cell_gets_its_share(chosen.region, Patch.full(), cell)
+}

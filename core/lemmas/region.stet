@@ -230,3 +230,86 @@ internal proof fn cell_gets_its_share(region: Region, inputs: Patch, cell: Cell)
   is_part_of_total(region, 0, cell.column, cell.row)
   block_gets_its_share(region, inputs, 0, cell.column, cell.row)
 }
+
+internal proof fn comes_back(region: Region, inputs: Patch, position: Point, share: F64) {
+  require position.is_in_square()
+
+  spec cell = region.map.cell_at(position)
+  spec patch = region.patch_at(inputs, 0, cell.column, cell.row)
+  claim if region.unwarp_to(inputs, position) returns input {
+    inputs.has(input) and region.warp_from(inputs, input).cell == cell
+  }
+
+  claim if region.share_of(cell) > 0.0 and 1e-12 <= share <= 1.0 and patch.area() >= 0.4 * share {
+    region.is_same_place(
+      region.warp_from(inputs, region.unwarp_to(inputs, position)).position,
+      position,
+      share,
+    )
+  }
+
+  only_inner_cells_count(region.map, region.borders, region.rect, cell.column, cell.row)
+  prove patch.area() <= patch.x.length() and patch.area() <= patch.y.length()
+  if patch.is_empty() {
+    prove patch.area() == 0.0
+    return
+  }
+
+  input = region.rescaled_to(patch, position)
+  lands_in_its_cell(region, inputs, input, cell)
+  if 1e-12 <= share <= 1.0 and patch.area() >= 0.4 * share {
+    position_comes_back(patch.x, position.x, region.map.width(), share)
+    position_comes_back(patch.y, position.y, region.map.height(), share)
+  }
+}
+
+proof fn position_comes_back(span: Span, position: F64, count: Side, share: F64) {
+  require 0.0 <= position <= 1.0,
+    1e-12 <= share <= 1.0,
+    span.length() >= 0.4 * share,
+    not span.is_empty()
+
+  spec index = axis.index_at(position, count)
+  spec there = axis.fraction_at(position, count)
+  spec value = span.member_at(there)
+  spec back = span.fraction_at(value)
+  spec again = axis.position_in(index, back, count)
+  claim (again - position).abs() <= 1e-14 + 1e-14 / (share * F64(count))
+
+  errors_of_fractions(span.low, span.high, value, there, back, share)
+  errors_of_positions(position, again, F64(index), F64(count), back, share)
+}
+
+proof fn errors_of_fractions(low: F64, high: F64, value: F64, there: F64, back: F64, share: F64) {
+  require 0.0 <= low <= value <= high <= 1.0, 1e-12 <= share <= 1.0, high - low >= 0.4 * share
+  require 0.0 <= there <= 1.0, 0.0 <= back <= 1.0
+  require (low + (high - low) * there - value).abs() <= 1e-15
+  require (low + (high - low) * back - value).abs() <= 1e-15
+  claim (back - there).abs() <= 8e-15 / share
+
+  prove ((back - there) * (high - low)).abs() <= 3e-15
+  prove (back - there).abs() * share <= 7.8e-15
+}
+
+proof fn errors_of_positions(
+  position: F64,
+  again: F64,
+  index: F64,
+  count: F64,
+  back: F64,
+  share: F64,
+) {
+  require 0.0 <= position <= 1.0, 0.0 <= again <= 1.0, 0.0 <= index <= count, 1.0 <= count <= 5e9
+  require 1e-12 <= share <= 1.0, 0.0 <= back <= 1.0
+  require (back - (position * count - index)).abs() <= 8e-15 / share
+  require (again * count - index - back).abs() <= count * 2e-15
+  claim (again - position).abs() <= 1e-14 + 1e-14 / (share * count)
+
+  prove ((again - position) * count).abs() <= count * 5e-15 + 9e-15 / share
+}
+
+internal proof fn has_most_of_its_share(area: F64, share: F64, layer: F64) {
+  require 0.0 <= area <= 1.0, 0.0 <= layer <= 3e14, (layer + 1.0) * 1e-12 <= share <= 1.0
+  require (area - share).abs() <= 5e-13 + layer * 2e-14
+  claim area >= 0.4 * share and share >= 1e-12
+}
