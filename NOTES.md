@@ -5,6 +5,8 @@
 - **What is a weight?** An exact sum rules out floats, so a weight is a whole number, and floats are converted on the way in.
 - **What is the tolerance?** The spec gives none. It's 1e-14 times the map's longer side, on each axis, since a position has fewer bits left for its place in a cell when there are more cells.
 - **How does a point of a blend map back?** Where maps overlap, a position has one input for each of them. So a point says which layer it came from, and mapping it back takes that layer too.
+- **Must a blend keep the points of different layers apart?** I assumed not. Each layer steers its own points, so where layers overlap, two of them can land on the very same spot. Keeping them apart would take one pyramid for the whole blend, built again after each edit.
+- **Does a square grid count as evenly spread?** Only while the warp stretches it less than about three times more one way than the other. A narrow bright band, or a layer with a small share, turns it into lines of close points. I assumed that callers who need the spacing pass a golden-ratio lattice.
 
 ## Rules that must always hold
 1. No point lands in a cell of zero weight.
@@ -24,5 +26,5 @@
 - One bad input refuses a whole batch.
 - An input has 53 bits on each axis, so a cell with less than about 1e-16 of the weight may never get a point. It still reports its density, but if no input leads there, its positions can't be mapped back.
 - A blend needs one layer with a share. Shares alone decide how many points each layer gets, so to go by weight, pass each region's total as its share.
-- Each layer of a blend has its own rectangle, in its own map's cells. Points keep their spacing within a layer, but those of two layers may land close together.
+- Each layer of a blend has its own rectangle, in its own map's cells.
 - A `Scale` rounds up, and leaves room for edits to make the total 2,000 times larger.

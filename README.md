@@ -30,6 +30,12 @@ fn main() {
 
 You supply the inputs, such as a lattice or a Sobol sequence. demo/main.stet makes a lattice in four lines, and draws dot maps with it: `stet build demo/main.stet -o tmp/demo && tmp/demo > tmp/dots.svg`.
 
+## How even the points stay
+The warp stretches its inputs, so it can only keep a spacing that survives stretching.
+- **Use a golden-ratio lattice, as the demo does, and not a square grid.** The lattice keeps its spacing in a smooth map, and in each layer of a blend, whatever its share. A square grid falls into lines of close points once it's stretched about four times more one way than the other, as it is by a narrow bright band, or in a layer with a quarter of the shares or less.
+- **A blend doesn't keep one layer's points away from another's.** Where layers overlap, each area still gets its right number of points, but they can be as close as random ones, or closer. Two equal layers of one map, given a 56 by 56 grid, put every point on top of another. For a dot map, add the weights into one map instead.
+- **There are seams between blocks,** where a few neighbors end up closer or further apart.
+
 ## The calls
 | Call | What it does |
 |-|-|
@@ -58,7 +64,7 @@ These hold for every map and input, with the floats' rounding counted.
 
 ## What's only tested
 - Densities have the right values, in a blend too, and points land as often as they say.
-- Evenly spread inputs stay evenly spread. The warp has seams between blocks, so a few neighbors do end up closer or further apart.
+- Evenly spread inputs stay evenly spread, in a region and within each layer of a blend, with the limits above.
 - `warp_all` gives the same samples as `warp`.
 - A `Scale` keeps its values' proportions, and turns only zero into zero.
 - Which `Problem` a refusal gives.

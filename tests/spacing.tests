@@ -1,0 +1,76 @@
+import pointwarp { Blend, DensityMap, Layer, Point, Rect, Region }
+import random
+import ./model { lattice }
+
+fn hill() -> DensityMap {
+  DensityMap(32, 32, List.filled_by(1024, i => 600 - (i % 32 - 16).pow(2) - (i / 32 - 16).pow(2)))
+}
+
+fn square_grid(side: Size) -> List<Point> {
+  List.filled_by(side * side, i => {
+    Point { x: (F64(i % side) + 0.5) / F64(side), y: (F64(i / side) + 0.5) / F64(side) }
+  })
+}
+
+// Returns the fraction of a region's points that have another within half of the local spacing.
+fn crowding(region: Region, positions: [Point]) -> F64 {
+  var crowded = 0
+  for a in positions {
+    spacing = 1.0 / (region.density(a) * F64(positions.size)).sqrt()
+    near = positions.count(b => (a.x - b.x).powi(2) + (a.y - b.y).powi(2) < (spacing / 2.0).powi(2))
+    if near > 1 { crowded += 1 }
+  }
+
+  F64(crowded) / F64(positions.size)
+}
+
+fn crowding_by_layer(blend: Blend, inputs: [Point]) -> List<F64> {
+  samples = inputs.map(input => blend.warp(input))
+  List.filled_by(blend.layers.size, layer => {
+    own = samples.filter(sample => sample.layer == layer).map(sample => sample.position)
+    crowding(blend.layers[layer].region, own)
+  })
+}
+
+test "a lattice keeps its spacing within each layer, whatever the shares" {
+  (smooth, flat) = (hill(), DensityMap(3, 5, List.filled(15, 1)))
+  corner = Region.within(smooth, Rect { left: 3, top: 0, right: 27, bottom: 19 })
+  regions = [Region.whole(smooth), Region.whole(flat), corner]
+  shares = each([1, 1, 1], [5, 2, 1], [1, 18, 1])
+  blend = Blend(List.filled_by(3, i => Layer { region: regions[i], share: shares[i] }))
+  expect crowding_by_layer(blend, lattice(2000)).all(crowded => crowded < 0.02)
+}
+
+test "a square grid keeps its spacing within each of two equal layers" {
+  map = hill()
+  blend = Blend([1, 1].map(share => Layer { region: Region.whole(map), share }))
+  expect crowding_by_layer(blend, square_grid(56)) == [0.0, 0.0]
+}
+
+// The rest show that the measure does see crowding, and are the limits that README.md gives.
+
+test "about half of random points are crowded" {
+  var rng = random.new(1)
+  map = hill()
+  blend = Blend([1, 1].map(share => Layer { region: Region.whole(map), share }))
+  inputs = List.filled_by(2000, _ => Point { x: rng.float(), y: rng.float() })
+  expect crowding_by_layer(blend, inputs).all(crowded => 0.45 < crowded < 0.65)
+}
+
+test "the points of two layers aren't kept apart" {
+  map = hill()
+  region = Region.whole(map)
+  blend = Blend([1, 1].map(share => Layer { region, share }))
+  expect crowding(region, square_grid(56).map(input => blend.warp(input).position)) == 1.0
+}
+
+test "a square grid that's stretched eight times falls into lines, and a lattice doesn't" {
+  (flat, band) = (DensityMap(1, 1, [1]), DensityMap(8, 1, [0, 0, 0, 1, 0, 0, 0, 0]))
+  blend = Blend([7, 1].map(share => Layer { region: Region.whole(flat), share }))
+  expect crowding_by_layer(blend, square_grid(32)) == [0.0, 1.0]
+  expect crowding_by_layer(blend, lattice(1024)) == [0.0, 0.0]
+
+  narrow = Region.whole(band)
+  expect crowding(narrow, narrow.warp_all(square_grid(32)).map(sample => sample.position)) == 1.0
+  expect crowding(narrow, narrow.warp_all(lattice(1024)).map(sample => sample.position)) == 0.0
+}
