@@ -60,7 +60,7 @@ These hold for every map and input, with the floats' rounding counted.
 - After any edit, each subtotal is the exact sum of its cells. An edit changes just its own cell, and one that's refused changes nothing.
 - A region is refused exactly when its cells have no weight, and its total is their exact sum.
 - A point from a region's or a blend's `warp` maps back to its input within its map's tolerance, and its density is what `density` gives for its position. A region's is more than zero.
-- No index or sum in the package goes out of range, with one exception that's checked at run time: that a subtotal fits in an Int. Weights whose total wouldn't fit are refused before that.
+- No call panics, so no index or sum goes out of range. Running out of memory isn't covered.
 
 ## What's only tested
 - Densities have the right values, in a blend too, and points land as often as they say.

@@ -32,8 +32,15 @@ pub fn Border.of_cells(cells: Grid, rect: Rect) -> Border {
 // Builds the border of the next level up. In this and the other methods, the grid is the level that
 // the border belongs to.
 pub fn Border.halved(self, grid: Grid) -> Border {
+  proved require @is_part_of(grid)
+  proved require every column: Int {
+    every row: Int { grid.sum_under(column, row) <= Int.max_value() }
+  }
+
   claim every above: Grid {
-    if above.is_above(grid) { result.is_above(above, self, grid) }
+    if above.is_above(grid) {
+      result.is_above(above, self, grid) and result.is_part_of(above)
+    }
   }
 
   blocks = Rect {
@@ -109,6 +116,15 @@ pub spec fn Border.shows(self, cells: Grid) -> Bool {
   every row in @blocks.top..@blocks.bottom {
     every column in @blocks.left..@blocks.right {
       @weight_at(cells, column, row) == cells.weight_at(column, row)
+    }
+  }
+}
+
+// No block has more weight inside the rectangle than it has in all.
+pub spec fn Border.is_part_of(self, grid: Grid) -> Bool {
+  every row in @blocks.top..@blocks.bottom {
+    every column in @blocks.left..@blocks.right {
+      @weight_at(grid, column, row) <= grid.weight_at(column, row)
     }
   }
 }

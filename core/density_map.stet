@@ -44,6 +44,7 @@ pub fn DensityMap.new(width: Int, height: Int, weights: [Int]) -> DensityMap fai
     decreases grid.width + grid.height
     invariant levels.size <= max_halvings
       and max(grid.width, grid.height) <= 1 << (max_halvings - levels.size)
+    invariant grid.total() <= Int.max_value()
     invariant every i in 1..levels.size { levels[i].is_above(levels[i - 1]) }
     invariant if levels.size > 0 { grid.is_above(levels[levels.size - 1]) }
     invariant identical(if levels.size > 0 { levels[0] } else { grid }, cells)
@@ -138,8 +139,13 @@ pub fn DensityMap.set(edit self, cell: Cell, weight: Int) fails Problem {
     invariant every i in level..@levels.size { identical(@levels[i], old @levels[i]) }
     invariant every i in 1..level { @levels[i].is_above(@levels[i - 1]) }
     invariant @levels[level - 1].differs_only_at(old @levels[level - 1], column, row)
+    invariant @levels[level - 1].weight_at(column, row)
+      == (old self).levels[level - 1].weight_at(column, row) - previous + weight
 
     (column, row) = (column / 2, row / 2)
+    proof fits_in_total(old self, level, column, row)
+    prove @levels[level - 1].sum_under(column, row)
+      == (old self).levels[level].weight_at(column, row) - previous + weight
     subtotal = @levels[level - 1].quad(column, row).total()
     @levels[level].set(column, row, subtotal)
   }

@@ -10,6 +10,8 @@ pub type Grid { pub readonly width: Side, pub readonly height: Side, weights: Li
 pub fn Grid.new(width: Side, height: Side, take weights: List<Weight>) -> Grid {
   require weights.size == width * height
 
+  claim result.total() == (old weights).sum() by { rows_add_up(result, height) }
+
   Grid { width, height, weights }
 }
 
@@ -44,7 +46,16 @@ pub fn Grid.quad(self, column: Int, row: Int) -> Quad {
 
 // Builds the next level up.
 pub fn Grid.halved(self) -> Grid {
+  proved require @total() <= Int.max_value()
+
   claim result.is_above(self)
+  claim result.total() == @total() by { halving_keeps_total(self, result) }
+
+  prove every row in 0..(@height + 1) / 2 {
+    every column in 0..(@width + 1) / 2 { @sum_under(column, row) <= @total() }
+  } by {
+    quad_is_part_of_total(self, column, row)
+  }
 
   width = (@width + 1) / 2
   height = (@height + 1) / 2
@@ -85,11 +96,17 @@ pub spec fn Grid.is_above(self, below: Grid) -> Bool {
   }
 }
 
+pub spec fn Grid.total(self) -> Int { @sum_in(0, 0, @width, @height) }
+
 // The sum of the weights in a rectangle, added up one by one.
 pub spec fn Grid.sum_in(self, left: Int, top: Int, right: Int, bottom: Int) -> Int {
+  claim result >= 0
+
   range_list(top, bottom).sum(row => @sum_along(row, left, right))
 }
 
 pub spec fn Grid.sum_along(self, row: Int, left: Int, right: Int) -> Int {
+  claim result >= 0
+
   range_list(left, right).sum(column => @weight_at(column, row))
 }

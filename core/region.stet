@@ -72,6 +72,14 @@ pub fn Region.within(map: DensityMap, rect: Rect) -> Region fails Problem {
   var borders: List<Border> = [Border.of_cells(map.levels[0], cells)]
   for level in 0..top {
     invariant borders.size == level + 1 and are_stacked(map, borders, cells)
+    invariant borders[level].is_part_of(map.levels[level])
+
+    prove map.levels[level + 1].is_above(map.levels[level])
+    prove every column: Int {
+      every row: Int {
+        map.levels[level].sum_under(column, row) == map.levels[level + 1].weight_at(column, row)
+      }
+    }
 
     borders.push(borders[level].halved(map.levels[level]))
   }
@@ -143,6 +151,9 @@ fn Region.warp_batch(self, points: [Point]) -> List<Sample> {
   var descents = points.map(point => Descent(Patch.full(), point))
   for level in reverse 0..@map.top_level() {
     invariant descents.size == points.size
+
+    // This keeps each block on the map, as quad requires.
+    invariant every descent in descents { @is_on_course(descent, level) }
     invariant every i, point in points {
       identical(descents[i], @descent_to(level, Patch.full(), point))
     }

@@ -24,8 +24,9 @@ pub data Quad { top_left: Weight, top_right: Weight, bottom_left: Weight, bottom
 pub spec fn Quad.sum(self) -> Int { @top_left + @top_right + @bottom_left + @bottom_right }
 
 pub fn Quad.total(self) -> Weight {
-  sum = i128(@top_left) + @top_right + @bottom_left + @bottom_right
-  Int.of(sum) else panic("a subtotal is never more than its map's total, which fits")
+  proved require @sum() <= Int.max_value()
+
+  @top_left + @top_right + @bottom_left + @bottom_right
 }
 
 // Returns the total of the left column and of the right one.

@@ -51,3 +51,58 @@ proof fn empty_sums_to_zero(grid: Grid, left: Int, top: Int, right: Int, bottom:
 
   prove every row in top..bottom { grid.sum_along(row, left, right) == 0 }
 }
+
+proof fn rows_add_up(grid: Grid, rows: Size) {
+  require rows <= grid.height
+  claim grid.sum_in(0, 0, grid.width, rows) == grid.weights[..rows * grid.width].sum()
+
+  if rows == 0 { return }
+  rows_add_up(grid, rows - 1)
+  row_adds_up(grid, rows - 1, grid.width)
+}
+
+proof fn row_adds_up(grid: Grid, row: Size, columns: Size) {
+  require row < grid.height, columns <= grid.width
+
+  spec start = row * grid.width
+  claim grid.weights[..start].sum() + grid.sum_along(row, 0, columns)
+    == grid.weights[..start + columns].sum()
+
+  if columns > 0 { row_adds_up(grid, row, columns - 1) }
+}
+
+proof fn halving_keeps_total(below: Grid, above: Grid) {
+  require above.is_above(below)
+  claim above.total() == below.total()
+
+  halving_keeps_rows(below, above, above.height)
+  clipping_loses_nothing(below, 0, 0, 2 * above.width, 2 * above.height)
+}
+
+proof fn halving_keeps_rows(below: Grid, above: Grid, rows: Size) {
+  require above.is_above(below), rows <= above.height
+  claim above.sum_in(0, 0, above.width, rows) == below.sum_in(0, 0, 2 * above.width, 2 * rows)
+
+  if rows == 0 { return }
+  halving_keeps_rows(below, above, rows - 1)
+  halving_keeps_row(below, above, rows - 1, above.width)
+}
+
+proof fn halving_keeps_row(below: Grid, above: Grid, row: Size, columns: Size) {
+  require above.is_above(below), row < above.height, columns <= above.width
+  claim above.sum_along(row, 0, columns)
+    == below.sum_along(2 * row, 0, 2 * columns) + below.sum_along(2 * row + 1, 0, 2 * columns)
+
+  if columns > 0 { halving_keeps_row(below, above, row, columns - 1) }
+}
+
+proof fn quad_is_part_of_total(grid: Grid, column: Size, row: Size) {
+  require 2 * column < grid.width, 2 * row < grid.height
+  claim grid.sum_under(column, row) <= grid.total()
+
+  (left, top, right, bottom) = (2 * column, 2 * row, grid.width + 1, grid.height + 1)
+  clipping_loses_nothing(grid, 0, 0, right, bottom)
+  quarters_add_up(grid, 0, 0, right, bottom, left, top)
+  quarters_add_up(grid, left, top, right, bottom, left + 2, top + 2)
+  prove grid.sum_in(left, top, left + 2, top + 2) == grid.sum_under(column, row)
+}
