@@ -11,6 +11,8 @@ const total_bits = 52
 
 // Returns a scale that suits a map of these values. If they're all zero, it suits a total near 1.
 pub fn Scale.fit(values: [F64]) -> Scale fails Problem {
+  claim succeeds == values.all(value => value.is_finite() and value >= 0.0)
+
   var largest = 0.0
   for value in values { largest = max(largest, checked_value(value)) }
 
@@ -25,12 +27,18 @@ pub fn Scale.fit(values: [F64]) -> Scale fails Problem {
 
 // Rounds up, so that points can still land on the faintest value that isn't zero.
 pub fn Scale.weight(self, value: F64) -> Weight fails Problem {
+  claim if succeeds { value >= 0.0 and (result == 0) == (value == 0.0) }
+
   if checked_value(value) == 0.0 { return 0 }
   rounded = value.ldexp(@exponent).ceil().to_int() else fail :too_heavy
   max(rounded, 1)
 }
 
 pub fn Scale.weights(self, values: [F64]) -> List<Int> fails Problem {
+  claim if succeeds {
+    result.size == values.size and every i, value in values { result[i] == @weight(value) }
+  }
+
   values.map(value => Int(@weight(value)))
 }
 

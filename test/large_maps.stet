@@ -18,6 +18,16 @@ fn check_map(width: Int, height: Int) {
   }
 
   check(map.total() == weights.sum(), "the map's total is exact")
+  for level in 0..=map.top_level() {
+    size = 1 << level
+    last = Cell { column: (width - 1) / size, row: (height - 1) / size }
+    var covered = 0
+    for row in last.row * size..height {
+      covered += weights[row * width..][last.column * size..width].sum()
+    }
+
+    check(map.subtotal(level, last) == covered, "each level's last subtotal is exact")
+  }
 
   rect = Rect { left: width / 7, top: height / 5, right: width - width / 9, bottom: height }
   region = Region.within(map, rect)
@@ -35,6 +45,16 @@ fn check_map(width: Int, height: Int) {
     back = region.unwarp(sample.position)
     gap = max((back.x - inputs[i].x).abs(), (back.y - inputs[i].y).abs())
     check(gap <= map.tolerance(), "a point maps back to its input")
+
+    density = F64(weights[row * width + column]) * F64(weights.size) / F64(sum)
+    check(sample.density.is_near(density, density * 1e-14), "a point has its cell's density")
+
+    again = region.warp(back)
+    moved = max(
+      (again.position.x - sample.position.x).abs(),
+      (again.position.y - sample.position.y).abs(),
+    )
+    check(again.cell == sample.cell and moved <= 1e-13, "a position comes back to where it was")
   }
 }
 

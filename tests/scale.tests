@@ -37,3 +37,9 @@ test "a value that's negative or isn't finite is refused" {
   expect Scale.fit([1.0, bad]) fails :bad_value(_)
   expect Scale.fit([1.0]).weights([1.0, bad]) fails :bad_value(_)
 }
+
+test "a value between two weights is rounded up" {
+  scale = Scale.fit([1.0])
+  step = 1.0 / F64(scale.weight(1.0))
+  expect scale.weights([2.0 * step, 2.25 * step, 2.75 * step]) == [2, 3, 3]
+}
