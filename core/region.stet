@@ -214,6 +214,9 @@ fn Region.landing(self, descent: Descent) -> Sample {
     y: axis.position_in(cell.row, patch.y.fraction_at(point.y), @map.height()),
   }
 
+  // The longer side's limit is the looser one, so it holds on both axes.
+  proof rounding_covers(@map.width(), max(@map.width(), @map.height()))
+  proof rounding_covers(@map.height(), max(@map.width(), @map.height()))
   Sample { position, cell, density: @density_in(cell) }
 }
 

@@ -126,6 +126,11 @@ proof fn errors_of_a_round_trip(
   prove ((high - low) * back - (high - low) * there).abs() <= count * 3e-15
 }
 
+proof fn rounding_covers(count: Side, longer: Side) {
+  require count <= longer
+  claim F64(count) * 6e-15 <= F64(longer) * 8e-15
+}
+
 internal proof fn is_within_tolerance(region: Region, point: Point, input: Point) {
   require input.is_in_square(), point.is_near(input, 2e-16)
 
