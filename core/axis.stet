@@ -31,7 +31,6 @@ pub fn fraction_at(position: F64, count: Side) -> F64 {
   claim if 0.0 <= position <= 1.0 { 0.0 <= result <= 1.0 } by {
     index = index_at(position, count)
     prove F64(index) + 1.0 == F64(index + 1) and F64(index + 1) - F64(index) == 1.0
-    prove position * F64(count) - F64(index) <= F64(index + 1) - F64(index)
   }
 
   position * F64(count) - F64(index_at(position, count))

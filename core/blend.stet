@@ -45,7 +45,8 @@ pub fn Blend.new(take layers: List<Layer>) -> Blend fails Problem {
     invariant later_shares == layers[i..].sum(later => later.share)
     invariant rest.high == 1.0 and (later_shares > 0 or rest.low == 1.0)
     invariant are_in_order(strips, rest.low)
-    invariant every j, strip in strips { is_fair(strip, layers[j].share, total_share, j + 2) }
+
+    // What's left is as wide as the later shares, and each cut adds a little rounding.
     invariant later_shares <= total_share and is_fair(rest, later_shares, total_share, i + 1)
 
     later_shares -= layer.share

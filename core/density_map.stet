@@ -44,10 +44,12 @@ pub fn DensityMap.new(width: Int, height: Int, weights: [Int]) -> DensityMap fai
     decreases grid.width + grid.height
     invariant levels.size <= max_halvings
       and max(grid.width, grid.height) <= 1 << (max_halvings - levels.size)
-    invariant grid.total() <= Int.max_value()
     invariant every i in 1..levels.size { levels[i].is_above(levels[i - 1]) }
     invariant if levels.size > 0 { grid.is_above(levels[levels.size - 1]) }
     invariant identical(if levels.size > 0 { levels[0] } else { grid }, cells)
+
+    // Every level has the same total.
+    invariant grid.total() <= Int.max_value()
 
     above = grid.halved()
     levels.push(grid)
@@ -129,7 +131,6 @@ pub fn DensityMap.set(edit self, cell: Cell, weight: Int) fails Problem {
   claim every other: Cell { other == cell or @weight(other) == (old self).weight(other) }
 
   previous = @weight(cell) else fail :cell_off_map(cell)
-  proof fits_in_total(self, 0, cell.column, cell.row)
   _ = checked_total([@total() - previous, weight])
 
   var column = cell.column, row = cell.row

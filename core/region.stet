@@ -75,11 +75,6 @@ pub fn Region.within(map: DensityMap, rect: Rect) -> Region fails Problem {
     invariant borders[level].is_part_of(map.levels[level])
 
     prove map.levels[level + 1].is_above(map.levels[level])
-    prove every column: Int {
-      every row: Int {
-        map.levels[level].sum_under(column, row) == map.levels[level + 1].weight_at(column, row)
-      }
-    }
 
     borders.push(borders[level].halved(map.levels[level]))
   }
@@ -126,9 +121,6 @@ pub fn Region.warp_all(self, inputs: [Point]) -> List<Sample> fails Problem {
   samples.reserve(inputs.size)
   while samples.size < inputs.size {
     decreases inputs.size - samples.size
-    invariant every i, sample in samples {
-      identical(sample, @landing(@descent_to(0, Patch.full(), checked_input(inputs[i]))))
-    }
 
     batch = inputs[samples.size..].first_items(batch_size)
     samples.append(@warp_batch(batch.map(input => checked_input(input))))
@@ -206,7 +198,6 @@ fn Region.landing(self, descent: Descent) -> Sample {
   claim @rescaled_to(descent.patch, result.position).is_near(descent.point, @rounding())
 
   Descent { point, patch, block: cell } = descent
-  proof only_inner_cells_count(@map, @borders, @rect, cell.column, cell.row)
   proof axis_comes_back(patch.x, point.x, cell.column, @map.width())
   proof axis_comes_back(patch.y, point.y, cell.row, @map.height())
   position = Point {

@@ -31,8 +31,6 @@ pub proof fn a_layer_gets_its_share_of_the_inputs(
     lands_in_its_cell(region, blend.inputs_of(layer), input, cell)
   }
 
-  prove blend.inputs_of(layer).y.length() == 1.0
-  prove identical(F64(layer + 2), F64(layer) + 2.0)
   errors_of_strip_and_cell(
     rectangle.area(),
     strip.length(),

@@ -1,5 +1,6 @@
 part of blend
 
+// One pass of Blend.density's loop keeps the sum close to the mixture.
 proof fn mixes_one_more(blend: Blend, position: Point, i: Size, sum: F64) {
   require i < blend.layers.size, i <= 1 << 48, sum == 0.0 or 1e-20 <= sum <= 1e56
   require is_close(sum / F64(blend.total_share), blend.mixture(i, position), F64(i))
@@ -66,11 +67,9 @@ proof fn errors_of_strip_and_cell(
     (area - width * height * of_cell).abs() <= 4e-13,
     (width - of_layer).abs() <= (layer + 2.0) * 1e-14
   claim (area - of_layer * of_cell).abs() <= 5e-13 + layer * 2e-14
-
-  prove -4.0 <= of_layer <= 5.0
-  prove (width * of_cell - of_layer * of_cell).abs() <= layer * 1.5e-14 + 5e-14
 }
 
+// An input goes through the one layer whose strip it's in.
 proof fn goes_by_its_strip(blend: Blend, layer: Size, input: Point) {
   require layer < blend.layers.size, 0.0 <= input.x < 1.0, 0.0 <= input.y < 1.0
 

@@ -122,8 +122,6 @@ proof fn errors_of_a_round_trip(
   require (low + (high - low) * there - value).abs() <= 1e-15
   require (low + (high - low) * back - found).abs() <= 1e-15
   claim (found - value).abs() <= count * 6e-15
-
-  prove ((high - low) * back - (high - low) * there).abs() <= count * 3e-15
 }
 
 proof fn rounding_covers(count: Side, longer: Side) {
@@ -171,10 +169,11 @@ proof fn density_fits_share(weight: Weight, total: Weight, width: Side, height: 
   spec area = 1.0 / (F64(width) * F64(height))
   claim (share * F64(width) * F64(height) * area - share).abs() <= share * 1e-14
 
+  // A bound that's relative needs the zero share as a case of its own.
   if weight == 0 { return }
-  prove 1e-20 <= share <= 2.0
 }
 
+// A point passes through a block exactly when it's in that block's patch.
 proof fn reaches_its_block(region: Region, inputs: Patch, point: Point, level: Size, block: Cell) {
   require inputs.has(point), level < region.map.levels.size
   require region.map.levels[level].has(block.column, block.row)
@@ -201,6 +200,7 @@ internal proof fn lands_in_its_cell(region: Region, inputs: Patch, point: Point,
   reaches_its_block(region, inputs, point, 0, cell)
 }
 
+// A block's patch has the block's share of the inputs' area, and each level adds a little rounding.
 proof fn block_gets_its_share(region: Region, inputs: Patch, level: Size, column: Int, row: Int) {
   spec weight = weight_at(region.map, region.borders, level, column, row)
 
@@ -236,6 +236,8 @@ internal proof fn cell_gets_its_share(region: Region, inputs: Patch, cell: Cell)
   block_gets_its_share(region, inputs, 0, cell.column, cell.row)
 }
 
+// What's mapped back is inside its cell's patch, so it's warped to the same cell. A patch with a
+// large area has long sides, and so has an input for nearly every place in the cell.
 internal proof fn comes_back(region: Region, inputs: Patch, position: Point, share: F64) {
   require position.is_in_square()
 
@@ -268,6 +270,7 @@ internal proof fn comes_back(region: Region, inputs: Patch, position: Point, sha
   }
 }
 
+// The same, along one axis.
 proof fn position_comes_back(span: Span, position: F64, count: Side, share: F64) {
   require 0.0 <= position <= 1.0,
     1e-12 <= share <= 1.0,
@@ -293,7 +296,6 @@ proof fn errors_of_fractions(low: F64, high: F64, value: F64, there: F64, back: 
   claim (back - there).abs() <= 8e-15 / share
 
   prove ((back - there) * (high - low)).abs() <= 3e-15
-  prove (back - there).abs() * share <= 7.8e-15
 }
 
 proof fn errors_of_positions(
@@ -309,8 +311,6 @@ proof fn errors_of_positions(
   require (back - (position * count - index)).abs() <= 8e-15 / share
   require (again * count - index - back).abs() <= count * 2e-15
   claim (again - position).abs() <= 1e-14 + 1e-14 / (share * count)
-
-  prove ((again - position) * count).abs() <= count * 5e-15 + 9e-15 / share
 }
 
 internal proof fn has_most_of_its_share(area: F64, share: F64, layer: F64) {

@@ -1,5 +1,6 @@
 part of span
 
+// Each part of a span is as long as its weight says.
 proof fn cut_is_fair(span: Span, first: Weight, second: Weight, is_second: Bool) {
   require 0 < first + second <= Int.max_value()
 
@@ -8,6 +9,7 @@ proof fn cut_is_fair(span: Span, first: Weight, second: Weight, is_second: Bool)
   claim (part.length() - span.length() * ratio(weight, first + second)).abs() <= 2e-15
 }
 
+// The column's share of the quad, times the corner's share of the column, is the corner's share.
 internal proof fn corner_is_fair(patch: Patch, quad: Quad, is_right: Bool, is_lower: Bool) {
   spec weight = if is_lower { quad.column(is_right).1 } else { quad.column(is_right).0 }
 
@@ -47,8 +49,6 @@ proof fn sides_multiply(
   require (new_x - x * ratio(column, sum)).abs() <= 2e-15,
     (new_y - y * ratio(weight, column)).abs() <= 2e-15
   claim (new_x * new_y - x * y * ratio(weight, sum)).abs() <= 6e-15
-
-  ratios_multiply(weight, column, sum)
 }
 
 proof fn ratios_multiply(weight: Int, middle: Int, whole: Int) {
@@ -75,8 +75,6 @@ internal proof fn shares_multiply(
   require (middle - whole * ratio(sum, total)).abs() <= F64(steps) * 1e-14
   claim (part - whole * ratio(weight, total)).abs() <= F64(steps + 1) * 1e-14
 
-  ratios_multiply(weight, sum, total)
-  prove identical(F64(steps + 1), F64(steps) + 1.0)
   errors_carry_over(
     part,
     middle,
@@ -106,7 +104,6 @@ proof fn errors_carry_over(
   claim (part - whole * both).abs() <= (steps + 1.0) * 1e-14
 
   prove (middle * inner - whole * outer * inner).abs() <= steps * 1e-14 + 1.5e-15
-  prove (whole * outer * inner - whole * both).abs() <= 1.5e-15
 }
 
 internal proof fn part_gets_its_share(
