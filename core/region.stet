@@ -194,7 +194,7 @@ fn Region.landing(self, descent: Descent) -> Sample {
 
   claim @allows(result.position, result.cell) and result.cell == descent.block
   claim identical(result.density, @density_in(result.cell))
-  claim @stretches(descent.patch, descent.point, result.position)
+  claim @stretches(descent.patch, descent.point, result.cell, result.position)
   claim @rescaled_to(descent.patch, result.position).is_near(descent.point, @rounding())
 
   Descent { point, patch, block: cell } = descent
@@ -324,13 +324,21 @@ pub spec fn Region.is_density_of(self, cell: Cell, density: F64) -> Bool {
 }
 
 // The position is as far across its cell as the input is across its patch.
-internal spec fn Region.stretches(self, patch: Patch, input: Point, position: Point) -> Bool {
-  (width, height) = (@map.width(), @map.height())
-  patch.has(input)
-    and (axis.fraction_at(position.x, width) - patch.x.fraction_at(input.x)).abs()
-      <= F64(width) * 2e-15
-    and (axis.fraction_at(position.y, height) - patch.y.fraction_at(input.y)).abs()
-      <= F64(height) * 2e-15
+internal spec fn Region.stretches(
+  self,
+  patch: Patch,
+  input: Point,
+  cell: Cell,
+  position: Point,
+) -> Bool {
+  is_as_far_across(patch.x, input.x, cell.column, position.x, @map.width())
+    and is_as_far_across(patch.y, input.y, cell.row, position.y, @map.height())
+}
+
+spec fn is_as_far_across(span: Span, value: F64, index: Int, position: F64, count: Side) -> Bool {
+  across_span = (value - span.low) / span.length()
+  across_cell = position * F64(count) - F64(index)
+  (across_cell - across_span).abs() <= F64(count) * 2e-15
 }
 
 // The fewer inputs lead to a cell, the fewer places in it a point can land on.

@@ -21,7 +21,7 @@ pub proof fn a_layer_gets_its_share_of_the_inputs(
     == rectangle.has(input)
   claim (rectangle.area() - blend.share_of(layer, cell)).abs() <= 5e-13 + F64(layer) * 2e-14
   claim if rectangle.has(input) {
-    region.stretches(rectangle, input, blend.warp(input).position)
+    region.stretches(rectangle, input, cell, blend.warp(input).position)
   }
 
   strip = blend.strips[layer]

@@ -10,7 +10,7 @@ pub proof fn a_cell_gets_its_share_of_the_inputs(region: Region, cell: Cell, inp
   claim (region.warp(input).cell == cell) == rectangle.has(input)
   claim (rectangle.area() - region.share_of(cell)).abs() <= 5e-13
   claim if rectangle.has(input) {
-    region.stretches(rectangle, input, region.warp(input).position)
+    region.stretches(rectangle, input, cell, region.warp(input).position)
   }
 
   cell_gets_its_share(region, Patch.full(), cell)

@@ -195,7 +195,7 @@ internal proof fn lands_in_its_cell(region: Region, inputs: Patch, point: Point,
   spec sample = region.warp_from(inputs, point)
   spec patch = region.patch_at(inputs, 0, cell.column, cell.row)
   claim (sample.cell == cell) == patch.has(point)
-  claim if patch.has(point) { region.stretches(patch, point, sample.position) }
+  claim if patch.has(point) { region.stretches(patch, point, cell, sample.position) }
 
   reaches_its_block(region, inputs, point, 0, cell)
 }
