@@ -46,7 +46,7 @@ The warp stretches its inputs, so it can only keep a spacing that survives stret
 | `Region.whole(map)`, `Region.within(map, rect)` | Choose the cells that points may land in. A rectangle leaves out its `right` and `bottom`. |
 | `region.warp(input)`, `region.warp_all(inputs)` | Return each point's position, cell and density. |
 | `region.density(position)` | Returns the density per unit of area, which is 1 all over a map of equal weights. |
-| `region.unwarp(position)` | Returns the input, to within `map.tolerance()`, which is 1e-14 times the map's longer side. |
+| `region.unwarp(position)` | Returns the input, to within `map.tolerance()`, which is 1e-14 times the map's longer side. It refuses a position in a cell that no input leads to. |
 | `Blend(layers)` | Mixes regions by their shares. Their maps may have different sizes. It has `warp`, `density` and `unwarp(layer, position)`. |
 | `Scale.fit(values)` | Chooses a scale for floats. It has `weights(values)`, and `weight(value)` for an edit. |
 
@@ -55,16 +55,35 @@ A call that's refused fails with a `Problem`. A region borrows its map, so the c
 On a map of 4096 by 2048, bench/main.stet measured about 0.2 µs for an edit, 0.9 µs for `warp`, 0.2 µs a point for `warp_all`, and 80 µs to make a large rectangle's region, which is worth keeping. A square map takes about 11 bytes a cell.
 
 ## What's proved
-These hold for every map and input, with the floats' rounding counted.
+These hold for every map and input, with the floats' rounding counted. A cell's *share* is its weight over its region's total. In a blend, that's multiplied by its layer's fraction of the shares.
+
+**Where points land**
 - No point lands in a cell of zero weight or outside its region's rectangle, and none comes from a layer with no share. Every input in the unit square is accepted.
-- After any edit, each subtotal is the exact sum of its cells. An edit changes just its own cell, and one that's refused changes nothing.
 - A region is refused exactly when its cells have no weight, and its total is their exact sum.
-- A point from a region's or a blend's `warp` maps back to its input within its map's tolerance, and its density is what `density` gives for its position. A region's is more than zero.
-- No call panics, so no index or sum goes out of range. Running out of memory isn't covered.
+- `warp_all` gives each input, in order, the very sample that `warp` does. So all that's said here of `warp` is true of it too.
+
+**Subtotals**
+- Every block on the map has a subtotal, at every level. After any edit, each is the exact sum of its cells.
+- An edit changes just its own cell, and one that's refused changes nothing.
+
+**Densities**
+- A region's density is the cell's share over the cell's area, with a relative error of at most 1e-14. A blend's is the sum of its layers' densities, each times its fraction of the shares, with a further 1e-14 for each layer.
+- A sample's density is what `density` gives for its position. It's finite and more than zero, in a blend too, so you can divide by it.
+- Points land as often as that says. The inputs that lead to a cell make one rectangle, which is stretched evenly over the cell, and whose area is the cell's share to within 5e-13. In a blend, add 2e-14 for each earlier layer. That error is absolute, so this says little about a cell whose share is near 1e-12 or less. It leaves out inputs with a coordinate of exactly 1.
+
+**Mapping back**
+- A point from a region's or a blend's `warp` maps back to its input, to within 1e-14 times its map's longer side.
+- A position that's mapped back and warped again is in the same cell, and in a blend comes through the same layer.
+- If its cell's share is at least 1e-12, any position can be mapped back, and on each axis it returns to within 1e-14 of the square plus 1e-14 / share of a cell. In a blend, the second layer's cells need 2e-12, the third's 3e-12, and so on.
+
+**The rest**
+- A `Scale` turns only zero into zero.
+- No call panics, so no index or sum goes out of range, and no rule is left to be checked at run time. Running out of memory isn't covered.
+
+The rules that take several calls to state are in core/laws/, and the others are at the top of their functions.
 
 ## What's only tested
-- Densities have the right values, in a blend too, and points land as often as they say.
-- Evenly spread inputs stay evenly spread, in a region and within each layer of a blend, with the limits above.
-- `warp_all` gives the same samples as `warp`.
-- A `Scale` keeps its values' proportions, and turns only zero into zero.
+- Evenly spread inputs stay evenly spread, in a region and within each layer of a blend, with the limits above. The proof only covers the even stretch inside one cell, and not the distance to the next cell's points.
+- A position can be mapped back, and returns close to where it was, for shares from 1e-12 down to 1e-14.
+- A `Scale` keeps its values' proportions, accepts the values that it was fitted to, and leaves room for edits.
 - Which `Problem` a refusal gives.
