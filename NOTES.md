@@ -3,6 +3,7 @@
 ## Open questions about the spec
 - **May a rectangle cut through a cell?** I assumed not. A rectangle is made of whole cells, which keeps its total exact.
 - **What is a weight?** An exact sum rules out floats, so a weight is a whole number, and floats are converted on the way in.
+- **May a float that's too faint for its scale be rounded up?** I assumed so, though all such values then weigh the same, and a rectangle that holds only those is filled evenly. Refusing them would refuse the tails of an ordinary bell curve, and wider weights would double a map's memory and only move the limit.
 - **What is the tolerance?** The spec gives none. It's 1e-14 times the map's longer side, on each axis, since a position has fewer bits left for its place in a cell when there are more cells.
 - **How does a point of a blend map back?** Where maps overlap, a position has one input for each of them. So a point says which layer it came from, and mapping it back takes that layer too.
 - **Must a blend keep the points of different layers apart?** I assumed not. Each layer steers its own points, so where layers overlap, two of them can land on the very same spot. Keeping them apart would take one pyramid for the whole blend, built again after each edit.

@@ -36,6 +36,11 @@ The warp stretches its inputs, so it can only keep a spacing that survives stret
 - **A blend doesn't keep one layer's points away from another's.** Where layers overlap, each area still gets its right number of points, but they can be as close as random ones, or closer. Two equal layers of one map, given a 56 by 56 grid, put every point on top of another. For a dot map, add the weights into one map instead.
 - **There are seams between blocks,** where a few neighbors end up closer or further apart.
 
+## How exact a Scale is
+A `Scale` rounds each value up to a whole number of steps, and a step is about 2e-16 to 4e-16 of the total that it was fitted to.
+- **Values below one step all get the same weight, with no warning.** That matters once they're all that's left, in a rectangle or after an edit. Beside 1e18, the values 1 and 9 get as many points as each other. The density that you're told is still the points' real one. To follow such values, give them a map and a scale of their own.
+- **If a map starts empty, fit its scale to the total that you expect,** as in `Scale.fit([1e6])`. One that's fitted to zeros assumes a total near 1, and refuses a value of 2,048.
+
 ## The calls
 | Call | What it does |
 |-|-|
@@ -85,5 +90,5 @@ The rules that take several calls to state are in core/laws/, and the others are
 ## What's only tested
 - Evenly spread inputs stay evenly spread, in a region and within each layer of a blend, with the limits above. The proof only covers the even stretch inside one cell, and not the distance to the next cell's points.
 - A position can be mapped back, and returns close to where it was, for shares from 1e-12 down to 1e-14.
-- A `Scale` keeps its values' proportions, accepts the values that it was fitted to, and leaves room for edits.
+- A `Scale` keeps its values' proportions to within a step, accepts the values that it was fitted to, and leaves room for edits.
 - Which `Problem` a refusal gives.

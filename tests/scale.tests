@@ -1,4 +1,4 @@
-import pointwarp { Cell, DensityMap, Scale }
+import pointwarp { Cell, DensityMap, Point, Rect, Region, Scale }
 
 test "a fitted scale keeps proportions, and only zero becomes zero" (floats: [F64]) {
   values = floats.filter(value => value.is_finite()).map(value => value.abs())
@@ -42,4 +42,34 @@ test "a value between two weights is rounded up" {
   scale = Scale.fit([1.0])
   step = 1.0 / F64(scale.weight(1.0))
   expect scale.weights([2.0 * step, 2.25 * step, 2.75 * step]) == [2, 3, 3]
+}
+
+// A faint value may be all that's in a rectangle, so its error is measured against its own size.
+test "two weights are in proportion, but for less than a step each" (mantissas: [u8], spread: u8) {
+  values = List.filled_by(mantissas.size, i => F64(mantissas[i]).ldexp(-(i * spread % 64)))
+  weights = Scale.fit(values).weights(values)
+  largest = values.max() else return
+  if largest == 0.0 { return }
+
+  heaviest = F64(weights.max() else panic("there's a weight for each value"))
+  for i, value in values {
+    proportion = value / largest
+    expect proportion * (heaviest - 1.0) * (1.0 - 1e-15) <= F64(weights[i])
+    expect F64(weights[i]) <= proportion * heaviest * (1.0 + 1e-15) + 1.0
+  }
+}
+
+// The rest are the limits that README.md gives.
+
+test "values that are below one step all get the same weight, even alone in a rectangle" {
+  values = [1e18, 1.0, 9.0]
+  map = DensityMap(3, 1, Scale.fit(values).weights(values))
+  faint = Region.within(map, Rect { left: 1, top: 0, right: 3, bottom: 1 })
+  expect [0.5, 0.9].map(x => faint.density(Point { x, y: 0.5 })) == [1.5, 1.5]
+}
+
+test "a scale that's fitted to zeros only suits a total near 1" {
+  scale = Scale.fit([0.0, 0.0])
+  expect scale.weights([1e-20, 9e-20, 1.0]) == [1, 1, 1 << 52]
+  expect scale.weight(2048.0) fails :too_heavy
 }
