@@ -26,6 +26,6 @@
 - A position where no point can land has a density of 0, and can't be mapped back.
 - One bad input refuses a whole batch.
 - An input has 53 bits on each axis, so a cell with less than about 1e-16 of the weight may never get a point. It still reports its density, but if no input leads there, its positions can't be mapped back.
-- A blend needs one layer with a share. Shares alone decide how many points each layer gets, so to go by weight, pass each region's total as its share.
+- A blend needs one layer with a share. Shares alone decide how many points each layer gets, however heavy its map is.
 - Each layer of a blend has its own rectangle, in its own map's cells.
 - A `Scale` rounds up, and leaves room for edits to make the total 2,000 times larger.

@@ -39,6 +39,7 @@ The warp stretches its inputs, so it can only keep a spacing that survives stret
 ## How exact a Scale is
 A `Scale` rounds each value up to a whole number of steps, and a step is about 2e-16 to 4e-16 of the total that it was fitted to.
 - **Values below one step all get the same weight, with no warning.** That matters once they're all that's left, in a rectangle or after an edit. Beside 1e18, the values 1 and 9 get as many points as each other. The density that you're told is still the points' real one. To follow such values, give them a map and a scale of their own.
+- **To blend maps by their weight, fit one scale to all of their values,** and pass each region's total as its share. If each map has its own scale, their totals are within a factor of two, however bright they are.
 - **If a map starts empty, fit its scale to the total that you expect,** as in `Scale.fit([1e6])`. One that's fitted to zeros assumes a total near 1, and refuses a value of 2,048.
 
 ## The calls

@@ -1,4 +1,4 @@
-import pointwarp { Blend, DensityMap, Layer, Point, Rect, Region }
+import pointwarp { Blend, DensityMap, Layer, Point, Rect, Region, Scale }
 import ./model { Input, Insets, Mass, Sketch, gap, lattice }
 
 data LayerSketch { sketch: Sketch, insets: Insets?, share: Mass }
@@ -88,6 +88,20 @@ test "the density is zero just where no layer with a share reaches" {
   // The middle cell is the faintest part of the faintest layer that there can be.
   expect [0.1, 0.5, 0.9].map(x => blend.density(Point { x, y: 0.5 }))
     == [3.0, F64(3).ldexp(-126), 0.0]
+}
+
+// Returns how many of 1,001 points go to the first map, if each map's total is its share.
+fn points_for_first(first: [Int], second: [Int]) -> Int {
+  maps = [DensityMap(2, 1, first), DensityMap(2, 1, second)]
+  blend = Blend(maps.map(map => Layer { region: Region.whole(map), share: map.total() }))
+  lattice(1001).count(input => blend.warp(input).layer == 0)
+}
+
+test "totals only serve as shares if the maps have the same scale" {
+  (dim, bright) = ([1.0, 1.0], [1000.0, 1000.0])
+  scale = Scale.fit(dim[..] + bright)
+  expect points_for_first(scale.weights(dim), scale.weights(bright)) == 1
+  expect points_for_first(Scale.fit(dim).weights(dim), Scale.fit(bright).weights(bright)) == 339
 }
 
 test "a layer with no share gets no points, even at the edge of its strip" {
