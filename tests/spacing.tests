@@ -1,9 +1,19 @@
-import pointwarp { Blend, DensityMap, Layer, Point, Rect, Region }
+import pointwarp { Blend, DensityMap, Layer, Point, Rect, Region, Scale }
 import random
 import ./model { lattice }
 
 fn hill() -> DensityMap {
   DensityMap(32, 32, List.filled_by(1024, i => 600 - (i % 32 - 16).pow(2) - (i / 32 - 16).pow(2)))
+}
+
+// Returns a map of a bright line, given how far a position is from that line.
+fn glow(width: F64, distance: fn(F64, F64) -> F64) -> DensityMap {
+  values = List.filled_by(200 * 200, i => {
+    (x, y) = ((F64(i % 200) + 0.5) / 200.0, (F64(i / 200) + 0.5) / 200.0)
+    (-(distance(x, y) / width).powi(2)).exp()
+  })
+
+  DensityMap(200, 200, Scale.fit(values).weights(values))
 }
 
 fn square_grid(side: Size) -> List<Point> {
@@ -22,6 +32,10 @@ fn crowding(region: Region, positions: [Point]) -> F64 {
   }
 
   F64(crowded) / F64(positions.size)
+}
+
+fn crowding_of_lattice(region: Region, count: Size) -> F64 {
+  crowding(region, region.warp_all(lattice(count)).map(sample => sample.position))
 }
 
 fn crowding_by_layer(blend: Blend, inputs: [Point]) -> List<F64> {
@@ -45,6 +59,19 @@ test "a square grid keeps its spacing within each of two equal layers" {
   map = hill()
   blend = Blend([1, 1].map(share => Layer { region: Region.whole(map), share }))
   expect crowding_by_layer(blend, square_grid(56)) == [0.0, 0.0]
+}
+
+// On the hill, neighboring columns are cut at nearly the same height, so it has hardly any seams.
+test "a lattice keeps most of its spacing across the seams of a ring or a noisy map" {
+  var rng = random.new(1)
+  ring = glow(0.05, (x, y) => (x - 0.5).hypot(y - 0.5) - 0.3)
+  noise = DensityMap(200, 200, List.filled_by(200 * 200, _ => rng.below(1000)))
+  part = Rect { left: 13, top: 41, right: 170, bottom: 200 }
+  for map in [ring, noise] {
+    for region in [Region.whole(map), Region.within(map, part)] {
+      expect crowding_of_lattice(region, 2000) < 0.05
+    }
+  }
 }
 
 // The rest show that the measure does see crowding, and are the limits that README.md gives.
@@ -73,4 +100,9 @@ test "a square grid that's stretched eight times falls into lines, and a lattice
   narrow = Region.whole(band)
   expect crowding(narrow, narrow.warp_all(square_grid(32)).map(sample => sample.position)) == 1.0
   expect crowding(narrow, narrow.warp_all(lattice(1024)).map(sample => sample.position)) == 0.0
+}
+
+test "a thin slanting line has more seams" {
+  line = glow(0.01, (x, y) => x - 0.7 * y - 0.1)
+  expect 0.1 < crowding_of_lattice(Region.whole(line), each(500, 2000)) < 0.15
 }
