@@ -6,8 +6,8 @@
 - **May a float that's too faint for its scale be rounded up?** I assumed so, though all such values then weigh the same, and a rectangle that holds only those is filled evenly. Refusing them would refuse the tails of an ordinary bell curve, and wider weights would double a map's memory and only move the limit.
 - **What is the tolerance?** The spec gives none. It's 1e-14 times the map's longer side, on each axis, since a position has fewer bits left for its place in a cell when there are more cells.
 - **How does a point of a blend map back?** Where maps overlap, a position has one input for each of them. So a point says which layer it came from, and mapping it back takes that layer too.
-- **Must a blend keep the points of different layers apart?** I assumed not. Each layer steers its own points, so where layers overlap, two of them can land on the very same spot. Keeping them apart would take one pyramid for the whole blend, built again after each edit.
-- **Does a square grid count as evenly spread?** Only while the warp stretches it less than about three times more one way than the other. A narrow bright band, or a layer with a small share, turns it into lines of close points. I assumed that callers who need the spacing pass a golden-ratio lattice.
+- **Must a blend keep the points of different layers apart?** I assumed not. Each layer steers its own points, so where layers overlap, their points can be more crowded than random ones, even from a golden-ratio lattice. Keeping them apart would take one pyramid for the whole blend, built again after each edit, and a point would no longer come from one layer.
+- **Does a square grid count as evenly spread?** Only while the warp stretches it less than about four times more one way than the other. A narrow bright band, or a layer with a small share, turns it into lines of close points. I assumed that callers who need the spacing pass a golden-ratio lattice.
 
 ## Rules that must always hold
 1. No point lands in a cell of zero weight.
@@ -16,7 +16,7 @@
 4. Mapping a point back gives me its input, within the tolerance. Warping what I get by mapping any position back takes me to the same place, in the same cell and layer.
 5. A region with no weight is refused, and a region with any weight at all is accepted.
 6. The density that I'm told is the density that the points really have, in a blend too.
-7. Evenly spread inputs stay evenly spread.
+7. Evenly spread inputs stay evenly spread, in a region and within each layer of a blend.
 
 ## Other rules that a user would notice
 - A side has from 1 to 2^32 cells, and needn't be a power of two. A map's weights, or a blend's shares, may add up to the largest Int and no more.

@@ -32,8 +32,8 @@ You supply the inputs, such as a lattice or a Sobol sequence. demo/main.stet mak
 
 ## How even the points stay
 The warp stretches its inputs, so it can only keep a spacing that survives stretching. Here a point is *crowded* if another is within half of the local spacing, as about half of all random points are.
-- **Use a golden-ratio lattice, as the demo does, and not a square grid.** The lattice keeps its spacing between the seams, and in each layer of a blend, whatever its share. A square grid falls into lines of close points once it's stretched about four times more one way than the other, as it is by a narrow bright band, or in a layer with a quarter of the shares or less.
-- **A blend doesn't keep one layer's points away from another's.** Where layers overlap, each area still gets its right number of points, but they can be as close as random ones, or closer. Two equal layers of one map, given a 56 by 56 grid, put every point on top of another. For a dot map, add the weights into one map instead.
+- **Use a golden-ratio lattice, as the demo does, and not a square grid.** The lattice keeps its spacing between the seams, and in each layer of a blend, whatever its share. A square grid falls into lines of close points once it's stretched about four times more one way than the other, as it is by a narrow bright band, or in a layer with a quarter of the shares or less. A layer that's narrower than one of the grid's columns may get no points at all.
+- **A blend doesn't keep one layer's points away from another's.** Where layers overlap, their points can be as close as random ones, or closer, and a lattice doesn't help. Two equal layers of one map crowd 12% of a lattice of 2,000 points, and 98% of one of 3,000. Given a 56 by 56 grid, they put every point on top of another. For a dot map, add the weights into one map instead.
 - **There are seams between blocks,** where neighbors end up closer or further apart. Of 2,000 lattice points, they crowd under 2% on a smooth hill, under 5% on a ring or a noisy map, and 11% on a thin slanting line.
 
 ## How exact a Scale is

@@ -89,6 +89,18 @@ test "the points of two layers aren't kept apart" {
   region = Region.whole(map)
   blend = Blend([1, 1].map(share => Layer { region, share }))
   expect crowding(region, square_grid(56).map(input => blend.warp(input).position)) == 1.0
+
+  // A lattice doesn't help. How crowded it gets depends on its count.
+  (count, crowded) = each((2000, 0.12), (3000, 0.98))
+  positions = lattice(count).map(input => blend.warp(input).position)
+  expect crowding(region, positions).is_near(crowded, 0.01)
+}
+
+test "a square grid can miss a small layer altogether, and a lattice doesn't" {
+  map = hill()
+  blend = Blend([99, 1].map(share => Layer { region: Region.whole(map), share }))
+  expect square_grid(32).count(input => blend.warp(input).layer == 1) == 0
+  expect lattice(1024).count(input => blend.warp(input).layer == 1) == 10
 }
 
 test "a square grid that's stretched eight times falls into lines, and a lattice doesn't" {
