@@ -23,9 +23,9 @@
 - A map may have no weight at all, so that edits can fill it. It's the region that's refused.
 - A rectangle may overhang the map. One that's empty, inside out or wholly off the map is refused as weightless.
 - A coordinate of exactly 1 is accepted. As an input it stands for the float just below, and as a position it's in the last cell. Anything outside the unit square, or a NaN, is refused.
-- A position where no point can land has a density of 0, and can't be mapped back.
+- A position in a cell of zero weight, or outside the rectangle, has a density of 0, and can't be mapped back.
 - One bad input refuses a whole batch.
-- An input has 53 bits on each axis, so a cell with less than about 1e-16 of the weight may never get a point. It still reports its density, but if no input leads there, its positions can't be mapped back.
+- An input has 53 bits on each axis, so a cell with less than about 2e-16 of the weight may never get a point. It still reports its density, but if no input leads there, its positions can't be mapped back.
 - A blend needs one layer with a share. Shares alone decide how many points each layer gets, however heavy its map is.
 - Each layer of a blend has its own rectangle, in its own map's cells.
 - A `Scale` rounds up, and leaves room for edits to make the total 2,000 times larger.

@@ -254,7 +254,7 @@ fn Region.rescaled_to(self, patch: Patch, position: Point) -> Point {
   }
 }
 
-// Returns the density of warped points at a position, which is 0 where none can land.
+// Returns the density of warped points at a position, which is 0 where the region has no weight.
 pub fn Region.density(self, position: Point) -> F64 fails Problem {
   claim succeeds == position.is_in_square()
   claim if succeeds { @is_density_of(@map.cell_at(position), result) }

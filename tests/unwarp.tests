@@ -86,4 +86,7 @@ test "a cell that's too faint for any input can't be mapped back" {
   expect [F64(0.5).nextafter(0.0), 0.5].map(x => region.warp(Point { x, y: 0.5 }).cell.column)
     == [0, 3]
   expect region.unwarp(Point { x: 0.3, y: 0.5 }) fails :unreachable(Cell { column: 1, row: 0 })
+
+  // It still has its density.
+  expect region.density(Point { x: 0.3, y: 0.5 }) == F64(4).ldexp(-61)
 }
