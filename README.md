@@ -84,7 +84,7 @@ These hold for every map and input, with the floats' rounding counted. A cell's 
 
 **The rest**
 - A `Scale` turns only zero into zero.
-- No call panics, so no index or sum goes out of range, and no rule is left to be checked at run time. Running out of memory isn't covered.
+- No call panics, so no index or sum goes out of range, and no rule is left to be checked at run time. Running out of memory isn't covered. To prove this in your own program, put `claim never panics` on the function that calls the package. Stet can't yet release a caller that says `must not panic`, though `must only panic explicitly` works.
 
 The rules that take several calls to state are in core/laws/, and the others are at the top of their functions.
 
