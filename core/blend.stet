@@ -2,14 +2,16 @@
 //
 // The inputs are divided into one upright strip for each layer, as wide as its share. A strip of
 // evenly spread points is evenly spread too, so each layer's points keep their spacing.
-part laws/blend, lemmas/blend
+part merge, laws/blend, lemmas/blend
 
-import ./geometry { Cell, Point }
+import ./density_map { DensityMap }
+import ./geometry { Cell, Point, Side }
 import ./problem { Problem }
 import ./region {
   Region, cell_gets_its_share, comes_back, has_most_of_its_share, is_within_tolerance,
   lands_in_its_cell,
 }
+import ./scale { total_bits }
 import ./span { Patch, Span, checked_input, is_fair, part_gets_its_share, ratio }
 import ./weights { Weight, checked_total }
 

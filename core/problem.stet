@@ -12,6 +12,7 @@ pub type Problem =
   | off_square(Point)
   | unreachable(Cell)
   | unused_layer(Int)
+  | too_large(Int)  // the most cells that the merged map may have
 
 Problem is Shown {
   fn text(self) -> Text {
@@ -27,6 +28,7 @@ Problem is Shown {
       :off_square(point) => "({point.x}, {point.y}) isn't in the unit square"
       :unreachable(cell) => "no point lands in column {cell.column}, row {cell.row}"
       :unused_layer(layer) => "the blend sends no points through layer {layer}"
+      :too_large(limit) => "the merged map would have more than {limit} cells"
     }
   }
 }

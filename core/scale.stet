@@ -7,7 +7,7 @@ pub type Scale { exponent: Int }
 
 // A fitted total is from 2^51 to 2^52. That's as fine as an input can tell apart, and leaves room
 // for edits to make the total 2,000 times larger.
-const total_bits = 52
+pub const total_bits = 52
 
 // Returns a scale that suits a map of these values. If they're all zero, it suits a total near 1.
 pub fn Scale.fit(values: [F64]) -> Scale fails Problem {

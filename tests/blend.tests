@@ -1,11 +1,5 @@
 import pointwarp { Blend, DensityMap, Layer, Point, Rect, Region, Scale }
-import ./model { Input, Insets, Mass, Sketch, gap, lattice }
-
-data LayerSketch { sketch: Sketch, insets: Insets?, share: Mass }
-
-fn LayerSketch.rect(self) -> Rect {
-  (@insets else Insets { left: 0, top: 0, right: 0, bottom: 0 }).rect(@sketch.model())
-}
+import ./model { Input, LayerSketch, Mass, Sketch, gap, lattice }
 
 test "a blend agrees with its layers" (sketches: [LayerSketch], inputs: [Input]) {
   usable = sketches.filter(layer => layer.sketch.model().masked(layer.rect()).weights.sum() > 0)

@@ -1,5 +1,5 @@
 // A plain version of a map, written from the spec, for the other tests to compare with.
-import pointwarp { DensityMap, Point, Rect }
+import pointwarp { Cell, DensityMap, Point, Rect }
 
 // Half of the generated cells are empty, and the rest differ by up to 17 orders of magnitude.
 pub type Mass = empty | also_empty | light(u8) | heavy(u8, Shift)
@@ -37,6 +37,24 @@ pub fn Model.sum_where(self, matches: fn(Int, Int) -> Bool) -> Int {
   sum
 }
 
+pub fn expect_exact_subtotals(map: DensityMap, model: Model) {
+  expect map.width() == model.width and map.height() == model.height
+  expect map.total() == model.weights.sum()
+
+  for level in 0..=map.top_level() {
+    size = 1 << level
+    for row in 0..model.height.ceil_div(size) {
+      for column in 0..model.width.ceil_div(size) {
+        sum = model.sum_where((x, y) => x / size == column and y / size == row)
+        expect map.subtotal(level, Cell { column, row }) == sum
+      }
+    }
+
+    expect map.subtotal(level, Cell { column: model.width.ceil_div(size), row: 0 }) is none
+    expect map.subtotal(level, Cell { column: 0, row: model.height.ceil_div(size) }) is none
+  }
+}
+
 // Returns the density that points should have at a position, in a map that has some weight.
 pub fn Model.density(self, position: Point) -> F64 {
   column = (position.x * F64(@width)).to_int_clamped(0, @width - 1)
@@ -69,6 +87,12 @@ pub data Insets { left: Inset, top: Inset, right: Inset, bottom: Inset }
 
 pub fn Insets.rect(self, model: Model) -> Rect {
   Rect { left: @left, top: @top, right: model.width - @right, bottom: model.height - @bottom }
+}
+
+pub data LayerSketch { sketch: Sketch, insets: Insets?, share: Mass }
+
+pub fn LayerSketch.rect(self) -> Rect {
+  (@insets else Insets { left: 0, top: 0, right: 0, bottom: 0 }).rect(@sketch.model())
 }
 
 // Generated inputs favor the ends of the range and simple fractions, which fall right on a cut.

@@ -1,23 +1,5 @@
 import pointwarp { Cell, DensityMap, Problem }
-import ./model { Mass, Model, Sketch }
-
-fn expect_exact_subtotals(map: DensityMap, model: Model) {
-  expect map.width() == model.width and map.height() == model.height
-  expect map.total() == model.weights.sum()
-
-  for level in 0..=map.top_level() {
-    size = 1 << level
-    for row in 0..model.height.ceil_div(size) {
-      for column in 0..model.width.ceil_div(size) {
-        sum = model.sum_where((x, y) => x / size == column and y / size == row)
-        expect map.subtotal(level, Cell { column, row }) == sum
-      }
-    }
-
-    expect map.subtotal(level, Cell { column: model.width.ceil_div(size), row: 0 }) is none
-    expect map.subtotal(level, Cell { column: 0, row: model.height.ceil_div(size) }) is none
-  }
-}
+import ./model { Mass, Model, Sketch, expect_exact_subtotals }
 
 test "each subtotal of a new map is the sum of its cells" (sketch: Sketch) {
   model = sketch.model()

@@ -1,0 +1,117 @@
+import pointwarp { Blend, Cell, DensityMap, Layer, Point, Problem, Rect, Region }
+import ./model { Model, expect_exact_subtotals, gap }
+
+fn ones(width: Int, height: Int) -> DensityMap {
+  DensityMap(width, height, List.filled(width * height, 1))
+}
+
+fn in_equal_shares(maps: [DensityMap]) -> Blend {
+  Blend(maps.map(map => Layer { region: Region.whole(map), share: 1 }))
+}
+
+fn model_of(map: DensityMap) -> Model {
+  weights = List.filled_by(map.width() * map.height(), i => {
+    cell = Cell { column: i % map.width(), row: i / map.width() }
+    Int(map.weight(cell) else panic("the cell is on the map"))
+  })
+
+  Model { width: map.width(), height: map.height(), weights }
+}
+
+// A density of 0 has to be exact.
+fn expect_densities(map: DensityMap, width: Int, height: Int, densities: [F64]) {
+  expect map.width() == width and map.height() == height and densities.size == width * height
+  (model, region) = (model_of(map), Region.whole(map))
+  for i, density in densities {
+    middle = model.position_in(i, Point { x: 0.5, y: 0.5 })
+    expect region.density(middle).is_near(density, density * 1e-6)
+    expect (model.weights[i] == 0) == (density == 0.0)
+  }
+}
+
+test "maps of different sizes merge into one that maps back with no layer named" {
+  maps = [DensityMap(2, 1, [1, 3]), DensityMap(3, 1, [0, 0, 5])]
+  merged = in_equal_shares(maps).merged()
+  expect_densities(merged, 6, 1, [0.25, 0.25, 0.25, 0.75, 2.25, 2.25])
+
+  (region, input) = (Region.whole(merged), Point { x: 0.75, y: 0.5 })
+  sample = region.warp(input)
+  expect gap(sample.position, Point { x: 8.0 / 9.0, y: 0.5 }) < 1e-7 and sample.cell.column == 5
+  expect gap(region.unwarp(sample.position), input) <= merged.tolerance()
+}
+
+test "a merge counts each layer's rectangle and share, and leaves out a layer with none" {
+  (towns, east, unused) =
+    (DensityMap(3, 2, [3, 0, 3, 0, 2, 0]), DensityMap(2, 1, [0, 7]), ones(7, 5))
+  blend = Blend([
+    Layer { region: Region.within(towns, Rect { left: 0, top: 0, right: 3, bottom: 1 }), share: 3 },
+    Layer { region: Region.whole(east), share: 1 },
+    Layer { region: Region.whole(unused), share: 0 },
+  ])
+
+  (top, bottom) = ([2.25, 2.25, 0.0, 0.5, 2.75, 2.75], [0.0, 0.0, 0.0, 0.5, 0.5, 0.5])
+  expect_densities(blend.merged(), 6, 2, top[..] + bottom)
+}
+
+test "the largest weights and shares merge, and the faintest cell keeps some weight" {
+  most = Int.max_value()
+  (heavy, faint) = (DensityMap(3, 1, [most, 0, 0]), DensityMap(3, 1, [most - 1, 0, 1]))
+  merged = Blend([
+    Layer { region: Region.whole(heavy), share: most - 1 },
+    Layer { region: Region.whole(faint), share: 1 },
+  ]).merged()
+
+  expect Region.whole(merged).density(Point { x: 0.1, y: 0.5 }).is_near(3.0, 3e-6)
+  expect model_of(merged).weights[1..] == [0, 1]
+}
+
+test "an edit to a layer's map or to the merged map leaves the other alone" {
+  var first = DensityMap(2, 1, [1, 3])
+  second = DensityMap(3, 1, [0, 0, 5])
+  var merged = Blend([
+    Layer { region: Region.whole(first), share: 1 },
+    Layer { region: Region.whole(second), share: 1 },
+  ]).merged()
+
+  var model = model_of(merged)
+  first.set(Cell { column: 0, row: 0 }, 100)
+  expect_exact_subtotals(merged, model)
+
+  model.weights[0] = 1000 * merged.total()
+  merged.set(Cell { column: 0, row: 0 }, model.weights[0])
+  expect_exact_subtotals(merged, model)
+  expect model_of(first).weights == [100, 3] and model_of(second).weights == [0, 0, 5]
+}
+
+test "a merged map can be warped in a batch, kept to a rectangle and blended again" {
+  maps = [DensityMap(2, 1, [1, 3]), DensityMap(3, 1, [0, 0, 5])]
+  merged = in_equal_shares(maps).merged()
+  middle = Region.within(merged, Rect { left: 2, top: 0, right: 4, bottom: 1 })
+  samples = middle.warp_all([0.0, 0.24, 0.26, 1.0].map(x => Point { x, y: 0.5 }))
+  expect samples.map(sample => sample.cell.column) == [2, 2, 3, 3]
+
+  west = DensityMap(2, 1, [1, 0])
+  again = Blend([middle, Region.whole(west)].map(region => Layer { region, share: 1 })).merged()
+  expect_densities(again, 6, 1, [1.0, 1.0, 1.75, 2.25, 0.0, 0.0])
+}
+
+test "a merge that's too large is refused, and its blend still warps" {
+  primes = [2, 3, 5, 7, 11, 13, 17, 19, 23, 29, 31, 37, 41, 43, 47, 53, 59]
+  sizes: List<(Int, Int)> = each(
+    [(8193, 1), (1, 8192)],
+    [(1920, 1080), (1024, 1024)],
+    primes.map(prime => (prime, 1)),
+    primes.map(prime => (1, prime)),
+    // Each side fits, but the number of cells doesn't even fit in an Int.
+    [(65_536, 1), (65_535, 1), (1, 65_536), (1, 65_535)],
+  )
+
+  maps = sizes.map(((width, height)) => ones(width, height))
+  blend = in_equal_shares(maps)
+  expect blend.merged() fails :too_large(67_108_864)
+  expect blend.warp(Point { x: 0.7, y: 0.2 }).density.is_near(1.0, 1e-12)
+}
+
+test "a merge's refusal gives the limit" {
+  expect "{Problem.too_large(1 << 26)}" == "the merged map would have more than 67108864 cells"
+}
