@@ -1,5 +1,5 @@
 import pointwarp { Blend, Cell, DensityMap, Layer, Point, Problem, Rect, Region }
-import ./model { Model, expect_exact_subtotals, gap }
+import ./model { Input, LayerSketch, Model, expect_exact_subtotals, gap }
 
 fn ones(width: Int, height: Int) -> DensityMap {
   DensityMap(width, height, List.filled(width * height, 1))
@@ -26,6 +26,58 @@ fn expect_densities(map: DensityMap, width: Int, height: Int, densities: [F64]) 
     middle = model.position_in(i, Point { x: 0.5, y: 0.5 })
     expect region.density(middle).is_near(density, density * 1e-6)
     expect (model.weights[i] == 0) == (density == 0.0)
+  }
+}
+
+// Tries each number in turn.
+fn first_multiple_of_all(sides: [Int]) -> Int {
+  var multiple = 1
+  while not sides.all(side => multiple % side == 0) { multiple += 1 }
+  multiple
+}
+
+// Three layers keep the merged map small.
+test "a merged map agrees with its layers" (sketches: [LayerSketch; 3], inputs: [Input]) {
+  usable = sketches.filter(layer => layer.sketch.model().masked(layer.rect()).weights.sum() > 0)
+  maps = usable.map(layer => layer.sketch.model().build())
+  blend = Blend(List.filled_by(maps.size, i => {
+    Layer { region: Region.within(maps[i], usable[i].rect()), share: usable[i].share.weight() }
+  })) catch :weightless {
+    return
+  }
+
+  counted = usable.filter(layer => layer.share.weight() > 0)
+  models = counted.map(layer => layer.sketch.model().masked(layer.rect()))
+  shares = counted.map(layer => layer.share.weight())
+  merged = blend.merged()
+  expect merged.width() == first_multiple_of_all(models.map(model => model.width))
+  expect merged.height() == first_multiple_of_all(models.map(model => model.height))
+  expect merged.total() <= Int.max_value() / 2000
+
+  region = Region.whole(merged)
+  cells = F64(merged.width() * merged.height())
+  for input in inputs {
+    // One position is anywhere in the square, and one is where a point landed.
+    anywhere = merged.cell_at(input.point())
+    sample = region.warp(input.point())
+    expect blend.density(sample.position) > 0.0
+    for cell in [anywhere, sample.cell] {
+      var fraction = 0.0
+      for i, model in models {
+        (across, down) = (merged.width() / model.width, merged.height() / model.height)
+        weight = model.weights[cell.row / down * model.width + cell.column / across]
+        of_layer = F64(weight) / F64(model.weights.sum()) / F64(across * down)
+        fraction += F64(shares[i]) / F64(shares.sum()) * of_layer
+      }
+
+      found = F64(merged.weight(cell) else panic("the cell is on the map")) / F64(merged.total())
+      expect (found == 0.0) == (fraction == 0.0)
+      expect fraction * (1.0 - 1e-6) <= found <= max(fraction, 1e-9) * (1.0 + 1e-6)
+    }
+
+    if sample.density >= 1e-9 * cells {
+      expect blend.density(sample.position).is_near(sample.density, sample.density * 1e-6)
+    }
   }
 }
 
@@ -63,6 +115,13 @@ test "the largest weights and shares merge, and the faintest cell keeps some wei
 
   expect Region.whole(merged).density(Point { x: 0.1, y: 0.5 }).is_near(3.0, 3e-6)
   expect model_of(merged).weights[1..] == [0, 1]
+}
+
+// If each layer were rounded by itself, the cell would gain a step for each of them.
+test "a cell with a billionth of the weight keeps its density, however many layers make it up" {
+  map = DensityMap(2, 1, [999_999_999, 1])
+  blend = Blend(List.filled(each(1, 8, 10_000), Layer { region: Region.whole(map), share: 7 }))
+  expect_densities(blend.merged(), 2, 1, [2.0 - 2e-9, 2e-9])
 }
 
 test "an edit to a layer's map or to the merged map leaves the other alone" {
@@ -110,6 +169,16 @@ test "a merge that's too large is refused, and its blend still warps" {
   blend = in_equal_shares(maps)
   expect blend.merged() fails :too_large(67_108_864)
   expect blend.warp(Point { x: 0.7, y: 0.2 }).density.is_near(1.0, 1e-12)
+}
+
+test "a layer with no share can't make a merge too large" {
+  (wide, tall) = (ones(8193, 1), ones(1, 8192))
+  merged = Blend([
+    Layer { region: Region.whole(wide), share: 0 },
+    Layer { region: Region.whole(tall), share: 1 },
+  ]).merged()
+
+  expect merged.width() == 1 and merged.height() == 8192
 }
 
 test "a merge's refusal gives the limit" {
