@@ -1,4 +1,4 @@
-import pointwarp { Blend, DensityMap, Layer, Point, Rect, Region, Scale }
+import pointwarp { Blend, Cell, DensityMap, Layer, Point, Rect, Region, Scale }
 import random
 import ./model { lattice }
 
@@ -74,6 +74,36 @@ test "a lattice keeps most of its spacing across the seams of a ring or a noisy 
   }
 }
 
+test "a merged blend keeps the points of equal layers apart" {
+  (map, layers) = each((hill(), 2), (DensityMap(1, 1, [1]), 8))
+  merged = Blend(List.filled(layers, Layer { region: Region.whole(map), share: 1 })).merged()
+  expect crowding_of_lattice(Region.whole(merged), each(2000, 3000)) < 0.01
+}
+
+test "a merged blend of different layers is as even as one map of their summed weights" {
+  island = DensityMap(24, 24, List.filled_by(24 * 24, i => {
+    max(100 - (i % 24 - 12).pow(2) - (i / 24 - 12).pow(2), 0)
+  }))
+
+  flat = DensityMap(3, 2, List.filled(6, 1))
+  blend = Blend([
+    Layer { region: Region.whole(island), share: 1 },
+    Layer { region: Region.whole(flat), share: 1 },
+  ])
+
+  by_hand = DensityMap(24, 24, List.filled_by(24 * 24, i => {
+    weight = island.weight(Cell { column: i % 24, row: i / 24 }) else panic("it's on the map")
+    weight * 24 * 24 + island.total()
+  }))
+
+  (merged, count) = (blend.merged(), each(2000, 3000))
+  crowded = crowding_of_lattice(Region.whole(merged), count)
+  expect crowded == crowding_of_lattice(Region.whole(by_hand), count) and crowded < 0.05
+
+  unmerged = lattice(count).map(input => blend.warp(input).position)
+  expect crowding(Region.whole(merged), unmerged) > 0.2
+}
+
 // The rest show that the measure does see crowding, and are the limits that README.md gives.
 
 test "about half of random points are crowded" {
@@ -84,7 +114,7 @@ test "about half of random points are crowded" {
   expect crowding_by_layer(blend, inputs).all(crowded => 0.45 < crowded < 0.65)
 }
 
-test "the points of two layers aren't kept apart" {
+test "a blend's own warp doesn't keep the points of two layers apart" {
   map = hill()
   region = Region.whole(map)
   blend = Blend([1, 1].map(share => Layer { region, share }))
