@@ -47,4 +47,5 @@ fn main() {
 
   blend = Blend([whole, part, cached].map(region => Layer { region, share: 1 }))
   report("warp in a blend of 3", calls, i => blend.warp(inputs[i]).density)
+  report("merge a blend of 3", 3, _ => F64(blend.merged().total()))
 }
