@@ -2,10 +2,11 @@
 //
 // The inputs are divided into one upright strip for each layer, as wide as its share. A strip of
 // evenly spread points is evenly spread too, so each layer's points keep their spacing.
-part merge, laws/blend, lemmas/blend
+part merge, laws/blend, lemmas/blend, lemmas/merge
 
 import ./density_map { DensityMap }
 import ./geometry { Cell, Point, Side }
+import ./multiples { divides_a_multiple, least_common_multiple }
 import ./problem { Problem }
 import ./region {
   Region, cell_gets_its_share, comes_back, has_most_of_its_share, is_within_tolerance,

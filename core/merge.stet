@@ -8,6 +8,8 @@ const max_merged_cells = 1 << 26
 // Returns a map of its own that has the blend's density. Each of its cells lies within one cell of
 // each layer that has a share. It takes about as long as calling density for each of its cells.
 pub fn Blend.merged(self) -> DensityMap fails Problem {
+  claim if succeeds { @is_merged_size(result.width(), result.height()) }
+
   (width, height) = @merged_size()
   weights = List.filled_by(width * height, i => {
     @merged_weight(Cell { column: i % width, row: i / width }, width, height)
@@ -17,26 +19,41 @@ pub fn Blend.merged(self) -> DensityMap fails Problem {
 }
 
 fn Blend.merged_size(self) -> (Side, Side) fails Problem {
+  claim if succeeds {
+    @is_merged_size(result.0, result.1) and result.0 * result.1 <= 1 << 48
+  }
+
+  claim every width: Side {
+    every height: Side {
+      if @fits(@layers.size, width, height) and @allows(@layers.size, width * height) { succeeds }
+    }
+  }
+
   var limit = max_merged_cells
-  for layer in @layers {
+  for i, layer in @layers {
+    invariant limit <= 1 << 48 and @allows(i, limit)
+    invariant limit >= max_merged_cells
+      and every j in 0..i { @layers[j].share == 0 or cells_of(@layers[j]) <= limit }
+
     if layer.share > 0 {
       limit = max(limit, layer.region.map.width() * layer.region.map.height())
     }
   }
 
   var width: Side = 1, height: Side = 1
-  for layer in @layers {
+  for i, layer in @layers {
+    invariant @fits(i, width, height) and @divides_all_that_fit(i, width, height)
+
     if layer.share == 0 { continue }
+    spec before = (width, height)
     width = least_common_multiple(width, layer.region.map.width()) else fail :too_large(limit)
     height = least_common_multiple(height, layer.region.map.height()) else fail :too_large(limit)
+    proof still_fits(self, i, before.0, before.1, width, height)
   }
 
   if i128(width) * height > limit { fail :too_large(limit) }
   (width, height)
 }
-
-// Returns none if it's too long for a side.
-fn least_common_multiple(a: Side, b: Side) -> Side? { Side.of(try (a / a.gcd(b)).checked_mul(b)) }
 
 // The layers are added up before anything is rounded, so the error doesn't grow with their number.
 // It rounds up, so that points can still land on the faintest cell.
@@ -55,3 +72,43 @@ fn middle_of(cell: Cell, width: Side, height: Side) -> Point {
 fn mean_weight(width: Side, height: Side) -> F64 {
   max(F64(1 << total_bits) / (F64(width) * F64(height)), F64(1 << 20))
 }
+
+// The claims are written in terms of these definitions, which are never compiled.
+
+// Each side is the least common multiple of the layers' sides, and the size is within the limit.
+spec fn Blend.is_merged_size(self, width: Side, height: Side) -> Bool {
+  @fits(@layers.size, width, height)
+    and @divides_all_that_fit(@layers.size, width, height)
+    and @allows(@layers.size, width * height)
+}
+
+// Each side is a multiple of that side in each of the first few layers that has a share.
+spec fn Blend.fits(self, count: Size, width: Side, height: Side) -> Bool {
+  require count <= @layers.size
+
+  every i in 0..count {
+    map = @layers[i].region.map
+    @layers[i].share == 0 or (width % map.width() == 0 and height % map.height() == 0)
+  }
+}
+
+spec fn Blend.divides_all_that_fit(self, count: Size, width: Side, height: Side) -> Bool {
+  require count <= @layers.size
+
+  every other_width: Side {
+    every other_height: Side {
+      if @fits(count, other_width, other_height) {
+        other_width % width == 0 and other_height % height == 0
+      }
+    }
+  }
+}
+
+// There are no more cells than 2^26, or than one of the first few layers that has a share.
+spec fn Blend.allows(self, count: Size, cells: Int) -> Bool {
+  require count <= @layers.size
+
+  cells <= 1 << 26 or any i in 0..count { @layers[i].share > 0 and cells <= cells_of(@layers[i]) }
+}
+
+spec fn cells_of(layer: Layer) -> Int { layer.region.map.width() * layer.region.map.height() }
