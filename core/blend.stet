@@ -2,8 +2,9 @@
 //
 // The inputs are divided into one upright strip for each layer, as wide as its share. A strip of
 // evenly spread points is evenly spread too, so each layer's points keep their spacing.
-part merge, laws/blend, lemmas/blend, lemmas/merge
+part merge, laws/blend, laws/merge, lemmas/blend, lemmas/merge
 
+import ./axis
 import ./density_map { DensityMap }
 import ./geometry { Cell, Point, Side }
 import ./multiples { divides_a_multiple, least_common_multiple }

@@ -9,11 +9,30 @@ const max_merged_cells = 1 << 26
 // each layer that has a share. It takes about as long as calling density for each of its cells.
 pub fn Blend.merged(self) -> DensityMap fails Problem {
   claim if succeeds { @is_merged_size(result.width(), result.height()) }
+  claim if succeeds {
+    every cell: Cell {
+      if result.weight(cell) is some(weight) {
+        weight == @weight_of(cell, result.width(), result.height())
+      }
+    }
+  }
 
   (width, height) = @merged_size()
-  weights = List.filled_by(width * height, i => {
-    @merged_weight(Cell { column: i % width, row: i / width }, width, height)
-  })
+  var weights = List<Int>()
+  weights.reserve(width * height)
+  for i in 0..width * height {
+    invariant weights.size == i
+      and every j in 0..i { weights[j] == @weight_of(nth_cell(j, width), width, height) }
+
+    weights.push(@merged_weight(nth_cell(i, width), width, height))
+  }
+
+  prove every row in 0..height {
+    every column in 0..width {
+      row * width + column < weights.size
+        and nth_cell(row * width + column, width) == Cell { column, row }
+    }
+  }
 
   DensityMap(width, height, weights)
 }
@@ -59,8 +78,18 @@ fn Blend.merged_size(self) -> (Side, Side) fails Problem {
 // It rounds up, so that points can still land on the faintest cell.
 fn Blend.merged_weight(self, cell: Cell, width: Side, height: Side) -> Int fails Problem {
   density = @density(middle_of(cell, width, height))
-  (density * mean_weight(width, height)).ceil().to_int() else fail :too_heavy
+  rounded_up(density * mean_weight(width, height))
 }
+
+fn rounded_up(weight: F64) -> Int fails Problem {
+  claim if 0.0 <= weight <= 9e18 { succeeds }
+  claim if succeeds and weight == 0.0 { result == 0 }
+  claim if succeeds and weight >= 1e-40 { result > 0 } by { cases weight <= 9e18 }
+
+  weight.ceil().to_int() else fail :too_heavy
+}
+
+fn nth_cell(index: Size, width: Side) -> Cell { Cell { column: index % width, row: index / width } }
 
 // At a cell's edge, rounding could put a position in a layer's next cell.
 fn middle_of(cell: Cell, width: Side, height: Side) -> Point {
@@ -70,6 +99,8 @@ fn middle_of(cell: Cell, width: Side, height: Side) -> Point {
 // A merged map gets the largest total that a fitted Scale gives. Past 2^32 cells it needs more, or
 // rounding each of them up could add over a millionth to the total.
 fn mean_weight(width: Side, height: Side) -> F64 {
+  claim 1e6 <= result <= 5e15
+
   max(F64(1 << total_bits) / (F64(width) * F64(height)), F64(1 << 20))
 }
 
@@ -109,6 +140,20 @@ spec fn Blend.allows(self, count: Size, cells: Int) -> Bool {
   require count <= @layers.size
 
   cells <= 1 << 26 or any i in 0..count { @layers[i].share > 0 and cells <= cells_of(@layers[i]) }
+}
+
+// No cell of a map can have the weight that stands for a failure.
+spec fn Blend.weight_of(self, cell: Cell, width: Side, height: Side) -> Int {
+  @merged_weight(cell, width, height) catch _ { -1 }
+}
+
+// The layer's own cell that a merged cell lies in.
+spec fn cell_around(layer: Layer, cell: Cell, width: Side, height: Side) -> Cell {
+  map = layer.region.map
+  Cell {
+    column: cell.column / max(width / map.width(), 1),
+    row: cell.row / max(height / map.height(), 1),
+  }
 }
 
 spec fn cells_of(layer: Layer) -> Int { layer.region.map.width() * layer.region.map.height() }

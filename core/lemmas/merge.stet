@@ -22,3 +22,74 @@ proof fn still_fits(
     }
   }
 }
+
+// Rounding can't move a merged cell's middle out of the layer's cell that's around it.
+proof fn middle_is_in_its_cell(index: Size, count: Side, coarse: Side) {
+  require index < count, count % coarse == 0
+
+  spec middle = (F64(index) + 0.5) / F64(count)
+  claim 0.0 <= middle <= 1.0 and count / coarse >= 1 and index / (count / coarse) < coarse
+  claim axis.index_at(middle, coarse) == index / (count / coarse)
+
+  prove count == count / coarse * coarse
+  middle_is_between(index, index / (count / coarse), count / coarse, coarse, count)
+}
+
+proof fn middle_is_between(index: Size, around: Size, parts: Side, coarse: Side, count: Side) {
+  require count == parts * coarse, around < coarse, around * parts <= index < around * parts + parts
+
+  spec scaled = (F64(index) + 0.5) / F64(count) * F64(coarse)
+  claim F64(around) < scaled < F64(around) + 1.0
+
+  prove index < count
+  prove (F64(count) - F64(parts) * F64(coarse)).abs() <= 1e-5
+  prove F64(around) * F64(parts) <= F64(index) + 0.001
+  prove F64(index) + 0.999 <= (F64(around) + 1.0) * F64(parts)
+  prove (scaled * F64(parts) - (F64(index) + 0.5)).abs() <= 0.01
+}
+
+proof fn reads_the_cell_around(layer: Layer, cell: Cell, width: Side, height: Side) {
+  require 0 <= cell.column < width, 0 <= cell.row < height
+  require width % layer.region.map.width() == 0, height % layer.region.map.height() == 0
+
+  spec own = cell_around(layer, cell, width, height)
+  spec density = density_of(layer, middle_of(cell, width, height))
+  claim layer.region.map.weight(own) is not none
+  claim layer.region.is_density_of(own, density)
+  claim (density > 0.0) == (layer.region.share_of(own) > 0.0)
+
+  middle_is_in_its_cell(cell.column, width, layer.region.map.width())
+  middle_is_in_its_cell(cell.row, height, layer.region.map.height())
+  prove layer.region.map.cell_at(middle_of(cell, width, height)) == own
+}
+
+proof fn weighs_where_a_layer_does(blend: Blend, cell: Cell, width: Side, height: Side) {
+  require 0 <= cell.column < width, 0 <= cell.row < height
+  require blend.fits(blend.layers.size, width, height)
+  claim if blend.merged_weight(cell, width, height) returns weight {
+    (weight > 0) == any layer in blend.layers {
+      own = cell_around(layer, cell, width, height)
+      layer.share > 0
+        and layer.region.rect.has(own.column, own.row)
+        and layer.region.map.weight(own) != 0
+    }
+  }
+
+  middle = middle_of(cell, width, height)
+  prove middle.is_in_square()
+  exact = blend.density(middle) * mean_weight(width, height)
+  prove if blend.reaches(blend.layers.size, middle) { exact >= 1e-40 } else { exact == 0.0 }
+  prove if blend.merged_weight(cell, width, height) returns weight {
+    (weight > 0) == blend.reaches(blend.layers.size, middle)
+  }
+
+  prove every layer in blend.layers {
+    own = cell_around(layer, cell, width, height)
+    if layer.share > 0 {
+      (density_of(layer, middle) > 0.0)
+        == (layer.region.rect.has(own.column, own.row) and layer.region.map.weight(own) != 0)
+    }
+  } by {
+    if layer.share > 0 { reads_the_cell_around(layer, cell, width, height) }
+  }
+}
