@@ -2,16 +2,19 @@
 //
 // The inputs are divided into one upright strip for each layer, as wide as its share. A strip of
 // evenly spread points is evenly spread too, so each layer's points keep their spacing.
-part merge, laws/blend, laws/merge, lemmas/blend, lemmas/merge
+part merge, laws/blend, laws/merge, lemmas/blend, lemmas/merge, lemmas/merged_total
 
 import ./axis
 import ./density_map { DensityMap }
 import ./geometry { Cell, Point, Side }
+import ./lemmas/sums {
+  is_a_portion, portion, portions_add_up, splits, two_portions_add_up, units, whole_portion,
+}
 import ./multiples { divides_a_multiple, least_common_multiple }
 import ./problem { Problem }
 import ./region {
   Region, cell_gets_its_share, comes_back, has_most_of_its_share, is_within_tolerance,
-  lands_in_its_cell,
+  lands_in_its_cell, share_is_counted, total_is_its_cells,
 }
 import ./scale { total_bits }
 import ./span { Patch, Span, checked_input, is_fair, part_gets_its_share, ratio }

@@ -31,6 +31,8 @@ pub fn DensityMap.new(width: Int, height: Int, weights: [Int]) -> DensityMap fai
     }
   }
 
+  claim if succeeds { result.total() == weights.sum() }
+
   columns = Side.of(width) else fail :bad_size(width, height)
   rows = Side.of(height) else fail :bad_size(width, height)
   if weights.size != i128(columns) * rows { fail :wrong_count(weights.size) }

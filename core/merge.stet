@@ -9,6 +9,29 @@ const max_merged_cells = 1 << 26
 // each layer that has a share. It takes about as long as calling density for each of its cells.
 pub fn Blend.merged(self) -> DensityMap fails Problem {
   claim if succeeds { @is_merged_size(result.width(), result.height()) }
+
+  // No weights or shares can make it fail.
+  claim every width: Side {
+    every height: Side {
+      if @fits(@layers.size, width, height)
+          and @allows(@layers.size, width * height)
+          and @is_covered(width, height) {
+        succeeds
+      }
+    }
+  } by {
+    if @merged_size() returns size
+        and @fits(@layers.size, width, height)
+        and @is_covered(width, height) {
+      covers_a_divisor(self, size.0, size.1, width, height)
+    }
+  }
+
+  // There's room for edits to make the total 2,000 times larger.
+  claim if succeeds and @is_covered(result.width(), result.height()) {
+    is_near_its_aim(result.total()) and 2000 * result.total() <= Int.max_value()
+  }
+
   claim if succeeds {
     every cell: Cell {
       if result.weight(cell) is some(weight) {
@@ -18,11 +41,16 @@ pub fn Blend.merged(self) -> DensityMap fails Problem {
   }
 
   (width, height) = @merged_size()
+  prove if @is_covered(width, height) { @weights_fit(width, height) } by {
+    total_is_near_its_aim(self, width, height)
+  }
+
   var weights = List<Int>()
   weights.reserve(width * height)
   for i in 0..width * height {
-    invariant weights.size == i
-      and every j in 0..i { weights[j] == @weight_of(nth_cell(j, width), width, height) }
+    invariant weights.size == i and every j in 0..i { weights[j] == @nth_weight(j, width, height) }
+
+    invariant weights.sum() == range_list(0, i).sum(j => @nth_weight(j, width, height))
 
     weights.push(@merged_weight(nth_cell(i, width), width, height))
   }
@@ -142,9 +170,23 @@ spec fn Blend.allows(self, count: Size, cells: Int) -> Bool {
   cells <= 1 << 26 or any i in 0..count { @layers[i].share > 0 and cells <= cells_of(@layers[i]) }
 }
 
+// Bounds on rounding that hold for any blend are too loose for a merge that's larger than this.
+spec fn Blend.is_covered(self, width: Side, height: Side) -> Bool {
+  width * height <= 1 << 27
+    and @layers.size <= 1 << 16
+    and @layers.size * (width * height) <= 1 << 36
+}
+
+// The total is 2^52, to within 6.9e-7 of that.
+spec fn is_near_its_aim(total: Int) -> Bool { (total - (1 << 52)).abs() <= 3_100_000_000 }
+
 // No cell of a map can have the weight that stands for a failure.
 spec fn Blend.weight_of(self, cell: Cell, width: Side, height: Side) -> Int {
   @merged_weight(cell, width, height) catch _ { -1 }
+}
+
+spec fn Blend.nth_weight(self, index: Int, width: Side, height: Side) -> Int {
+  if 0 <= index < 1 << 48 { @weight_of(nth_cell(index, width), width, height) } else { -1 }
 }
 
 // The layer's own cell that a merged cell lies in.

@@ -6,6 +6,7 @@ import ./density_map { DensityMap, covers_the_cells }
 import ./descent { Descent }
 import ./geometry { Cell, Point, Rect, Side, max_side }
 import ./grid { clipping_loses_nothing, quarters_add_up }
+import ./lemmas/sums { goes_by_rows }
 import ./problem { Problem }
 import ./span { Patch, Span, checked_input, corner_is_fair, ratio, shares_multiply }
 import ./weights { Quad, Weight }

@@ -318,3 +318,65 @@ internal proof fn has_most_of_its_share(area: F64, share: F64, layer: F64) {
   require (area - share).abs() <= 5e-13 + layer * 2e-14
   claim area >= 0.4 * share and share >= 1e-12
 }
+
+// A cell that's outside the rectangle counts for nothing.
+internal spec fn Region.counted_weight(self, column: Int, row: Int) -> Int {
+  claim result >= 0
+
+  is_inside = @rect.left <= column < @rect.right and @rect.top <= row < @rect.bottom
+  if is_inside { @map.levels[0].weight_at(column, row) } else { 0 }
+}
+
+internal proof fn share_is_counted(region: Region, cell: Cell) {
+  require region.map.weight(cell) is not none
+
+  spec weight = region.counted_weight(cell.column, cell.row)
+  claim weight <= region.total and region.share_of(cell) == ratio(weight, region.total)
+  claim 0.0 <= ratio(weight, region.total) <= 1.0
+
+  only_inner_cells_count(region.map, region.borders, region.rect, cell.column, cell.row)
+  is_part_of_total(region, 0, cell.column, cell.row)
+}
+
+internal proof fn total_is_its_cells(region: Region) {
+  spec width = region.map.width()
+  spec height = region.map.height()
+  claim region.total
+    == range_list(0, width * height).sum(i => region.counted_weight(i % width, i / width))
+
+  Rect { left, top, right, bottom } = region.rect
+  top_is_exact(region.map, region.borders, region.rect)
+  goes_by_rows(width, height, (column, row) => region.counted_weight(column, row))
+  prove 0 <= left <= right <= width and 0 <= top <= bottom <= height
+  counts_its_rows(region, height)
+}
+
+proof fn counts_its_rows(region: Region, rows: Size) {
+  spec rect = region.rect
+  spec width = region.map.width()
+
+  require 0 <= rect.left <= rect.right <= width, rect.top >= 0
+
+  claim range_list(0, rows)
+      .sum(row => range_list(0, width).sum(column => region.counted_weight(column, row)))
+    == region.map.levels[0].sum_in(rect.left, rect.top, rect.right, min(rect.bottom, rows))
+
+  if rows == 0 { return }
+  counts_its_rows(region, rows - 1)
+  counts_its_columns(region, rows - 1, width)
+}
+
+proof fn counts_its_columns(region: Region, row: Int, columns: Size) {
+  spec rect = region.rect
+
+  require rect.left >= 0
+
+  claim range_list(0, columns).sum(column => region.counted_weight(column, row))
+    == if rect.top <= row < rect.bottom {
+      region.map.levels[0].sum_along(row, rect.left, min(rect.right, columns))
+    } else {
+      0
+    }
+
+  if columns > 0 { counts_its_columns(region, row, columns - 1) }
+}
