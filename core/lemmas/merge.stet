@@ -93,3 +93,68 @@ proof fn weighs_where_a_layer_does(blend: Blend, cell: Cell, width: Side, height
     if layer.share > 0 { reads_the_cell_around(layer, cell, width, height) }
   }
 }
+
+proof fn has_the_blends_density(blend: Blend, map: DensityMap, cell: Cell) {
+  spec width = map.width()
+  spec height = map.height()
+
+  require width * height <= 1 << 27, is_near_its_aim(map.total())
+  require map.weight(cell) is some(weight) and weight == blend.weight_of(cell, width, height)
+
+  spec middle = middle_of(cell, width, height)
+  spec cells = F64(width) * F64(height)
+  claim map.cell_at(middle) == cell
+  claim is_to_a_millionth(Region.whole(map).density(middle), blend.density(middle), 1e-9 * cells)
+
+  prove width / width == 1 and height / height == 1 and width % width == 0 and height % height == 0
+  middle_is_in_its_cell(cell.column, width, width)
+  middle_is_in_its_cell(cell.row, height, height)
+  prove map.cell_at(middle) == cell
+  region = Region.whole(map)
+  prove region.total == map.total()
+  share_is_counted(region, cell)
+  weight = region.counted_weight(cell.column, cell.row)
+  prove weight == blend.weight_of(cell, width, height)
+  aims_for_the_total(width, height)
+  prove rounded_up(blend.density(middle) * (all_steps / cells)) returns found and found == weight
+  rounding_is_small(region.density(middle), blend.density(middle), cells, weight, region.total)
+}
+
+proof fn rounding_is_small(found: F64, density: F64, cells: F64, weight: Weight, total: Weight) {
+  require 0.0 <= found <= 1e20, density == 0.0 or 1e-40 <= density <= 1e57, 1.0 <= cells <= 2e8
+  require is_near_its_aim(total), weight <= total
+  require rounded_up(density * (all_steps / cells)) returns rounded and rounded == weight
+  require (found * (1.0 / cells) - ratio(weight, total)).abs() <= ratio(weight, total) * 1e-14
+  claim is_to_a_millionth(found, density, 1e-9 * cells)
+
+  exact = density * (all_steps / cells)
+  if density == 0.0 {
+    prove exact == 0.0 and weight == 0
+    prove ratio(weight, total) == 0.0
+    prove found <= 1e-20
+    return
+  }
+
+  prove exact >= 1e-40
+  prove weight >= 1
+  prove exact <= 9e18
+  prove exact * 0.999999999 <= F64(weight) <= exact * 1.000000001 + 1.001
+  prove 4503596500000000.0 <= F64(total) <= 4503602750000000.0
+  errors_of_weight_and_total(found, density, cells, F64(weight), F64(total))
+}
+
+proof fn errors_of_weight_and_total(found: F64, density: F64, cells: F64, weight: F64, total: F64) {
+  spec exact = density * (all_steps / cells)
+
+  require 0.0 <= found <= 1e20, 1e-40 <= density <= 1e57, 1.0 <= cells <= 2e8, 1.0 <= weight <= 5e15
+  require 4503596500000000.0 <= total <= 4503602750000000.0
+  require exact * 0.999999999 <= weight <= exact * 1.000000001 + 1.001
+  require (found * (1.0 / cells) - weight / total).abs() <= weight / total * 1e-14
+
+  claim is_to_a_millionth(found, density, 1e-9 * cells)
+
+  prove density <= 1e9
+  scaled = weight * cells / all_steps
+  prove density * 0.999999998 <= scaled <= density * 1.000000002 + cells * 2.3e-16
+  prove scaled * 0.9999993 <= found <= scaled * 1.0000007
+}

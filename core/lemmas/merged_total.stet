@@ -4,7 +4,8 @@
 // down to a number of units, which is its mass, and the layers are added to it one at a time.
 part of blend
 
-// The whole blend has 2^61 units, so one step of a merged map's weights is 512 of them.
+// The whole blend is 2^52 steps of a merged map's weights, and 2^61 units, so a step is 512 units.
+const all_steps = 4_503_599_627_370_496.0
 const all_units = 2_305_843_009_213_693_952.0
 
 spec fn mean_mass(width: Side, height: Side) -> F64 {
@@ -403,6 +404,22 @@ proof fn layers_get_their_units(blend: Blend, count: Size, width: Side, height: 
   map_gains_its_share(blend, count - 1, width, height)
 }
 
+proof fn aims_for_the_total(width: Side, height: Side) {
+  require width * height <= 1 << 27
+
+  spec cells = F64(width) * F64(height)
+  claim 1.0 <= cells <= 2e8 and identical(mean_weight(width, height), all_steps / cells)
+
+  product_converts(width, height)
+  prove 1 <= width * height
+  prove F64(width * height) <= 1.5e8
+  prove 1.0 <= F64(width) and 1.0 <= F64(height)
+  prove 1.0 <= cells
+  prove cells <= 2e8
+  prove all_steps / cells >= 2e7
+  prove mean_weight(width, height) == all_steps / cells
+}
+
 // A cell's weight is its mass, in larger steps and rounded up.
 proof fn weight_follows_mass(blend: Blend, index: Size, width: Side, height: Side) {
   require blend.is_covered(width, height), index < width * height
@@ -417,12 +434,8 @@ proof fn weight_follows_mass(blend: Blend, index: Size, width: Side, height: Sid
   middle = middle_of(nth_cell(index, width), width, height)
   prove index / width < height
   prove middle.is_in_square()
-  product_converts(width, height)
+  aims_for_the_total(width, height)
   cells = F64(width) * F64(height)
-  prove 1.0 <= cells <= 2e8
-  prove 4503599627370496.0 / cells >= 2e7
-  prove mean_weight(width, height) == 4503599627370496.0 / cells
-  prove identical(mean_weight(width, height), 4503599627370496.0 / cells)
   rounds_to_steps(
     blend.density(middle),
     blend.mixture(blend.layers.size, middle),
@@ -442,11 +455,11 @@ proof fn rounds_to_steps(density: F64, mixed: F64, terms: F64, cells: F64) {
 
   require mass <= 2_400_000_000_000_000_000
 
-  claim rounded_up(density * (4503599627370496.0 / cells)) returns weight
+  claim rounded_up(density * (all_steps / cells)) returns weight
     and weight >= 0
     and (512 * weight - mass).abs() * (1 << 28) <= 520 * (1 << 28) + mass
 
-  (exact, amount) = (density * (4503599627370496.0 / cells), mixed * (all_units / cells))
+  (exact, amount) = (density * (all_steps / cells), mixed * (all_units / cells))
 
   prove 1e10 <= all_units / cells
   prove mixed <= 1e9 by {
