@@ -10,7 +10,7 @@ import ./geometry { Cell, Point, Side }
 import ./lemmas/sums {
   is_a_portion, portion, portions_add_up, splits, two_portions_add_up, units, whole_portion,
 }
-import ./multiples { divides_a_multiple, least_common_multiple }
+import ./multiples { least_common_multiple }
 import ./problem { Problem }
 import ./region {
   Region, cell_gets_its_share, comes_back, has_most_of_its_share, is_within_tolerance,

@@ -32,6 +32,7 @@ pub fn Blend.merged(self) -> DensityMap fails Problem {
     is_near_its_aim(result.total()) and 2000 * result.total() <= Int.max_value()
   }
 
+  // The rules about each cell, in laws/merge.stet, follow from this.
   claim if succeeds {
     every cell: Cell {
       if result.weight(cell) is some(weight) {
@@ -49,7 +50,6 @@ pub fn Blend.merged(self) -> DensityMap fails Problem {
   weights.reserve(width * height)
   for i in 0..width * height {
     invariant weights.size == i and every j in 0..i { weights[j] == @nth_weight(j, width, height) }
-
     invariant weights.sum() == range_list(0, i).sum(j => @nth_weight(j, width, height))
 
     weights.push(@merged_weight(nth_cell(i, width), width, height))
@@ -92,10 +92,8 @@ fn Blend.merged_size(self) -> (Side, Side) fails Problem {
     invariant @fits(i, width, height) and @divides_all_that_fit(i, width, height)
 
     if layer.share == 0 { continue }
-    spec before = (width, height)
     width = least_common_multiple(width, layer.region.map.width()) else fail :too_large(limit)
     height = least_common_multiple(height, layer.region.map.height()) else fail :too_large(limit)
-    proof still_fits(self, i, before.0, before.1, width, height)
   }
 
   if i128(width) * height > limit { fail :too_large(limit) }
@@ -112,7 +110,7 @@ fn Blend.merged_weight(self, cell: Cell, width: Side, height: Side) -> Int fails
 fn rounded_up(weight: F64) -> Int fails Problem {
   claim if 0.0 <= weight <= 9e18 { succeeds }
   claim if succeeds and weight == 0.0 { result == 0 }
-  claim if succeeds and weight >= 1e-40 { result > 0 } by { cases weight <= 9e18 }
+  claim if succeeds and weight >= 1e-40 { result > 0 }
 
   weight.ceil().to_int() else fail :too_heavy
 }
@@ -170,7 +168,8 @@ spec fn Blend.allows(self, count: Size, cells: Int) -> Bool {
   cells <= 1 << 26 or any i in 0..count { @layers[i].share > 0 and cells <= cells_of(@layers[i]) }
 }
 
-// Bounds on rounding that hold for any blend are too loose for a merge that's larger than this.
+// The proof of the total covers merges up to this size. Its bounds on rounding are the worst case,
+// and beyond this they add up to more than a millionth.
 spec fn Blend.is_covered(self, width: Side, height: Side) -> Bool {
   width * height <= 1 << 27
     and @layers.size <= 1 << 16

@@ -1,6 +1,6 @@
 part lemmas/multiples
 
-import ./geometry { Side, max_side }
+import ./geometry { Side }
 
 // Returns none if it's too long for a side.
 pub fn least_common_multiple(a: Side, b: Side) -> Side? {

@@ -13,7 +13,6 @@ pub proof fn a_merged_cell_has_weight_where_a_layer_does(blend: Blend, cell: Cel
   }
 
   if blend.merged() returns merged and merged.weight(cell) is some(weight) {
-    prove weight == blend.weight_of(cell, merged.width(), merged.height())
     weighs_where_a_layer_does(blend, cell, merged.width(), merged.height())
   }
 }
@@ -33,7 +32,6 @@ pub proof fn a_merged_map_has_the_blends_density(blend: Blend, cell: Cell) {
   if blend.merged() returns merged
       and merged.weight(cell) is some(weight)
       and blend.is_covered(merged.width(), merged.height()) {
-    prove weight == blend.weight_of(cell, merged.width(), merged.height())
     has_the_blends_density(blend, merged, cell)
   }
 }

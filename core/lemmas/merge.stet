@@ -1,28 +1,5 @@
 part of blend
 
-proof fn still_fits(
-  blend: Blend,
-  count: Size,
-  width: Side,
-  height: Side,
-  wider: Side,
-  taller: Side,
-) {
-  require count <= blend.layers.size, blend.fits(count, width, height)
-  require wider % width == 0, taller % height == 0
-  claim blend.fits(count, wider, taller) by {
-    prove every i in 0..count {
-      map = blend.layers[i].region.map
-      if blend.layers[i].share != 0 { wider % map.width() == 0 and taller % map.height() == 0 }
-    } by {
-      if blend.layers[i].share != 0 {
-        divides_a_multiple(blend.layers[i].region.map.width(), width, wider)
-        divides_a_multiple(blend.layers[i].region.map.height(), height, taller)
-      }
-    }
-  }
-}
-
 // Rounding can't move a merged cell's middle out of the layer's cell that's around it.
 proof fn middle_is_in_its_cell(index: Size, count: Side, coarse: Side) {
   require index < count, count % coarse == 0
@@ -31,7 +8,6 @@ proof fn middle_is_in_its_cell(index: Size, count: Side, coarse: Side) {
   claim 0.0 <= middle <= 1.0 and count / coarse >= 1 and index / (count / coarse) < coarse
   claim axis.index_at(middle, coarse) == index / (count / coarse)
 
-  prove count == count / coarse * coarse
   middle_is_between(index, index / (count / coarse), count / coarse, coarse, count)
 }
 
@@ -60,7 +36,6 @@ proof fn reads_the_cell_around(layer: Layer, cell: Cell, width: Side, height: Si
 
   middle_is_in_its_cell(cell.column, width, layer.region.map.width())
   middle_is_in_its_cell(cell.row, height, layer.region.map.height())
-  prove layer.region.map.cell_at(middle_of(cell, width, height)) == own
 }
 
 proof fn weighs_where_a_layer_does(blend: Blend, cell: Cell, width: Side, height: Side) {
@@ -106,20 +81,18 @@ proof fn has_the_blends_density(blend: Blend, map: DensityMap, cell: Cell) {
   claim map.cell_at(middle) == cell
   claim is_to_a_millionth(Region.whole(map).density(middle), blend.density(middle), 1e-9 * cells)
 
-  prove width / width == 1 and height / height == 1 and width % width == 0 and height % height == 0
   middle_is_in_its_cell(cell.column, width, width)
   middle_is_in_its_cell(cell.row, height, height)
   prove map.cell_at(middle) == cell
   region = Region.whole(map)
-  prove region.total == map.total()
   share_is_counted(region, cell)
   weight = region.counted_weight(cell.column, cell.row)
-  prove weight == blend.weight_of(cell, width, height)
   aims_for_the_total(width, height)
-  prove rounded_up(blend.density(middle) * (all_steps / cells)) returns found and found == weight
   rounding_is_small(region.density(middle), blend.density(middle), cells, weight, region.total)
 }
 
+// A billionth of the weight is over four million steps, so one more is under 2.3e-7 of it. That and
+// the total's error are under a millionth together.
 proof fn rounding_is_small(found: F64, density: F64, cells: F64, weight: Weight, total: Weight) {
   require 0.0 <= found <= 1e20, density == 0.0 or 1e-40 <= density <= 1e57, 1.0 <= cells <= 2e8
   require is_near_its_aim(total), weight <= total

@@ -36,6 +36,7 @@ spec fn spread(fraction: F64, mean: F64, map_width: Side, map_height: Side) -> F
   fraction * mean * (F64(map_width) * F64(map_height))
 }
 
+// A layer's cell covers several merged ones, which share its units between them.
 proof fn spreads_its_units(
   fraction: F64,
   map_width: Side,
@@ -109,8 +110,6 @@ proof fn is_fewer(parts: Side, a: Weight, b: Weight) {
   require a <= Int.max_value(), b <= Int.max_value()
   require F64(parts) * F64(a) <= 2.5e18, F64(parts) * F64(b) >= 2.8e18
   claim a < b
-
-  if a >= b { prove F64(a) >= F64(b) * 0.999 }
 }
 
 // Over all the merged cells, a layer's weights get the units that its share should have.
@@ -154,9 +153,7 @@ proof fn layer_gets_its_units(
   own = range_list(0, map_width * map_height)
     .sum(i => portion(amount, region.counted_weight(i % map_width, i / map_width), region.total))
   prove sum == across * down * own
-  prove map_width * map_height <= 1 << 27 and units(amount) / (1 << 49) <= 1 << 14
   prove map_width * map_height * (3 + units(amount) / (1 << 49)) <= 1 << 42
-  prove 0 <= own <= Int.max_value()
   errors_multiply(own, units(amount), due, across * down, map_width * map_height, width * height)
 }
 
@@ -172,10 +169,7 @@ proof fn errors_multiply(sum: Int, amount: Int, due: Int, parts: Int, own_cells:
   claim (parts * sum - due).abs() <= 8 * cells + due / (1 << 22) + (1 << 16)
 
   small = amount / (1 << 49)
-  prove parts <= cells and own_cells <= cells
   prove (parts * sum - parts * amount).abs() <= parts * (own_cells * (3 + small) + 3 + small)
-  prove parts * small * (1 << 49) <= parts * amount
-  prove own_cells * (parts * small) <= (1 << 27) * (parts * small)
 }
 
 // One more layer adds its portion to a cell's mass.
@@ -315,10 +309,6 @@ proof fn adds_no_mass(blend: Blend, count: Size, index: Size, width: Side, heigh
 proof fn adds_no_units(mixed: F64, fraction: F64, density: F64, mean: F64) {
   require 0.0 <= mixed <= 1e57, fraction == 0.0, 0.0 <= density <= 1e20, 0.1 <= mean <= 2.4e18
   claim units((mixed + fraction * density) * mean) == units(mixed * mean)
-
-  prove fraction * density == 0.0
-  prove mixed + fraction * density == mixed
-  prove (mixed + fraction * density) * mean == mixed * mean
 }
 
 proof fn layer_fills_the_cells(
@@ -410,14 +400,7 @@ proof fn aims_for_the_total(width: Side, height: Side) {
   spec cells = F64(width) * F64(height)
   claim 1.0 <= cells <= 2e8 and identical(mean_weight(width, height), all_steps / cells)
 
-  product_converts(width, height)
-  prove 1 <= width * height
   prove F64(width * height) <= 1.5e8
-  prove 1.0 <= F64(width) and 1.0 <= F64(height)
-  prove 1.0 <= cells
-  prove cells <= 2e8
-  prove all_steps / cells >= 2e7
-  prove mean_weight(width, height) == all_steps / cells
 }
 
 // A cell's weight is its mass, in larger steps and rounded up.
@@ -432,7 +415,6 @@ proof fn weight_follows_mass(blend: Blend, index: Size, width: Side, height: Sid
   claim weight >= 0 and (512 * weight - mass).abs() * (1 << 28) <= 520 * (1 << 28) + mass
 
   middle = middle_of(nth_cell(index, width), width, height)
-  prove index / width < height
   prove middle.is_in_square()
   aims_for_the_total(width, height)
   cells = F64(width) * F64(height)
@@ -461,11 +443,6 @@ proof fn rounds_to_steps(density: F64, mixed: F64, terms: F64, cells: F64) {
 
   (exact, amount) = (density * (all_steps / cells), mixed * (all_units / cells))
 
-  prove 1e10 <= all_units / cells
-  prove mixed <= 1e9 by {
-    if mixed > 1e9 { prove amount >= 1e9 * 1e10 }
-  }
-
   prove 0.0 <= amount <= 2.41e18
   prove density <= 2e9
   prove (512.0 * exact - amount).abs() <= amount * 1e-9 + 0.001
@@ -483,6 +460,7 @@ proof fn steps_follow_units(exact: F64, amount: F64) {
   prove exact <= 5e15
 }
 
+// The masses add up to nearly all the units, so the weights add up to nearly all the steps.
 proof fn total_is_near_its_aim(blend: Blend, width: Side, height: Side) {
   require blend.fits(blend.layers.size, width, height), blend.is_covered(width, height)
 
@@ -518,5 +496,4 @@ proof fn covers_a_divisor(blend: Blend, width: Side, height: Side, wider: Side, 
   claim blend.is_covered(width, height)
 
   prove width <= wider and height <= taller
-  prove width * height <= wider * taller
 }

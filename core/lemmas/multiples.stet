@@ -1,12 +1,6 @@
 part of multiples
 
-pub proof fn divides_a_multiple(part: Int, middle: Int, whole: Int) {
-  require part > 0, middle > 0, whole > 0, middle % part == 0, whole % middle == 0
-  claim whole % part == 0
-
-  prove whole == whole / middle * (middle / part) * part
-}
-
+// The greatest common divisor is a sum of multiples of the two numbers, and the rest is algebra.
 proof fn divides_each_common_multiple(a: Side, b: Side, other: Side) {
   require other % a == 0, other % b == 0
 
@@ -15,14 +9,9 @@ proof fn divides_each_common_multiple(a: Side, b: Side, other: Side) {
 
   (x, y) = euclid(a, b)
   divisor = a.gcd(b)
-  prove (x * a + y * b) % divisor == 0 by {
-    prove x * a + y * b == (x * (a / divisor) + y * (b / divisor)) * divisor
-  }
-
+  prove (x * a + y * b) % divisor == 0
   prove divisor % (x * a + y * b) == 0
   prove divisor == x * a + y * b
-  prove least * divisor == a * b
-  prove other * divisor == (x * (other / b) + y * (other / a)) * (a * b)
   prove other == (x * (other / b) + y * (other / a)) * least
 }
 

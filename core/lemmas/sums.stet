@@ -30,7 +30,6 @@ proof fn repeats(times: Side, count: Size, f: fn(Int) -> Int) {
   claim range_list(0, times * count).sum(i => f(i / times)) == times * range_list(0, count).sum(f)
 
   goes_by_rows(times, count, (_, i) => f(i))
-  prove every i in 0..count { range_list(0, times).sum(_ => f(i)) == times * f(i) }
   sum_scaled(range_list(0, count), times, f, i => range_list(0, times).sum(_ => f(i)))
 }
 
@@ -99,7 +98,6 @@ pub proof fn whole_portion(amount: F64, total: Weight) {
   claim (portion(amount, total, total) - units(amount)).abs() <= 3 + units(amount) / (1 << 49)
 
   whole = amount * (F64(total) / F64(total))
-  prove 0.0 <= whole <= 2.5e18 and (whole - amount).abs() <= amount * 5e-16 + 0.0001
   whole_units_add_up(amount, amount, 0.0, whole)
 }
 
@@ -114,9 +112,6 @@ pub proof fn two_portions_add_up(amount: F64, a: Weight, b: Weight, total: Weigh
     amount * (F64(b) / F64(total)),
     amount * (F64(a + b) / F64(total)),
   )
-  prove 0.0 <= first <= 2.5e18 and 0.0 <= second <= 2.5e18 and 0.0 <= both <= 2.5e18
-  prove both <= amount * 1.001 + 0.001
-  prove (first + second - both).abs() <= amount * 1e-15 + 0.001
   whole_units_add_up(amount, first, second, both)
 }
 
