@@ -124,6 +124,22 @@ test "a cell with a billionth of the weight keeps its density, however many laye
   expect_densities(blend.merged(), 2, 1, [2.0 - 2e-9, 2e-9])
 }
 
+test "cells that have just over a billionth of the weight each keep their density" {
+  weights = List.filled_by(50, i => if i == 0 { 999_000_000_000 } else { 1000 + i })
+  map = DensityMap(50, 1, weights)
+  merged = Blend([Layer { region: Region.whole(map), share: 1 }]).merged()
+  expect_densities(merged, 50, 1, weights.map(weight => 50.0 * F64(weight) / F64(weights.sum())))
+}
+
+// In floats, 1 / 49 * 49 is less than 1.
+test "a merged cell isn't read from its neighbor when their edge is rounded" {
+  stripes = List.filled_by(49, i => i % 2)
+  (width, height) = each((49, 1), (1, 49))
+  map = DensityMap(width, height, stripes)
+  merged = Blend([Layer { region: Region.whole(map), share: 1 }]).merged()
+  expect_densities(merged, width, height, stripes.map(weight => F64(weight) * 49.0 / 24.0))
+}
+
 test "an edit to a layer's map or to the merged map leaves the other alone" {
   var first = DensityMap(2, 1, [1, 3])
   second = DensityMap(3, 1, [0, 0, 5])
