@@ -1,5 +1,5 @@
 # pointwarp
-Warps evenly spread points onto an editable grid of weights, keeping their even spacing. Use it to aim rays at the bright parts of a sky, or to scatter dots where people live. It reports each point's density, maps points back to their inputs, and can keep to a rectangle or blend several maps.
+Warps evenly spread points onto an editable grid of weights, keeping their even spacing. Use it to aim rays at the bright parts of a sky, or to scatter dots where people live. It reports each point's density, maps points back to their inputs, and can keep to a rectangle, blend several maps or merge them into one.
 
 Add it to your project with `stet add PATH/TO/THIS/FOLDER local/pointwarp`, and then:
 
@@ -25,6 +25,11 @@ fn main() {
   north = Region.within(towns, Rect { left: 0, top: 0, right: 3, bottom: 1 })
   blend = Blend([Layer { region: north, share: 1 }, Layer { region: Region.whole(sky), share: 1 }])
   Console.print("{blend.warp(Point { x: 0.1, y: 0.5 }).density}")  // 1.75
+
+  // Merge the blend into one map, to keep the two layers' points apart.
+  merged = blend.merged()
+  Console.print("{merged.width()} by {merged.height()}")  // 6 by 2
+  Console.print(Region.whole(merged).warp(Point { x: 0.1, y: 0.2 }).density.to_fixed(2))  // 1.75
 }
 ```
 
@@ -33,8 +38,19 @@ You supply the inputs, such as a lattice or a Sobol sequence. demo/main.stet mak
 ## How even the points stay
 The warp stretches its inputs, so it can only keep a spacing that survives stretching. Here a point is *crowded* if another is within half of the local spacing, as about half of all random points are.
 - **Use a golden-ratio lattice, as the demo does, and not a square grid.** The lattice keeps its spacing between the seams, and in each layer of a blend, whatever its share. A square grid falls into lines of close points once it's stretched about four times more one way than the other, as it is by a narrow bright band, or in a layer with a quarter of the shares or less. A layer that's narrower than one of the grid's columns may get no points at all.
-- **A blend doesn't keep one layer's points away from another's.** Where layers overlap, their points can be as close as random ones, or closer, and a lattice doesn't help. Two equal layers of one map crowd 12% of a lattice of 2,000 points, and 98% of one of 3,000. Given a 56 by 56 grid, they put every point on top of another. For a dot map, add the weights into one map instead.
+- **Merge a blend to keep one layer's points away from another's.** With the blend's own `warp`, the points of layers that overlap can be as close as random ones, or closer, and a lattice doesn't help. Two equal layers of one map crowd 12% of a lattice of 2,000 points, and 98% of one of 3,000. Given a 56 by 56 grid, they put every point on top of another. A merged blend is as even as any one map: two layers of a smooth hill crowd under 1% of either lattice.
 - **There are seams between blocks,** where neighbors end up closer or further apart. Of 2,000 lattice points, they crowd under 2% on a smooth hill, under 5% on a ring or a noisy map, and 11% on a thin slanting line.
+
+## When to merge a blend
+**Merge it if its layers overlap and the spacing matters,** as it does in a dot map. `blend.merged()` returns an ordinary map, which you can warp in a batch, keep to a rectangle, map back with no layer, edit or blend again. It's a copy, so merge again to follow an edit to a layer's map.
+
+**Use the blend's own calls if its maps change often, or their sizes don't fit together,** or if you need to know which layer a point came from. Making a blend reads none of the cells.
+
+- **Size.** The merged map's width is the least common multiple of the widths of the layers' maps, and likewise its height. Only layers with a share count. A layer's whole map does, however small its rectangle is.
+- **Limit.** A merge is refused at once, with `:too_large`, if its map would have more cells than both 2^26 (8192 by 8192) and the largest of those maps. So 4096 by 2048 merges with 64 by 32, but 1920 by 1080 doesn't with 1024 by 1024.
+- **Density.** It's the blend's to within one part in a million, in every cell that holds a billionth of the weight or more. A fainter cell may be rounded up, and never to zero.
+- **Edits.** The merged weights add up to about 2^52, whatever the layers' did, so choose an edit's weight as a fraction of `merged.total()`. There's room to make the total 2,000 times larger. Past 2^32 cells, the total grows to keep the density right, and leaves less room.
+- **Cost.** A merge takes about 20 ns for each merged cell, and 10 ns more for each layer, or about 3 seconds for two layers at the limit. While it runs, it needs 8 bytes a cell on top of the new map.
 
 ## How exact a Scale is
 A `Scale` rounds each value up to a whole number of steps, and a step is about 2e-16 to 4e-16 of the total that it was fitted to.
@@ -54,6 +70,7 @@ A `Scale` rounds each value up to a whole number of steps, and a step is about 2
 | `region.density(position)` | Returns the density per unit of area, which is 1 all over a map of equal weights. |
 | `region.unwarp(position)` | Returns the input, to within `map.tolerance()`, which is 1e-14 times the map's longer side. It refuses a position in a cell that no input leads to. |
 | `Blend(layers)` | Mixes regions by their shares. Their maps may have different sizes. It has `warp`, `density` and `unwarp(layer, position)`. |
+| `blend.merged()` | Returns one map that has the blend's density. |
 | `Scale.fit(values)` | Chooses a scale for floats. It has `weights(values)`, and `weight(value)` for an edit. |
 
 A call that's refused fails with a `Problem`. A region borrows its map, so the compiler won't let you use one that's older than an edit. A position can be very near its cell's edge, so if you round it, as to an F32, go by `sample.cell`.
@@ -82,6 +99,14 @@ These hold for every map and input, with the floats' rounding counted. A cell's 
 - A position that's mapped back and warped again is in the same cell, and in a blend comes through the same layer.
 - If its cell's share is at least 1e-12, any position can be mapped back, and on each axis it returns to within 1e-14 of the square plus 1e-14 / share of a cell. In a blend, the second layer's cells need 2e-12, the third's 3e-12, and so on.
 
+**Merging**
+- A merged map's sides are the least common multiples, and it's within the size limit.
+- A merged cell has weight exactly when a layer with a share has weight there, inside its rectangle.
+- The next three are proved for a merged map of up to 2^27 cells and a blend of up to 65,536 layers, if cells times layers is at most 2^36. That allows 1,024 layers at 8192 by 8192.
+  - A merge that's within the size limit succeeds, whatever the weights and shares.
+  - At the middle of each cell, the merged map's density is the blend's to within one part in a million. A cell with less than a billionth of the weight may be rounded up, but no further than to a billionth, within the same error.
+  - There's room for edits to make the total 2,000 times larger.
+
 **The rest**
 - A `Scale` turns only zero into zero.
 - No call panics, so no index or sum goes out of range, and no rule is left to be checked at run time. Running out of memory isn't covered. To prove this in your own program, put `claim never panics` on the function that calls the package. Stet can't yet release a caller that says `must not panic`, though `must only panic explicitly` works.
@@ -89,7 +114,9 @@ These hold for every map and input, with the floats' rounding counted. A cell's 
 The rules that take several calls to state are in core/laws/, and the others are at the top of their functions.
 
 ## What's only tested
-- Evenly spread inputs stay evenly spread, in a region and within each layer of a blend, with the limits above. The proof only covers the even stretch inside one cell, and not the distance to the next cell's points.
+- Evenly spread inputs stay evenly spread, in a region, within each layer of a blend and across the layers of a merged one, with the limits above. The proof only covers the even stretch inside one cell, and not the distance to the next cell's points.
 - A position can be mapped back, and returns close to where it was, for shares from 1e-12 down to 1e-14.
 - A `Scale` keeps its values' proportions to within a step, accepts the values that it was fitted to, and leaves room for edits.
 - Which `Problem` a refusal gives.
+
+A merge that's larger than its proofs cover uses the same code, but its success, density and room for edits are neither proved nor tested.
