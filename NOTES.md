@@ -1,11 +1,11 @@
 # Notes
 
 ## Open questions about the spec
-- **Which gives way on a merged map of more than 2^32 cells, its density or its room for edits?** Each faint cell needs a weight of at least 1. So at that size, a total that leaves room to grow 2,000 times can't keep the density to one part in a million. I assumed that the density matters more, so the room shrinks as the map grows. It takes a layer whose own map is that large, which is over 45 GB.
+None.
 
 ## Rules that must always hold
-1. No point lands in a cell of zero weight.
-2. No point lands outside the rectangle that I asked for.
+1. No point or dot lands in a cell of zero weight.
+2. No point or dot lands outside the rectangle that I asked for.
 3. After any edit, each subtotal is the exact sum of its cells, and an edit that's refused changes nothing.
 4. Mapping a point back gives me its input, within the tolerance, which is 1e-14 times the map's longer side on each axis. Warping what I get by mapping any position back takes me to the same place, in the same cell and layer.
 5. A region with no weight is refused, and a region with any weight at all is accepted.
@@ -13,6 +13,10 @@
 7. Evenly spread inputs stay evenly spread: in a region, within each layer of a blend, and across all the layers of a merged blend, as on any one map. That's promised for a golden-ratio lattice, and not for a square grid.
 8. A cell of a merged map has weight exactly when some layer with a share has weight there, inside its rectangle.
 9. A merged map's density is the blend's to within one part in a million, in every cell that holds a billionth of the blend's weight or more. A fainter cell may be rounded up, but never to zero.
+10. Every cell and every block gets its fair count of dots, rounded down or up, counting only its cells inside the rectangle. The dots add up to the count that I asked for, or to the region's total over the worth, with a half rounded up.
+11. With the same worth and rectangle, an edit to one cell leaves the dots elsewhere exactly where they were, but for three a level at most. An edit outside the rectangle changes no dot.
+12. The same size, weights, rectangle and request give the same dots in the same order, whatever edits led there.
+13. Dots are about as evenly spread as a warped lattice, with the cells taken as squares, and their rounding favors neither heavy cells nor light ones.
 
 ## Other rules that a user would notice
 - A weight is a whole number, so that sums are exact. A `Scale` converts floats on the way in.
@@ -26,7 +30,11 @@
 - A blend needs one layer with a share. Shares alone decide how many points each layer gets, however heavy its map is.
 - Each layer of a blend has its own rectangle, in its own map's cells.
 - A blend's point says which layer it came from, and mapping it back takes that layer too. A merged map needs no layer.
-- A `Scale` rounds up, even a value that's below one step, and leaves room for edits to make the total 2,000 times larger. A merged map has the same room.
+- A `Scale` rounds up, even a value that's below one step, and leaves room for edits to make the total 2,000 times larger. A merged map has the same room, up to 2^32 cells. Past that its density matters more, and the room shrinks.
 - A merged map's width is the least common multiple of the widths of the layers' maps, and likewise its height. Only layers with a share count, and their whole maps do, whatever their rectangles.
 - A merge is refused if its map would have more cells than both 2^26 and the largest of those maps, before that memory is taken. No weights or shares can make it fail.
 - A merged map is an ordinary map. It doesn't borrow the layers' maps, and an edit to either leaves the other alone.
+- A worth below 1, a negative count, or a request that comes to more than 2^26 dots is refused before the memory is taken, each with its own reason. A request that comes to no dots isn't refused.
+- A region with no weight is still refused, so it can't be asked for dots.
+- A dot's position is a point of the unit square, as a sample's is.
+- Dots are listed block by block, so the first part of the list covers only part of the map.
