@@ -15,6 +15,7 @@ import ./core/weights
 pub type DensityMap = density_map.DensityMap
 pub type Region = region.Region
 pub type Sample = region.Sample
+pub type Dot = region.Dot
 pub type Blend = blend.Blend
 pub type Layer = blend.Layer
 pub type BlendSample = blend.BlendSample

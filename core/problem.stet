@@ -1,4 +1,5 @@
 import ./geometry { Cell, Point, max_side }
+import ./worth { max_dots }
 
 // Why a call was refused. A call that's refused changes nothing.
 pub type Problem =
@@ -13,6 +14,8 @@ pub type Problem =
   | unreachable(Cell)
   | unused_layer(Int)
   | too_large(Int)  // the most cells that the merged map may have
+  | bad_worth(Int)
+  | too_many_dots(Int)  // the number that the request came to
 
 Problem is Shown {
   fn text(self) -> Text {
@@ -29,6 +32,8 @@ Problem is Shown {
       :unreachable(cell) => "no point lands in column {cell.column}, row {cell.row}"
       :unused_layer(layer) => "the blend sends no points through layer {layer}"
       :too_large(limit) => "the merged map would have more than {limit} cells"
+      :bad_worth(worth) => "a dot's worth has to be 1 or more, not {worth}"
+      :too_many_dots(count) => "that comes to {count} dots, and the limit is {max_dots}"
     }
   }
 }

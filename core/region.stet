@@ -1,4 +1,4 @@
-part laws/region, lemmas/region
+part dots, laws/region, lemmas/region
 
 import ./axis
 import ./border { Border }
@@ -7,9 +7,11 @@ import ./descent { Descent }
 import ./geometry { Cell, Point, Rect, Side, max_side }
 import ./grid { clipping_loses_nothing, quarters_add_up }
 import ./lemmas/sums { goes_by_rows }
+import ./pattern
 import ./problem { Problem }
 import ./span { Patch, Span, checked_input, corner_is_fair, ratio, shares_multiply }
 import ./weights { Quad, Weight }
+import ./worth { DotCount, Worth, max_dots }
 
 // The cells of a map that points may land in. It always has some weight. It borrows the map, so
 // make a new one after an edit.

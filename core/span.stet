@@ -80,7 +80,7 @@ pub fn Patch.corner(self, quad: Quad, is_right: Bool, is_lower: Bool) -> Patch {
   }
 }
 
-const just_below_one = 1.0 - F64.epsilon() / 2.0
+pub const just_below_one = 1.0 - F64.epsilon() / 2.0
 
 // Checks a caller's input. Grids and rounding both produce coordinates of exactly 1, which no span
 // includes, so those stand for the float just below.
