@@ -14,6 +14,13 @@ pub fn Region.dots_by_worth(self, worth: Int) -> List<Dot> fails Problem {
   @dots(Worth { weight: worth, dots: 1 }, count)
 }
 
+// Returns exactly this many dots. Their worth follows the region's total, so an edit may move any.
+pub fn Region.dots_by_count(self, count: Int) -> List<Dot> fails Problem {
+  if count < 0 { fail :negative_count(count) }
+  dots = DotCount.of(count) else fail :too_many_dots(count)
+  @dots(Worth { weight: @total, dots }, dots)
+}
+
 // A block, and the number of dots that it has been given.
 data Lot { level: Size, block: Cell, count: DotCount }
 

@@ -15,6 +15,7 @@ pub type Problem =
   | unused_layer(Int)
   | too_large(Int)  // the most cells that the merged map may have
   | bad_worth(Int)
+  | negative_count(Int)
   | too_many_dots(Int)  // the number that the request came to
 
 Problem is Shown {
@@ -33,6 +34,7 @@ Problem is Shown {
       :unused_layer(layer) => "the blend sends no points through layer {layer}"
       :too_large(limit) => "the merged map would have more than {limit} cells"
       :bad_worth(worth) => "a dot's worth has to be 1 or more, not {worth}"
+      :negative_count(count) => "the count {count} is negative"
       :too_many_dots(count) => "that comes to {count} dots, and the limit is {max_dots}"
     }
   }

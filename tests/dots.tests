@@ -1,5 +1,5 @@
-import pointwarp { Cell, DensityMap, Dot, Point, Problem, Rect, Region }
-import ./model { Insets, Mass, Model, Sketch }
+import pointwarp { Blend, DensityMap, Dot, Layer, Problem, Rect, Region }
+import ./model { Insets, Model, Sketch }
 
 // Returns each cell's number of dots, row by row, having checked that each dot is in its cell.
 fn tally(map: DensityMap, dots: [Dot]) -> List<Int> {
@@ -14,6 +14,10 @@ fn tally(map: DensityMap, dots: [Dot]) -> List<Int> {
 
 fn tally_by_worth(map: DensityMap, worth: Int) -> List<Int> {
   tally(map, Region.whole(map).dots_by_worth(worth))
+}
+
+fn tally_by_count(map: DensityMap, count: Int) -> List<Int> {
+  tally(map, Region.whole(map).dots_by_count(count))
 }
 
 // A dot's worth is `weight` over `per`. The counts are added up cell by cell, as the weights are.
@@ -42,6 +46,17 @@ test "every block gets its fair count by worth" (sketch: Sketch, insets: Insets,
   }
 }
 
+test "every block gets its fair count by count" (sketch: Sketch, insets: Insets, few: u8) {
+  (map, rect) = (sketch.model().build(), insets.rect(sketch.model()))
+  model = sketch.model().masked(rect)
+  region = Region.within(map, rect) catch :weightless { return }
+  for count in [Int(few), 1000 + Int(few)] {
+    dots = region.dots_by_count(count)
+    expect dots.size == count
+    expect_fair(model, tally(map, dots), model.weights.sum(), count)
+  }
+}
+
 test "every small map gets its fair counts, whether or not they're whole" {
   for code in 1..4096 {
     model = Model { width: 3, height: 2, weights: List.filled_by(6, i => (code >> (2 * i)) % 4) }
@@ -54,6 +69,8 @@ test "every small map gets its fair counts, whether or not they're whole" {
 test "whole fair counts are met exactly" {
   map = DensityMap(3, 2, [300, 0, 100, 0, 200, 0])
   expect tally_by_worth(map, 100) == [3, 0, 1, 0, 2, 0]
+  expect tally_by_count(map, 12) == [6, 0, 2, 0, 4, 0]
+  expect Region.whole(map).dots_by_count(0).is_empty()
 
   top_row = Region.within(map, Rect { left: 0, top: 0, right: 3, bottom: 1 })
   expect tally(map, top_row.dots_by_worth(100)) == [3, 0, 1, 0, 0, 0]
@@ -73,6 +90,8 @@ fn heaviest() -> DensityMap { DensityMap(2, 1, [1 << 62, (1 << 62) - 1]) }
 
 test "the largest weights and worths are exact" {
   expect tally_by_worth(heaviest(), 1 << 61) == [2, 2]
+  counts = tally_by_count(heaviest(), 1000)
+  expect counts == [500, 500] or counts == [501, 499]
   expect tally_by_worth(heaviest(), Int.max_value()).sum() == 1
   expect tally_by_worth(DensityMap(1, 1, [1 << 62]), Int.max_value()) == [1]
   expect tally_by_worth(DensityMap(1, 1, [(1 << 62) - 1]), Int.max_value()) == [0]
@@ -86,8 +105,24 @@ test "a worth below 1 is refused, and so is one that comes to too many dots" {
   expect Region.whole(just_over).dots_by_worth(2) fails :too_many_dots(67_108_865)
 }
 
+test "a negative count is refused, and so is one that's too large" {
+  map = heaviest()
+  expect Region.whole(map).dots_by_count(-1) fails :negative_count(-1)
+  expect Region.whole(map).dots_by_count((1 << 26) + 1) fails :too_many_dots(67_108_865)
+}
+
 test "a refusal of dots says why" {
+  expect "{Problem.negative_count(-1)}" == "the count -1 is negative"
   expect "{Problem.bad_worth(0)}" == "a dot's worth has to be 1 or more, not 0"
   expect "{Problem.too_many_dots(70_000_000)}"
     == "that comes to 70000000 dots, and the limit is 67108864"
+}
+
+test "a merged blend has dots like any other map" {
+  maps = [DensityMap(2, 1, [1, 3]), DensityMap(3, 1, [0, 0, 5])]
+  merged = Blend(maps.map(map => Layer { region: Region.whole(map), share: 1 })).merged()
+  counts = tally_by_count(merged, 10)
+  expect counts.size == 6 and counts.sum() == 10
+  expect counts[..2].sum() <= 1 and 2 <= counts[..4].sum() <= 3
+  expect 3 <= counts[4] <= 4 and 3 <= counts[5] <= 4
 }
