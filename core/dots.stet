@@ -36,6 +36,8 @@ fn Region.dots(self, worth: Worth, count: DotCount) -> List<Dot> {
     if lot.count == 0 { continue }
     if lot.level == 0 {
       for index in 0..lot.count { dots.push(@dot(lot.block, index)) }
+    } else if worth.is_one_at_most(@quad(lot.level - 1, lot.block.column, lot.block.row).total()) {
+      dots.push(@lone_dot(lot.level, lot.block))
     } else {
       for quarter in reverse @quarters(worth, lot) { pending.push(quarter) }
     }
@@ -55,6 +57,18 @@ fn Region.quarters(self, worth: Worth, lot: Lot) -> [Lot; 4] {
     Lot { level, block: Cell { column: left, row: top + 1 }, count: counts.bottom_left },
     Lot { level, block: Cell { column: left + 1, row: top + 1 }, count: counts.bottom_right },
   ]
+}
+
+// Places a block's only dot, by warping the block's aim. Any cell with weight is fair,
+// and this keeps the dot in step with its neighbors', which a new aim at each level wouldn't.
+fn Region.lone_dot(self, level: Size, block: Cell) -> Dot {
+  var descent = Descent { point: pattern.aim_of(level, block), patch: Patch.full(), block }
+  for below in reverse 0..level {
+    descent = descent.step(@quad(below, descent.block.column, descent.block.row))
+  }
+
+  sample = @landing(descent)
+  Dot { position: sample.position, cell: sample.cell }
 }
 
 fn Region.dot(self, cell: Cell, index: Size) -> Dot {

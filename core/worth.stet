@@ -10,6 +10,9 @@ pub type DotCount = Int where 0 <= it <= max_dots
 // So much weight stands for so many dots. It's a fraction, since a dot's worth needn't be whole.
 pub data Worth { weight: Weight, dots: DotCount } where weight >= 1
 
+// Whether a weight's fair count is no more than one dot.
+pub fn Worth.is_one_at_most(self, weight: Weight) -> Bool { i128(weight) * @dots <= @weight }
+
 // Shares a block's dots among its quarters, so that each gets its fair count, rounded down or up.
 // The aim is a point of the unit square, and settles which are rounded up.
 pub fn Worth.share_out(self, count: DotCount, quad: Quad, aim: Point) -> Quad {

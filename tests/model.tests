@@ -1,5 +1,5 @@
 // A plain version of a map, written from the spec, for the other tests to compare with.
-import pointwarp { Cell, DensityMap, Point, Rect }
+import pointwarp { Cell, DensityMap, Point, Rect, Scale }
 
 // Half of the generated cells are empty, and the rest differ by up to 17 orders of magnitude.
 pub type Mass = empty | also_empty | light(u8) | heavy(u8, Shift)
@@ -120,3 +120,17 @@ pub fn lattice(count: Size) -> List<Point> {
 
 // Returns the larger of the differences between two points' coordinates.
 pub fn gap(a: Point, b: Point) -> F64 { max((a.x - b.x).abs(), (a.y - b.y).abs()) }
+
+pub fn hill() -> DensityMap {
+  DensityMap(32, 32, List.filled_by(1024, i => 600 - (i % 32 - 16).pow(2) - (i / 32 - 16).pow(2)))
+}
+
+// Returns a map of a bright line, given how far a position is from that line.
+pub fn glow(width: F64, distance: fn(F64, F64) -> F64) -> DensityMap {
+  values = List.filled_by(200 * 200, i => {
+    (x, y) = ((F64(i % 200) + 0.5) / 200.0, (F64(i / 200) + 0.5) / 200.0)
+    (-(distance(x, y) / width).powi(2)).exp()
+  })
+
+  DensityMap(200, 200, Scale.fit(values).weights(values))
+}

@@ -1,20 +1,6 @@
-import pointwarp { Blend, Cell, DensityMap, Layer, Point, Rect, Region, Scale }
+import pointwarp { Blend, Cell, DensityMap, Layer, Point, Rect, Region }
 import random
-import ./model { lattice }
-
-fn hill() -> DensityMap {
-  DensityMap(32, 32, List.filled_by(1024, i => 600 - (i % 32 - 16).pow(2) - (i / 32 - 16).pow(2)))
-}
-
-// Returns a map of a bright line, given how far a position is from that line.
-fn glow(width: F64, distance: fn(F64, F64) -> F64) -> DensityMap {
-  values = List.filled_by(200 * 200, i => {
-    (x, y) = ((F64(i % 200) + 0.5) / 200.0, (F64(i / 200) + 0.5) / 200.0)
-    (-(distance(x, y) / width).powi(2)).exp()
-  })
-
-  DensityMap(200, 200, Scale.fit(values).weights(values))
-}
+import ./model { glow, hill, lattice }
 
 fn square_grid(side: Size) -> List<Point> {
   List.filled_by(side * side, i => {

@@ -1,0 +1,97 @@
+import pointwarp { DensityMap, Point, Rect, Region }
+import random
+import ./model { glow, hill }
+
+fn map_by(width: Int, height: Int, weight: fn(Int, Int) -> Int) -> DensityMap {
+  DensityMap(width, height, List.filled_by(width * height, i => weight(i % width, i / width)))
+}
+
+// Returns the fraction of positions that have another within half of the local spacing. Distances
+// are in cells, so that the cells are squares whatever the map's shape.
+fn crowding(region: Region, positions: [Point]) -> F64 {
+  (width, height) = (F64(region.map.width()), F64(region.map.height()))
+  points = positions.sorted_by(point => point.x)
+  var crowded = 0
+  for i, a in points {
+    reach = (width * height / (region.density(a) * F64(points.size))).sqrt() / 2.0
+    first = points.partition_point(b => (a.x - b.x) * width >= reach)
+    end = points.partition_point(b => (b.x - a.x) * width < reach)
+    for j in first..end {
+      (across, down) = ((a.x - points[j].x) * width, (a.y - points[j].y) * height)
+      if j != i and across * across + down * down < reach * reach {
+        crowded += 1
+        break
+      }
+    }
+  }
+
+  F64(crowded) / F64(points.size)
+}
+
+fn crowding_by_count(region: Region, count: Int) -> F64 {
+  crowding(region, region.dots_by_count(count).map(dot => dot.position))
+}
+
+fn expect_even(map: DensityMap, worth: Int, count: Int, limit: F64) {
+  region = Region.whole(map)
+  dots = region.dots_by_worth(worth)
+  expect dots.size == count
+  expect crowding(region, dots.map(dot => dot.position)) < limit
+}
+
+test "dots are evenly spread on a hill, from a third to thirty in a cell" {
+  (worth, count) = each((1464, 300), (146, 3009), (15, 29_286))
+  expect_even(hill(), worth, count, 0.05)
+}
+
+test "thousands of dots in one cell are evenly spread" {
+  expect_even(DensityMap(1, 1, [3000]), 1, 3000, 0.05)
+}
+
+test "dots that are many cells apart are evenly spread" {
+  (worth, count) = each((20_000, 328), (5000, 1311), (1000, 6554))
+  expect_even(map_by(256, 256, (_, _) => 100), worth, count, 0.1)
+}
+
+// The counts go up by a fifth at a time, to meet each way that a level's blocks can be filled.
+test "a flat map's dots are evenly spread at any count, whatever its shape" {
+  (width, height, limit) = each((128, 128, 0.04), (500, 30, 0.1), (3, 700, 0.04), (7, 5, 0.04))
+  map = map_by(width, height, (_, _) => 1)
+  for step in 0..16 {
+    expect crowding_by_count(Region.whole(map), 200 * 6.pow(step) / 5.pow(step)) < limit
+  }
+}
+
+test "a rectangle's dots are evenly spread" {
+  map = hill()
+  region = Region.within(map, Rect { left: 3, top: 0, right: 27, bottom: 19 })
+  expect crowding_by_count(region, each(300, 2000)) < 0.05
+}
+
+// These are the limits that README.md gives. A noisy map is at its worst near 2,700 dots, where
+// some blocks of 4 by 4 are due less than one dot and their neighbors more.
+test "dots keep most of their spacing on a ring, a noisy map and a thin line" {
+  var rng = random.new(1)
+  ring = glow(0.05, (x, y) => (x - 0.5).hypot(y - 0.5) - 0.3)
+  noise = DensityMap(200, 200, List.filled_by(200 * 200, _ => rng.below(1000)))
+  line = glow(0.01, (x, y) => x - 0.7 * y - 0.1)
+  expect crowding_by_count(Region.whole(ring), 2000) < 0.06
+  expect crowding_by_count(Region.whole(noise), 2000) < 0.06
+  expect crowding_by_count(Region.whole(noise), 2700) < 0.13
+  expect crowding_by_count(Region.whole(line), 2000) < 0.03
+}
+
+// These are the worst counts that a search found. The edge cuts through a row of blocks, whose dots
+// are then squeezed toward those of the row above.
+test "a strip that's only two dots high has more seams" {
+  (width, height, count) = each((700, 3, 528), (1000, 20, 216))
+  map = map_by(width, height, (_, _) => 1)
+  expect crowding_by_count(Region.whole(map), count) < 0.15
+}
+
+test "the measure sees that about half of random points are crowded" {
+  var rng = random.new(1)
+  map = map_by(500, 30, (_, _) => 1)
+  positions = List.filled_by(2000, _ => Point { x: rng.float(), y: rng.float() })
+  expect 0.45 < crowding(Region.whole(map), positions) < 0.65
+}
