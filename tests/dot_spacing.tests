@@ -1,10 +1,6 @@
 import pointwarp { DensityMap, Point, Rect, Region }
 import random
-import ./model { glow, hill }
-
-fn map_by(width: Int, height: Int, weight: fn(Int, Int) -> Int) -> DensityMap {
-  DensityMap(width, height, List.filled_by(width * height, i => weight(i % width, i / width)))
-}
+import ./model { glow, hill, map_by }
 
 // Returns the fraction of positions that have another within half of the local spacing. Distances
 // are in cells, so that the cells are squares whatever the map's shape.

@@ -121,6 +121,10 @@ pub fn lattice(count: Size) -> List<Point> {
 // Returns the larger of the differences between two points' coordinates.
 pub fn gap(a: Point, b: Point) -> F64 { max((a.x - b.x).abs(), (a.y - b.y).abs()) }
 
+pub fn map_by(width: Int, height: Int, weight: fn(Int, Int) -> Int) -> DensityMap {
+  DensityMap(width, height, List.filled_by(width * height, i => weight(i % width, i / width)))
+}
+
 pub fn hill() -> DensityMap {
   DensityMap(32, 32, List.filled_by(1024, i => 600 - (i % 32 - 16).pow(2) - (i / 32 - 16).pow(2)))
 }

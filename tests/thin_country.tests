@@ -1,0 +1,49 @@
+// Cells that are each worth far less than a dot have to get about their share between them.
+import pointwarp { DensityMap, Region }
+import random
+import ./model { map_by }
+
+// Returns the fraction of the dots that are in cells of weight 1.
+fn light_share(map: DensityMap, worth: Int) -> F64 {
+  dots = Region.whole(map).dots_by_worth(worth)
+  F64(dots.count(dot => map.weight(dot.cell) == 1)) / F64(dots.size)
+}
+
+test "the light cells of a checkerboard get their tenth of the dots" {
+  light = each(0, 1)
+  map = map_by(256, 256, (column, row) => if (column + row) % 2 == light { 1 } else { 9 })
+  expect Region.whole(map).dots_by_worth(100).size == 3277
+  expect 0.07 <= light_share(map, 100) <= 0.13
+}
+
+test "light stripes and squares get their tenth, whatever their size and the worth" {
+  (across, down) = each((1, 0), (0, 1), (1, 1))
+  (size, light) = (each(1, 2, 4, 8), each(0, 1))
+  map = map_by(256, 256, (column, row) => {
+    if (across * (column / size) + down * (row / size)) % 2 == light { 1 } else { 9 }
+  })
+
+  for worth in [25, 60, 100, 250] { expect 0.08 <= light_share(map, worth) <= 0.12 }
+}
+
+test "light cells get their tenth along a single row or column" {
+  (width, height) = each((32_768, 1), (1, 32_768))
+  light = each(0, 1)
+  map = map_by(width, height, (column, row) => if (column + row) % 2 == light { 1 } else { 9 })
+  for worth in [25, 60, 100] { expect 0.08 <= light_share(map, worth) <= 0.12 }
+}
+
+// Each block of 2 by 2 has one town. At these worths the towns are due less than a dot, about one,
+// and several, so the spare dots are shared out in each of the ways that they can be.
+test "light cells beside a town get their share, on any side of it" {
+  corner = each(0..4)
+  map = map_by(128, 128, (column, row) => if column % 2 + row % 2 * 2 == corner { 97 } else { 1 })
+  for worth in [200, 99, 49, 30] { expect 0.024 <= light_share(map, worth) <= 0.036 }
+}
+
+test "light cells that are scattered at random get their share" {
+  var rng = random.new(1)
+  weights = List.filled_by(200 * 200, _ => if rng.below(10) == 0 { 21 } else { 1 })
+  due = F64(weights.count(weight => weight == 1)) / F64(weights.sum())
+  expect light_share(DensityMap(200, 200, weights), each(10, 30, 100)).is_near(due, 0.03)
+}
