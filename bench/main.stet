@@ -44,6 +44,7 @@ fn main() {
 
   positions = inputs.map(input => whole.warp(input).position)
   report("map back", calls, i => whole.unwarp(positions[i]).x)
+  report("1,000,000 dots", 3, _ => F64(whole.dots_by_count(1_000_000).size))
 
   blend = Blend([whole, part, cached].map(region => Layer { region, share: 1 }))
   report("warp in a blend of 3", calls, i => blend.warp(inputs[i]).density)
