@@ -1,9 +1,10 @@
-// Prints an SVG with four dot maps of an island: as it is, after an edit, within a rectangle, and
-// blended with a second map.
+// Prints an SVG with four maps of an island. Two are dot maps with a legend, before and after an
+// edit. The others warp a lattice, within a rectangle and blended with a second map.
 import pointwarp { Blend, Cell, DensityMap, Layer, Point, Rect, Region, Scale }
 
 const side = 96
 const panel_size = 400.0
+const people_per_dot = 3.0
 
 // Returns evenly spread points, in a lattice that's based on the golden ratio.
 fn even_points(count: Size) -> List<Point> {
@@ -43,22 +44,29 @@ fn print_panel(index: Int, title: Str, positions: [Point]) {
   Console.print("</g>")
 }
 
-fn dots(region: Region, count: Size) -> List<Point> {
+fn print_dot_map(index: Int, title: Str, map: DensityMap, scale: Scale) {
+  dots = Region.whole(map).dots_by_worth(scale.weight(people_per_dot))
+  legend = "one dot is {people_per_dot} people"
+  print_panel(index, "{title} ({legend})", dots.map(dot => dot.position))
+}
+
+fn warped(region: Region, count: Size) -> List<Point> {
   region.warp_all(even_points(count)).map(sample => sample.position)
 }
 
 fn main() {
   people = List.filled_by(side * side, i => population(i % side, i / side))
-  var island = DensityMap(side, side, Scale.fit(people).weights(people))
+  scale = Scale.fit(people)
+  var island = DensityMap(side, side, scale.weights(people))
 
   Console.print("<svg xmlns='http://www.w3.org/2000/svg' width='860' height='910'>")
-  print_panel(0, "Where people live", dots(Region.whole(island), 3000))
+  print_dot_map(0, "Where people live", island, scale)
 
   dig_lake(edit island)
-  print_panel(1, "After a lake is dug", dots(Region.whole(island), 3000))
+  print_dot_map(1, "After a lake is dug", island, scale)
 
   northwest = Region.within(island, Rect { left: 0, top: 0, right: 56, bottom: 52 })
-  print_panel(2, "Only the northwest", dots(northwest, 1800))
+  print_panel(2, "Only the northwest", warped(northwest, 1800))
 
   // This map has only eight cells, and the last of them is a shipping lane.
   lane = DensityMap(1, 8, [0, 0, 0, 0, 0, 0, 0, 1])
