@@ -7,6 +7,12 @@ pub data Dot { position: Point, cell: Cell }
 // Returns a dot for each `worth` of the region's weight, to the nearest whole number. After an edit
 // to one cell, at most three dots for each level appear or vanish elsewhere, and the rest stay put.
 pub fn Region.dots_by_worth(self, worth: Int) -> List<Dot> fails Problem {
+  claim succeeds == (worth >= 1 and (2 * @total + worth) / (2 * worth) <= 1 << 26)
+  claim if succeeds { result.size == (2 * @total + worth) / (2 * worth) }
+  claim if succeeds {
+    every dot in result { @allows(dot.position, dot.cell) }
+  }
+
   if worth < 1 { fail :bad_worth(worth) }
   rest = @total % worth
   nearest = @total / worth + Int(rest >= worth - rest)
@@ -16,6 +22,12 @@ pub fn Region.dots_by_worth(self, worth: Int) -> List<Dot> fails Problem {
 
 // Returns exactly this many dots. Their worth follows the region's total, so an edit may move any.
 pub fn Region.dots_by_count(self, count: Int) -> List<Dot> fails Problem {
+  claim succeeds == (0 <= count <= 1 << 26)
+  claim if succeeds { result.size == count }
+  claim if succeeds {
+    every dot in result { @allows(dot.position, dot.cell) }
+  }
+
   if count < 0 { fail :negative_count(count) }
   dots = DotCount.of(count) else fail :too_many_dots(count)
   @dots(Worth { weight: @total, dots }, dots)
@@ -27,26 +39,87 @@ data Lot { level: Size, block: Cell, count: DotCount }
 // A block's dots depend only on its own cells and its count, and one more dot leaves the others
 // where they were. An edit can therefore cost each block beside its path only one dot.
 fn Region.dots(self, worth: Worth, count: DotCount) -> List<Dot> {
+  proved require worth.is_fair(count, @total)
+
+  claim identical(result, @dots_of(worth, @top_lot(count)))
+
   var dots = List<Dot>()
   dots.reserve(count)
-  var pending: List<Lot> = [
-    Lot { level: @map.top_level(), block: Cell { column: 0, row: 0 }, count },
-  ]
+  var pending: List<Lot> = [@top_lot(count)]
   while pending.pop() is some(lot) {
+    invariant every waiting in pending { @is_fair(worth, waiting) }
+    invariant identical(dots + @dots_to_come(worth, pending), @dots_of(worth, @top_lot(count)))
+
     if lot.count == 0 { continue }
-    if lot.level == 0 {
-      for index in 0..lot.count { dots.push(@dot(lot.block, index)) }
-    } else if worth.is_one_at_most(@quad(lot.level - 1, lot.block.column, lot.block.row).total()) {
-      dots.push(@lone_dot(lot.level, lot.block))
+    if @is_undivided(worth, lot) {
+      @place(worth, lot, edit dots)
     } else {
-      for quarter in reverse @quarters(worth, lot) { pending.push(quarter) }
+      @hand_down(worth, lot, edit pending)
     }
   }
 
   dots
 }
 
+// A cell has no quarters, and a block that's due at most one dot has nothing to share among them.
+fn Region.is_undivided(self, worth: Worth, lot: Lot) -> Bool {
+  proved require @is_fair(worth, lot), lot.count > 0
+
+  claim result == (lot.level == 0 or @weight_of(lot.level, lot.block) * worth.dots <= worth.weight)
+
+  lot.level == 0
+    or worth.is_one_at_most(@quad(lot.level - 1, lot.block.column, lot.block.row).total())
+}
+
+fn Region.place(self, worth: Worth, lot: Lot, edit dots: List<Dot>) {
+  proved require @is_fair(worth, lot), lot.count > 0, @is_undivided(worth, lot)
+
+  claim identical(dots, old dots + @dots_of(worth, lot))
+
+  if lot.level > 0 { return dots.push(@lone_dot(lot.level, lot.block)) }
+  for index in 0..lot.count {
+    invariant identical(dots, old dots + @dots_of(worth, lot)[..index])
+
+    dots.push(@dot(lot.block, index))
+  }
+}
+
+fn Region.hand_down(self, worth: Worth, lot: Lot, edit pending: List<Lot>) {
+  proved require @is_fair(worth, lot), lot.count > 0, not @is_undivided(worth, lot)
+  proved require every waiting in pending { @is_fair(worth, waiting) }
+
+  claim every waiting in pending { @is_fair(worth, waiting) }
+  claim identical(
+    @dots_to_come(worth, pending),
+    @dots_of(worth, lot) + @dots_to_come(worth, old pending),
+  )
+
+  quarters = @quarters(worth, lot)
+  prove identical(@dots_from(worth, quarters, 0), @dots_of(worth, lot)) by {
+    unfold @dots_from(worth, quarters, 0) 5
+  }
+
+  for i in reverse 0..4 {
+    invariant every waiting in pending { @is_fair(worth, waiting) }
+    invariant identical(
+      @dots_to_come(worth, pending),
+      @dots_from(worth, quarters, i) + @dots_to_come(worth, old pending),
+    )
+
+    pending.push(quarters[i])
+  }
+}
+
+fn Region.top_lot(self, count: DotCount) -> Lot {
+  Lot { level: @map.top_level(), block: Cell { column: 0, row: 0 }, count }
+}
+
 fn Region.quarters(self, worth: Worth, lot: Lot) -> [Lot; 4] {
+  proved require @is_fair(worth, lot), lot.level > 0, @weight_of(lot.level, lot.block) > 0
+
+  claim every quarter in result { @is_fair(worth, quarter) and quarter.level == lot.level - 1 }
+  claim result[0].count + result[1].count + result[2].count + result[3].count == lot.count
+
   (level, column, row) = (lot.level - 1, lot.block.column, lot.block.row)
   counts =
     worth.share_out(lot.count, @quad(level, column, row), pattern.aim_of(lot.level, lot.block))
@@ -62,8 +135,14 @@ fn Region.quarters(self, worth: Worth, lot: Lot) -> [Lot; 4] {
 // Places a block's only dot, by warping the block's aim. Any cell with weight is fair,
 // and this keeps the dot in step with its neighbors', which a new aim at each level wouldn't.
 fn Region.lone_dot(self, level: Size, block: Cell) -> Dot {
+  proved require level < @map.levels.size, @weight_of(level, block) > 0
+
+  claim @allows(result.position, result.cell)
+
   var descent = Descent { point: pattern.aim_of(level, block), patch: Patch.full(), block }
   for below in reverse 0..level {
+    invariant @is_on_course(descent, below)
+
     descent = descent.step(@quad(below, descent.block.column, descent.block.row))
   }
 
@@ -72,6 +151,10 @@ fn Region.lone_dot(self, level: Size, block: Cell) -> Dot {
 }
 
 fn Region.dot(self, cell: Cell, index: Size) -> Dot {
+  proved require @weight_of(0, cell) > 0
+
+  claim @allows(result.position, result.cell) and result.cell == cell
+
   spot = pattern.spot(index)
   position = Point {
     x: axis.position_in(cell.column, spot.x, @map.width()),
@@ -79,4 +162,49 @@ fn Region.dot(self, cell: Cell, index: Size) -> Dot {
   }
 
   Dot { position, cell }
+}
+
+// The claims are written in terms of these definitions, which are never compiled.
+
+spec fn Region.weight_of(self, level: Int, block: Cell) -> Int {
+  weight_at(@map, @borders, level, block.column, block.row)
+}
+
+spec fn Region.is_fair(self, worth: Worth, lot: Lot) -> Bool {
+  lot.level < @map.levels.size and worth.is_fair(lot.count, @weight_of(lot.level, lot.block))
+}
+
+// The dots that a lot comes to. The code keeps a stack, since recursion could run out of room.
+spec fn Region.dots_of(self, worth: Worth, lot: Lot) -> [Dot] {
+  decreases lot.level
+
+  claim if @is_fair(worth, lot) { result.size == lot.count }
+  claim every dot in result { @allows(dot.position, dot.cell) }
+
+  if lot.count == 0 or not @is_fair(worth, lot) { return [] }
+  if lot.level == 0 {
+    return range_list(0, lot.count).map(index => @dot(lot.block, index))
+  }
+
+  if @weight_of(lot.level, lot.block) * worth.dots <= worth.weight {
+    return [@lone_dot(lot.level, lot.block)]
+  }
+
+  quarters = @quarters(worth, lot)
+  @dots_of(worth, quarters[0])
+    + @dots_of(worth, quarters[1])
+    + @dots_of(worth, quarters[2])
+    + @dots_of(worth, quarters[3])
+}
+
+spec fn Region.dots_to_come(self, worth: Worth, pending: [Lot]) -> [Dot] {
+  last = pending.last() else return []
+  @dots_of(worth, last) + @dots_to_come(worth, pending[..pending.size - 1])
+}
+
+spec fn Region.dots_from(self, worth: Worth, quarters: [Lot; 4], first: Int) -> [Dot] {
+  decreases 4 - first
+
+  if not (0 <= first < 4) { return [] }
+  @dots_of(worth, quarters[first]) + @dots_from(worth, quarters, first + 1)
 }

@@ -1,6 +1,6 @@
 // The fixed patterns that dots follow. They depend on no weight, so an edit can't change them.
 import ./geometry { Cell, Point }
-import ./span { just_below_one }
+import ./span { Patch, just_below_one }
 
 // Returns the point that a block aims its spare dots at, as a fraction of the way across it.
 //
@@ -9,6 +9,8 @@ import ./span { just_below_one }
 // more dots, and slower ones would be less fair to a small map. These rates were found by
 // measuring.
 pub fn aim_of(level: Int, block: Cell) -> Point {
+  claim Patch.full().has(result)
+
   // Each level has a pace of its own, so that its choices don't follow those of the level above.
   phase = (F64(level) * 0.6180339887498949).floor_mod(1.0)
   pace = 1.0 + 0.34 * phase
@@ -26,6 +28,8 @@ pub fn aim_of(level: Int, block: Cell) -> Point {
 // begun at the middle. Any number of its first points are evenly spread, and stay so when they're
 // repeated in the cells around, so a cell can gain or lose a dot without moving the others.
 pub fn spot(index: Size) -> Point {
+  claim result.is_in_square()
+
   middle: u64 = 1 << 63
   Point {
     x: fraction(middle +% u64(index) *% 0xc13f_a9a9_02a6_328f),
@@ -35,7 +39,10 @@ pub fn spot(index: Size) -> Point {
 
 // Goes from 1 down to 0 and back at a steady rate, once for each whole turn. It stays just below 1.
 fn zigzag(turns: F64) -> F64 {
-  min((2.0 * turns.floor_mod(1.0) - 1.0).abs(), just_below_one)
+  claim 0.0 <= result < 1.0
+
+  height = (2.0 * turns.floor_mod(1.0) - 1.0).abs()
+  if height < 1.0 { height } else { just_below_one }
 }
 
 fn fraction(bits: u64) -> F64 { F64(bits >> 11) / F64(1 << 53) }

@@ -1,6 +1,6 @@
 // Rounds fair counts of dots to whole ones, in exact arithmetic.
 import ./geometry { Point }
-import ./span { Span }
+import ./span { Patch, Span }
 import ./weights { Quad, Weight }
 
 pub const max_dots = 1 << 26
@@ -16,6 +16,14 @@ pub fn Worth.is_one_at_most(self, weight: Weight) -> Bool { i128(weight) * @dots
 // Shares a block's dots among its quarters, so that each gets its fair count, rounded down or up.
 // The aim is a point of the unit square, and settles which are rounded up.
 pub fn Worth.share_out(self, count: DotCount, quad: Quad, aim: Point) -> Quad {
+  proved require quad.sum() <= Int.max_value(), @is_fair(count, quad.sum())
+  proved require Patch.full().has(aim)
+
+  claim result.sum() == count
+  claim @is_fair(result.top_left, quad.top_left) and @is_fair(result.top_right, quad.top_right)
+  claim @is_fair(result.bottom_left, quad.bottom_left)
+    and @is_fair(result.bottom_right, quad.bottom_right)
+
   (left, right) = @divide(count, quad.columns(), aim.x)
   (top_left, bottom_left) = @divide(left, quad.column(false), aim.y)
 
@@ -32,6 +40,11 @@ fn Worth.divide(
   weights: (Weight, Weight),
   aim: F64,
 ) -> (DotCount, DotCount) {
+  proved require @is_fair(count, weights.0 + weights.1), 0.0 <= aim < 1.0
+
+  claim result.0 + result.1 == count
+  claim @is_fair(result.0, weights.0) and @is_fair(result.1, weights.1)
+
   (first, first_rest) = @fair_count(weights.0)
   (second, second_rest) = @fair_count(weights.1)
   spare = count - first - second
@@ -52,6 +65,16 @@ fn Worth.divide(
 
 // Returns a weight's fair count, as its whole part and a remainder that's out of @weight.
 fn Worth.fair_count(self, weight: Weight) -> (DotCount, Weight) {
+  proved require weight * @dots < (max_dots + 1) * @weight
+
+  claim result.0 * @weight + result.1 == weight * @dots and result.1 < @weight
+
   scaled = i128(weight) * @dots
   (DotCount(scaled / @weight), Weight(scaled % @weight))
+}
+
+// The count is less than one away from the weight over the worth. So it's that rounded down or up,
+// and exactly that if it's whole.
+pub spec fn Worth.is_fair(self, count: Int, weight: Int) -> Bool {
+  (count - 1) * @weight < weight * @dots < (count + 1) * @weight
 }
