@@ -13,6 +13,8 @@ pub fn Region.dots_by_worth(self, worth: Int) -> List<Dot> fails Problem {
     every dot in result { @allows(dot.position, dot.cell) }
   }
 
+  claim if succeeds { @has_fair_counts(result, worth, 1) }
+
   if worth < 1 { fail :bad_worth(worth) }
   rest = @total % worth
   nearest = @total / worth + Int(rest >= worth - rest)
@@ -28,6 +30,8 @@ pub fn Region.dots_by_count(self, count: Int) -> List<Dot> fails Problem {
     every dot in result { @allows(dot.position, dot.cell) }
   }
 
+  claim if succeeds { @has_fair_counts(result, @total, count) }
+
   if count < 0 { fail :negative_count(count) }
   dots = DotCount.of(count) else fail :too_many_dots(count)
   @dots(Worth { weight: @total, dots }, dots)
@@ -41,12 +45,17 @@ data Lot { level: Size, block: Cell, count: DotCount }
 fn Region.dots(self, worth: Worth, count: DotCount) -> List<Dot> {
   proved require worth.is_fair(count, @total)
 
+  claim terminates
   claim identical(result, @dots_of(worth, @top_lot(count)))
+  claim @has_fair_counts(result, worth.weight, worth.dots) by {
+    all_counts_are_fair(self, worth, count)
+  }
 
   var dots = List<Dot>()
   dots.reserve(count)
   var pending: List<Lot> = [@top_lot(count)]
   while pending.pop() is some(lot) {
+    decreases work_in(pending)
     invariant every waiting in pending { @is_fair(worth, waiting) }
     invariant identical(dots + @dots_to_come(worth, pending), @dots_of(worth, @top_lot(count)))
 
@@ -89,21 +98,23 @@ fn Region.hand_down(self, worth: Worth, lot: Lot, edit pending: List<Lot>) {
   proved require every waiting in pending { @is_fair(worth, waiting) }
 
   claim every waiting in pending { @is_fair(worth, waiting) }
+  claim work_in(pending) < work_in(old pending) + blocks_under(lot.level)
   claim identical(
     @dots_to_come(worth, pending),
     @dots_of(worth, lot) + @dots_to_come(worth, old pending),
   )
 
   quarters = @quarters(worth, lot)
-  prove identical(@dots_from(worth, quarters, 0), @dots_of(worth, lot)) by {
-    unfold @dots_from(worth, quarters, 0) 5
+  prove identical(@dots_of_quarters(worth, quarters, 0), @dots_of(worth, lot)) by {
+    unfold @dots_of_quarters(worth, quarters, 0) 5
   }
 
   for i in reverse 0..4 {
+    invariant work_in(pending) == work_in(old pending) + (4 - i) * blocks_under(lot.level - 1)
     invariant every waiting in pending { @is_fair(worth, waiting) }
     invariant identical(
       @dots_to_come(worth, pending),
-      @dots_from(worth, quarters, i) + @dots_to_come(worth, old pending),
+      @dots_of_quarters(worth, quarters, i) + @dots_to_come(worth, old pending),
     )
 
     pending.push(quarters[i])
@@ -118,6 +129,7 @@ fn Region.quarters(self, worth: Worth, lot: Lot) -> [Lot; 4] {
   proved require @is_fair(worth, lot), lot.level > 0, @weight_of(lot.level, lot.block) > 0
 
   claim every quarter in result { @is_fair(worth, quarter) and quarter.level == lot.level - 1 }
+  claim every quarter in result { is_under(quarter.block, 1, lot.block) }
   claim result[0].count + result[1].count + result[2].count + result[3].count == lot.count
 
   (level, column, row) = (lot.level - 1, lot.block.column, lot.block.row)
@@ -132,22 +144,27 @@ fn Region.quarters(self, worth: Worth, lot: Lot) -> [Lot; 4] {
   ]
 }
 
-// Places a block's only dot, by warping the block's aim. Any cell with weight is fair,
-// and this keeps the dot in step with its neighbors', which a new aim at each level wouldn't.
+// Places a block's only dot, by warping the block's aim. Any cell with weight is fair, and this
+// keeps the dot in step with its neighbors', which a new aim at each level wouldn't.
 fn Region.lone_dot(self, level: Size, block: Cell) -> Dot {
   proved require level < @map.levels.size, @weight_of(level, block) > 0
 
-  claim @allows(result.position, result.cell)
+  claim identical(result, @dot_from(aimed(level, block), level))
 
-  var descent = Descent { point: pattern.aim_of(level, block), patch: Patch.full(), block }
+  var descent = aimed(level, block)
   for below in reverse 0..level {
     invariant @is_on_course(descent, below)
+    invariant identical(@dot_from(descent, below), @dot_from(aimed(level, block), level))
 
     descent = descent.step(@quad(below, descent.block.column, descent.block.row))
   }
 
   sample = @landing(descent)
   Dot { position: sample.position, cell: sample.cell }
+}
+
+fn aimed(level: Size, block: Cell) -> Descent {
+  Descent { point: pattern.aim_of(level, block), patch: Patch.full(), block }
 }
 
 fn Region.dot(self, cell: Cell, index: Size) -> Dot {
@@ -165,6 +182,42 @@ fn Region.dot(self, cell: Cell, index: Size) -> Dot {
 }
 
 // The claims are written in terms of these definitions, which are never compiled.
+
+// Every block on the map has its fair count, at every level from the cells up. A dot is worth
+// `weight` over `per`.
+pub spec fn Region.has_fair_counts(self, dots: [Dot], weight: Int, per: Int) -> Bool {
+  every level in 0..=@map.top_level() {
+    every block: Cell {
+      if @map.subtotal(level, block) is not none {
+        @has_fair_count(dots, level, block, weight, per)
+      }
+    }
+  }
+}
+
+// The count is less than one from what's due to the block's cells inside the rectangle.
+spec fn Region.has_fair_count(
+  self,
+  dots: [Dot],
+  level: Size,
+  block: Cell,
+  weight: Int,
+  per: Int,
+) -> Bool {
+  size = 1 << level
+  sum = sum_in_square(@map, @rect, block.column * size, block.row * size, size)
+  count = count_in(dots, level, block)
+  (count - 1) * weight < sum * per < (count + 1) * weight
+}
+
+spec fn count_in(dots: [Dot], level: Size, block: Cell) -> Int {
+  dots.count(dot => is_under(dot.cell, level, block))
+}
+
+// A cell or a block is part of one that's so many levels above it.
+spec fn is_under(part: Cell, levels: Size, block: Cell) -> Bool {
+  part.column >> levels == block.column and part.row >> levels == block.row
+}
 
 spec fn Region.weight_of(self, level: Int, block: Cell) -> Int {
   weight_at(@map, @borders, level, block.column, block.row)
@@ -187,7 +240,7 @@ spec fn Region.dots_of(self, worth: Worth, lot: Lot) -> [Dot] {
   }
 
   if @weight_of(lot.level, lot.block) * worth.dots <= worth.weight {
-    return [@lone_dot(lot.level, lot.block)]
+    return [@dot_from(aimed(lot.level, lot.block), lot.level)]
   }
 
   quarters = @quarters(worth, lot)
@@ -197,14 +250,37 @@ spec fn Region.dots_of(self, worth: Worth, lot: Lot) -> [Dot] {
     + @dots_of(worth, quarters[3])
 }
 
+// Where a point ends up, from a block of this level.
+spec fn Region.dot_from(self, descent: Descent, level: Size) -> Dot {
+  require level < @map.levels.size, @is_on_course(descent, level)
+  decreases level
+
+  claim @allows(result.position, result.cell) and is_under(result.cell, level, descent.block)
+
+  if level == 0 {
+    return Dot { position: @landing(descent).position, cell: descent.block }
+  }
+
+  @dot_from(descent.step(@quad(level - 1, descent.block.column, descent.block.row)), level - 1)
+}
+
 spec fn Region.dots_to_come(self, worth: Worth, pending: [Lot]) -> [Dot] {
   last = pending.last() else return []
   @dots_of(worth, last) + @dots_to_come(worth, pending[..pending.size - 1])
 }
 
-spec fn Region.dots_from(self, worth: Worth, quarters: [Lot; 4], first: Int) -> [Dot] {
+spec fn Region.dots_of_quarters(self, worth: Worth, quarters: [Lot; 4], first: Int) -> [Dot] {
   decreases 4 - first
 
   if not (0 <= first < 4) { return [] }
-  @dots_of(worth, quarters[first]) + @dots_from(worth, quarters, first + 1)
+  @dots_of(worth, quarters[first]) + @dots_of_quarters(worth, quarters, first + 1)
+}
+
+// The most blocks that are left to visit.
+spec fn work_in(pending: [Lot]) -> Int { pending.sum(lot => blocks_under(lot.level)) }
+
+spec fn blocks_under(level: Int) -> Int {
+  claim result >= 1
+
+  if level <= 0 { 1 } else { 1 + 4 * blocks_under(level - 1) }
 }

@@ -1,4 +1,4 @@
-part dots, laws/region, lemmas/region
+part dots, laws/region, lemmas/dots, lemmas/region
 
 import ./axis
 import ./border { Border }
