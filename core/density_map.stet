@@ -131,6 +131,7 @@ pub fn DensityMap.set(edit self, cell: Cell, weight: Int) fails Problem {
 
   claim if succeeds { @weight(cell) == weight } else { identical(self, old self) }
   claim every other: Cell { other == cell or @weight(other) == (old self).weight(other) }
+  claim @has_the_shape_of(old self)
 
   previous = @weight(cell) else fail :cell_off_map(cell)
   _ = checked_total([@total() - previous, weight])
@@ -152,6 +153,10 @@ pub fn DensityMap.set(edit self, cell: Cell, weight: Int) fails Problem {
     subtotal = @levels[level - 1].quad(column, row).total()
     @levels[level].set(column, row, subtotal)
   }
+}
+
+pub spec fn DensityMap.has_the_shape_of(self, other: DensityMap) -> Bool {
+  @width() == other.width() and @height() == other.height() and @top_level() == other.top_level()
 }
 
 // The level is in the pyramid, and the block's first cell is on the map.

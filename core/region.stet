@@ -1,4 +1,4 @@
-part dots, laws/region, lemmas/dots, lemmas/region
+part dots, laws/dots, laws/region, lemmas/dot_edits, lemmas/dots, lemmas/region
 
 import ./axis
 import ./border { Border }
@@ -11,7 +11,7 @@ import ./pattern
 import ./problem { Problem }
 import ./span { Patch, Span, checked_input, corner_is_fair, ratio, shares_multiply }
 import ./weights { Quad, Weight }
-import ./worth { DotCount, Worth, max_dots }
+import ./worth { DotCount, Worth, max_dots, no_quarter_loses }
 
 // The cells of a map that points may land in. It always has some weight. It borrows the map, so
 // make a new one after an edit.

@@ -78,3 +78,39 @@ fn Worth.fair_count(self, weight: Weight) -> (DotCount, Weight) {
 pub spec fn Worth.is_fair(self, count: Int, weight: Int) -> Bool {
   (count - 1) * @weight < weight * @dots < (count + 1) * @weight
 }
+
+// No quarter loses a dot when its block gains one.
+pub proof fn no_quarter_loses(
+  worth: Worth,
+  fewer: DotCount,
+  more: DotCount,
+  quad: Quad,
+  aim: Point,
+) {
+  require fewer <= more, quad.sum() <= Int.max_value(), Patch.full().has(aim)
+  require worth.is_fair(fewer, quad.sum()), worth.is_fair(more, quad.sum())
+
+  spec (before, after) = (worth.share_out(fewer, quad, aim), worth.share_out(more, quad, aim))
+  claim before.top_left <= after.top_left and before.top_right <= after.top_right
+  claim before.bottom_left <= after.bottom_left and before.bottom_right <= after.bottom_right
+
+  (few, many) =
+    (worth.divide(fewer, quad.columns(), aim.x), worth.divide(more, quad.columns(), aim.x))
+  no_part_loses(worth, fewer, more, quad.columns(), aim.x)
+  no_part_loses(worth, few.0, many.0, quad.column(false), aim.y)
+  no_part_loses(worth, few.1, many.1, (quad.bottom_right, quad.top_right), aim.y)
+}
+
+proof fn no_part_loses(
+  worth: Worth,
+  fewer: DotCount,
+  more: DotCount,
+  weights: (Weight, Weight),
+  aim: F64,
+) {
+  require fewer <= more, 0.0 <= aim < 1.0
+  require worth.is_fair(fewer, weights.0 + weights.1), worth.is_fair(more, weights.0 + weights.1)
+
+  spec (before, after) = (worth.divide(fewer, weights, aim), worth.divide(more, weights, aim))
+  claim before.0 <= after.0 and before.1 <= after.1
+}
