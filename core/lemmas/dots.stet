@@ -1,5 +1,27 @@
-// Why every block gets its fair count of dots.
+// Why the stack of lots gives the right dots, and why every block gets its fair count of them.
 part of region
+
+// The dots of the lots that are still on the stack.
+spec fn Region.dots_to_come(self, worth: Worth, pending: [Lot]) -> [Dot] {
+  last = pending.last() else return []
+  @dots_of(worth, last) + @dots_to_come(worth, pending[..pending.size - 1])
+}
+
+spec fn Region.dots_of_quarters(self, worth: Worth, quarters: [Lot; 4], first: Int) -> [Dot] {
+  decreases 4 - first
+
+  if not (0 <= first < 4) { return [] }
+  @dots_of(worth, quarters[first]) + @dots_of_quarters(worth, quarters, first + 1)
+}
+
+// The most blocks that are left to visit.
+spec fn work_in(pending: [Lot]) -> Int { pending.sum(lot => blocks_under(lot.level)) }
+
+spec fn blocks_under(level: Int) -> Int {
+  claim result >= 1
+
+  if level <= 0 { 1 } else { 1 + 4 * blocks_under(level - 1) }
+}
 
 spec fn block_above(part: Cell, levels: Size) -> Cell {
   Cell { column: part.column >> levels, row: part.row >> levels }
