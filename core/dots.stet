@@ -105,13 +105,10 @@ fn Region.hand_down(self, worth: Worth, lot: Lot, edit pending: List<Lot>) {
   )
 
   quarters = @quarters(worth, lot)
-  prove identical(@dots_of_quarters(worth, quarters, 0), @dots_of(worth, lot)) by {
-    unfold @dots_of_quarters(worth, quarters, 0) 5
-  }
+  prove identical(@dots_of_quarters(worth, quarters, 0), @dots_of(worth, lot))
 
   for i in reverse 0..4 {
     invariant work_in(pending) == work_in(old pending) + (4 - i) * blocks_under(lot.level - 1)
-    invariant every waiting in pending { @is_fair(worth, waiting) }
     invariant identical(
       @dots_to_come(worth, pending),
       @dots_of_quarters(worth, quarters, i) + @dots_to_come(worth, old pending),

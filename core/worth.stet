@@ -96,6 +96,8 @@ pub proof fn no_quarter_loses(
 
   (few, many) =
     (worth.divide(fewer, quad.columns(), aim.x), worth.divide(more, quad.columns(), aim.x))
+
+  // Neither column loses a dot, so neither half of a column does.
   no_part_loses(worth, fewer, more, quad.columns(), aim.x)
   no_part_loses(worth, few.0, many.0, quad.column(false), aim.y)
   no_part_loses(worth, few.1, many.1, (quad.bottom_right, quad.top_right), aim.y)

@@ -16,7 +16,6 @@ pub proof fn an_edit_leaves_the_other_dots(
   }
 
   if before.dots_by_worth(worth) returns first and after.dots_by_worth(worth) returns second {
-    cells_agree(before, after, edited)
     rate = Worth { weight: worth, dots: 1 }
     prove identical(first, before.dots_of(rate, before.top_lot(first.size)))
     prove identical(second, after.dots_of(rate, after.top_lot(second.size)))
@@ -28,10 +27,6 @@ pub proof fn an_edit_leaves_the_other_dots(
       before.top_lot(first.size),
       after.top_lot(second.size),
     )
-    if not is_under(edited, before.map.top_level(), Cell { column: 0, row: 0 }) {
-      weights_agree(before, after, edited, before.map.top_level(), 0, 0)
-      same_lot_same_dots(before, after, edited, rate, before.top_lot(first.size))
-    }
   }
 }
 

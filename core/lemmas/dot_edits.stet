@@ -11,16 +11,6 @@ spec fn agree(a: Region, b: Region, edited: Cell) -> Bool {
 proof fn cells_agree(a: Region, b: Region, edited: Cell) {
   require a.differs_only_at(b, edited)
   claim agree(a, b, edited)
-
-  prove every cell: Cell {
-    cell == edited or a.weight_of(0, cell) == b.weight_of(0, cell)
-  } by {
-    only_inner_cells_count(a.map, a.borders, a.rect, cell.column, cell.row)
-    only_inner_cells_count(b.map, b.borders, b.rect, cell.column, cell.row)
-    prove if cell != edited and a.rect.has(cell.column, cell.row) {
-      a.map.weight(cell) == b.map.weight(cell)
-    }
-  }
 }
 
 // Only the blocks above the edited cell change their weight, each by as much as the cell does.
@@ -33,14 +23,7 @@ proof fn weights_agree(a: Region, b: Region, edited: Cell, level: Size, column: 
       - weight_at(b.map, b.borders, level, column, row)
     == if is_above { a.weight_of(0, edited) - b.weight_of(0, edited) } else { 0 }
 
-  if level == 0 {
-    if 0 <= column < max_side and 0 <= row < max_side {
-      cell = Cell { column, row }
-      prove cell == edited or a.weight_of(0, cell) == b.weight_of(0, cell)
-    }
-
-    return
-  }
+  if level == 0 { return }
 
   levels_add_up(edited, level - 1, 1)
   quad_adds_up(a.map, a.borders, a.rect, level - 1, column, row)
@@ -106,16 +89,16 @@ proof fn same_lot_same_dots(a: Region, b: Region, edited: Cell, worth: Worth, lo
 proof fn missing_adds_up(a: [Dot], more_a: [Dot], b: [Dot], more_b: [Dot], edited: Cell) {
   claim missing(a + more_a, b + more_b, edited)
     <= missing(a, b, edited) + missing(more_a, more_b, edited)
-
-  prove missing(a, b + more_b, edited) <= missing(a, b, edited)
-  prove missing(more_a, b + more_b, edited) <= missing(more_a, more_b, edited)
 }
 
 proof fn changes_add_up(a: [Dot], more_a: [Dot], b: [Dot], more_b: [Dot], edited: Cell) {
   claim changes(a + more_a, b + more_b, edited)
     <= changes(a, b, edited) + changes(more_a, more_b, edited)
 
+  // The dots that vanish.
   missing_adds_up(a, more_a, b, more_b, edited)
+
+  // The dots that appear.
   missing_adds_up(b, more_b, a, more_a, edited)
 }
 
@@ -154,7 +137,6 @@ proof fn only_the_extra_dots_change(dots: [Dot], extra: [Dot], edited: Cell) {
   claim changes(dots, dots + extra, edited) <= extra.size
 
   prove missing(dots, dots + extra, edited) == 0
-  prove missing(dots, dots, edited) == 0
 }
 
 // Giving a block more dots leaves the ones that it had.
@@ -207,7 +189,6 @@ proof fn a_light_block_has_few(
   prove missing(after, before, edited) + count_in(after, 0, edited) <= second.count
   prove (b.weight_of(first.level, first.block) - b.weight_of(0, edited)) * worth.dots
     <= worth.weight
-  prove second.count - count_in(after, 0, edited) <= 2
 }
 
 proof fn few_dots_change(

@@ -27,20 +27,9 @@ spec fn block_above(part: Cell, levels: Size) -> Cell {
   Cell { column: part.column >> levels, row: part.row >> levels }
 }
 
-proof fn shifts_add_up(index: Int, first: Size, second: Size) {
-  require first + second <= 32
-  decreases second
-  claim (index >> first) >> second == index >> (first + second)
-
-  if second > 0 { shifts_add_up(index, first, second - 1) }
-}
-
 proof fn levels_add_up(part: Cell, first: Size, second: Size) {
   require first + second <= 32
   claim block_above(block_above(part, first), second) == block_above(part, first + second)
-
-  shifts_add_up(part.column, first, second)
-  shifts_add_up(part.row, first, second)
 }
 
 proof fn quarters_weigh_as_much(region: Region, level: Size, block: Cell) {
@@ -83,7 +72,6 @@ proof fn two_parts_weigh_no_more(region: Region, level: Size, a: Cell, b: Cell, 
 
   if levels == 0 { return }
   levels_add_up(a, levels - 1, 1)
-  levels_add_up(b, levels - 1, 1)
   if block_above(a, levels - 1) == block_above(b, levels - 1) {
     two_parts_weigh_no_more(region, level, a, b, levels - 1)
     a_part_weighs_no_more(region, level + levels - 1, block_above(a, levels - 1), 1)
