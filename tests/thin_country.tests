@@ -47,3 +47,10 @@ test "light cells that are scattered at random get their share" {
   due = F64(weights.count(weight => weight == 1)) / F64(weights.sum())
   expect light_share(DensityMap(200, 200, weights), each(10, 30, 100)).is_near(due, 0.03)
 }
+
+// This is the limit that README.md gives. Nearby blocks round alike, which keeps their dots apart.
+test "a checkerboard with few dots can be far from its tenth either way" {
+  (light, share) = each((0, 0.01), (1, 0.17))
+  map = map_by(32, 32, (column, row) => if (column / 4 + row / 4) % 2 == light { 1 } else { 9 })
+  expect light_share(map, 33).is_near(share, 0.01)
+}
