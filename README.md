@@ -1,5 +1,5 @@
 # pointwarp
-Warps evenly spread points onto an editable grid of weights, keeping their even spacing. Use it to aim rays at the bright parts of a sky, or to scatter dots where people live. It reports each point's density, maps points back to their inputs, and can keep to a rectangle, blend several maps or merge them into one.
+Warps evenly spread points onto an editable grid of weights, keeping their even spacing. Use it to aim rays at the bright parts of a sky, or to scatter dots where people live. It reports each point's density, maps points back to their inputs, and can keep to a rectangle, blend several maps or merge them into one. It also makes dot maps whose dots can be counted.
 
 Add it to your project with `stet add PATH/TO/THIS/FOLDER local/pointwarp`, and then:
 
@@ -33,7 +33,69 @@ fn main() {
 }
 ```
 
-You supply the inputs, such as a lattice or a Sobol sequence. demo/main.stet makes a lattice in four lines, and draws dot maps with it: `stet build demo/main.stet -o tmp/demo && tmp/demo > tmp/dots.svg`.
+You supply the inputs, such as a lattice or a Sobol sequence. demo/main.stet makes a lattice in four lines and warps it, and draws an island's dot map before and after an edit: `stet build demo/main.stet -o tmp/demo && tmp/demo > tmp/dots.svg`.
+
+## A dot map and its legend
+A region makes its own dots, with no inputs from you. Each has a `position` in the unit square, and its `cell`.
+
+```stet
+import local/pointwarp { DensityMap, Region }
+
+fn main() {
+  people = DensityMap(4, 2, [300, 0, 100, 100, 0, 200, 500, 0])
+  dots = Region.whole(people).dots_by_worth(100)
+
+  // Draw each cell's dots side by side. A real map would draw each at its position.
+  for row in 0..2 {
+    counts = List.filled_by(4, column => {
+      dots.count(dot => dot.cell.column == column and dot.cell.row == row)
+    })
+
+    Console.print(counts.map(count => "[{"o".repeat(count).pad_end(5)}]").join(""))
+  }
+
+  Console.print("o = 100 people, {dots.size} dots in all")
+}
+```
+```text
+[ooo  ][     ][o    ][o    ]
+[     ][oo   ][ooooo][     ]
+o = 100 people, 12 dots in all
+```
+
+- **By worth,** the number of dots is the region's total over the worth, to the nearest whole number, with a half rounded up. That may be none.
+- **By count,** with `dots_by_count(n)`, you get exactly n, and the legend's worth is `region.total` over n.
+- **The counts are fair.** Each cell, and each block of the pyramid, gets its weight over the worth, rounded down or up. Only its cells inside the rectangle count. Any other area, such as a county, adds up the rounding of the blocks that it's made of.
+- **Dots by worth stay put.** After an edit to one cell, at most three dots for each level of the pyramid appear or vanish outside it, and the rest are exactly where they were. By count, the worth changes with the total, so any dot may move.
+- **The limit** is 2^26 dots, at 32 bytes each. More is refused at once with `:too_many_dots`, a worth below 1 with `:bad_worth`, and a negative count with `:negative_count`.
+
+### Dots or a warp?
+**Ask for dots if readers will count them, or compare two editions.** A warped lattice is only right on average, so a cell that's worth a dot may get none, and any edit moves every point.
+
+**Warp if you need a density with each point,** or to map back, to use your own inputs, or to add points a few at a time. Dots are listed block by block, so the first half of the list isn't a thinner map. A warp also looks less like a grid: at about one dot to a cell, dots sit at the cells' middles. An unmerged blend can only warp, so merge it to get dots.
+
+### Choosing the worth for floats
+**Put the legend's number through the same scale as the values,** as the demo does: `region.dots_by_worth(scale.weight(100.0))`. A plain 100 would be a hundred of the scale's tiny steps, and be refused as too many dots.
+- Keep that scale for edits and for later editions. One that's fitted again may give other weights and another worth, and then the dots aren't promised to stay put.
+- A scale rounds up, so a fair count that's whole in your floats may be a hair off in the weights. If your values are whole numbers, use them as the weights, with no scale.
+- A merged map has no scale, and its total is about 2^52. If it stands for a million people, a dot of 100 is worth `merged.total() / 10_000`.
+
+### How even the dots are
+These are the fractions that were crowded, as the next section defines it, with the cells taken as squares.
+
+| Map | Dots | Dots crowded | Warped lattice crowded |
+|-|-|-|-|
+| One cell | 3,000 | 0% | 0% |
+| A hill, 32 by 32 | 300 | 3% | 0% |
+| The same hill | 3,009 or 29,286 | 0% | under 1% |
+| Flat, 256 by 256 | 328, 1,311 or 6,554 | 0% | 0% |
+| A ring, 200 by 200 | 2,000 | 6% | 5% |
+| A thin slanting line, 200 by 200 | 2,000 | 3% | 11% |
+| Noise, 200 by 200 | 2,000 | 5% | 3% |
+| The same noise, at a bad count | 2,700 | 12% | 3% |
+| A flat strip two dots high, at a bad count | 216 or 528 | 14% | 0% |
+
+The rounding favors neither heavy cells nor light ones. On a 256 by 256 checkerboard of 1s and 9s, the 1s got 326 of 3,277 dots, and 332 with the colors swapped. That takes some hundreds of dots to even out, because nearby blocks round alike. With 155 dots on a board of 8 squares by 8, each of 4 cells by 4, they got 1% one way and 17% the other.
 
 ## How even the points stay
 The warp stretches its inputs, so it can only keep a spacing that survives stretching. Here a point is *crowded* if another is within half of the local spacing, as about half of all random points are.
@@ -69,13 +131,14 @@ A `Scale` rounds each value up to a whole number of steps, and a step is about 2
 | `region.warp(input)`, `region.warp_all(inputs)` | Return each point's position, cell and density. |
 | `region.density(position)` | Returns the density per unit of area, which is 1 all over a map of equal weights. |
 | `region.unwarp(position)` | Returns the input, to within `map.tolerance()`, which is 1e-14 times the map's longer side. It refuses a position in a cell that no input leads to. |
+| `region.dots_by_worth(worth)`, `region.dots_by_count(count)` | Return a dot map, as each dot's position and cell. |
 | `Blend(layers)` | Mixes regions by their shares. Their maps may have different sizes. It has `warp`, `density` and `unwarp(layer, position)`. |
 | `blend.merged()` | Returns one map that has the blend's density. |
 | `Scale.fit(values)` | Chooses a scale for floats. It has `weights(values)`, and `weight(value)` for an edit. |
 
 A call that's refused fails with a `Problem`. A region borrows its map, so the compiler won't let you use one that's older than an edit. A position can be very near its cell's edge, so if you round it, as to an F32, go by `sample.cell`.
 
-On a map of 4096 by 2048, bench/main.stet measured about 0.2 µs for an edit, 0.9 µs for `warp`, 0.2 µs a point for `warp_all`, and 80 µs to make a large rectangle's region, which is worth keeping. A square map takes about 11 bytes a cell.
+On a map of 4096 by 2048, bench/main.stet measured about 0.2 µs for an edit, 0.9 µs for `warp`, 0.2 µs a point for `warp_all`, 0.2 µs a dot for a million dots, and 80 µs to make a large rectangle's region, which is worth keeping. A square map takes about 11 bytes a cell.
 
 ## What's proved
 These hold for every map and input, with the floats' rounding counted. A cell's *share* is its weight over its region's total. In a blend, that's multiplied by its layer's fraction of the shares.
@@ -107,6 +170,12 @@ These hold for every map and input, with the floats' rounding counted. A cell's 
   - At the middle of each cell, the merged map's density is the blend's to within one part in a million. A cell with less than a billionth of the weight may be rounded up, but no further than to a billionth, within the same error.
   - There's room for edits to make the total 2,000 times larger.
 
+**Dots**
+- There are exactly as many as were asked for, or as the worth comes to. A request is refused only if its worth is below 1, its count is negative or it comes to more than 2^26 dots, and then it always is.
+- Every cell and every block gets its fair count, rounded down or up, and exactly that if it's whole.
+- Each dot is inside the cell that it names, which has weight and is inside the rectangle.
+- With the same worth and rectangle, an edit to one cell makes at most three dots appear or vanish outside it for each level above the cells. The others keep their exact positions. An edit outside the rectangle leaves the same dots by worth, in the same order.
+
 **The rest**
 - A `Scale` turns only zero into zero.
 - No call panics, so no index or sum goes out of range, and no rule is left to be checked at run time. Running out of memory isn't covered. To prove this in your own program, put `claim never panics` on the function that calls the package. Stet can't yet release a caller that says `must not panic`, though `must only panic explicitly` works.
@@ -115,6 +184,8 @@ The rules that take several calls to state are in core/laws/, and the others are
 
 ## What's only tested
 - Evenly spread inputs stay evenly spread, in a region, within each layer of a blend and across the layers of a merged one, with the limits above. The proof only covers the even stretch inside one cell, and not the distance to the next cell's points.
+- Dots are evenly spread, and light cells get their share of them, with the limits above.
+- The same size, weights, rectangle and request give the same dots in the same order, whatever edits led there.
 - A position can be mapped back, and returns close to where it was, for shares from 1e-12 down to 1e-14.
 - A `Scale` keeps its values' proportions to within a step, accepts the values that it was fitted to, and leaves room for edits.
 - Which `Problem` a refusal gives.
