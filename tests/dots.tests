@@ -1,5 +1,5 @@
 import pointwarp { Blend, DensityMap, Dot, Layer, Problem, Rect, Region }
-import ./model { Insets, Model, Sketch }
+import ./model { Insets, Model, Sketch, hill }
 
 // Returns each cell's number of dots, row by row, having checked that each dot is in its cell.
 fn tally(map: DensityMap, dots: [Dot]) -> List<Int> {
@@ -125,4 +125,26 @@ test "a merged blend has dots like any other map" {
   expect counts.size == 6 and counts.sum() == 10
   expect counts[..2].sum() <= 1 and 2 <= counts[..4].sum() <= 3
   expect 3 <= counts[4] <= 4 and 3 <= counts[5] <= 4
+}
+
+fn checksum(dots: [Dot]) -> u64 {
+  var sum: u64 = 0
+  for dot in dots {
+    (column, row) = (u64(dot.cell.column), u64(dot.cell.row))
+    for part in [dot.position.x.bits(), dot.position.y.bits(), column, row] {
+      sum = sum *% 0x100_0000_01b3 +% part
+    }
+  }
+
+  sum
+}
+
+// A map that has been printed has to come out the same again. These were recorded before snapping.
+test "dots keep their exact positions and order from one version to the next" {
+  map = hill()
+  part = Region.within(map, Rect { left: 3, top: 0, right: 27, bottom: 19 })
+  expect checksum(Region.whole(map).dots_by_worth(146)) == 6_375_403_073_739_809_495
+  expect checksum(Region.whole(map).dots_by_count(300)) == 15_320_525_996_973_938_114
+  expect checksum(part.dots_by_worth(1464)) == 3_055_344_929_836_229_103
+  expect checksum(part.dots_by_count(2000)) == 7_525_991_843_781_783_792
 }
