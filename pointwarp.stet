@@ -16,6 +16,7 @@ pub type DensityMap = density_map.DensityMap
 pub type Region = region.Region
 pub type Sample = region.Sample
 pub type Dot = region.Dot
+pub type SnappedDot = region.SnappedDot
 pub type Blend = blend.Blend
 pub type Layer = blend.Layer
 pub type BlendSample = blend.BlendSample
@@ -23,6 +24,8 @@ pub type Scale = scale.Scale
 pub type Point = geometry.Point
 pub type Cell = geometry.Cell
 pub type Rect = geometry.Rect
+pub type Picture = geometry.Picture
+pub type Pixel = geometry.Pixel
 pub type Side = geometry.Side
 pub type Weight = weights.Weight
 pub type Problem = problem.Problem

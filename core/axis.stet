@@ -36,6 +36,18 @@ pub fn fraction_at(position: F64, count: Side) -> F64 {
   position * F64(count) - F64(index_at(position, count))
 }
 
+// Returns the position of the middle of a cell, or of a pixel.
+pub fn middle_of(index: Int, count: Side) -> F64 { (F64(index) + 0.5) / F64(count) }
+
+// Returns the pixel that a position is in, unless that pixel's middle is in another cell, which may
+// have no weight. Then it returns the next pixel toward the position's own cell. No pixel is wider
+// than a cell, so that one's middle is always in it.
+pub fn pixel_for(position: F64, cells: Side, pixels: Side) -> Int {
+  pixel = index_at(position, pixels)
+  (own, other) = (index_at(position, cells), index_at(middle_of(pixel, pixels), cells))
+  pixel + (own - other).sign()
+}
+
 // Returns how far an input may be from what comes back after it's warped and mapped back. The more
 // cells there are, the fewer of a position's bits are left for its place in one of them.
 pub fn tolerance(count: Side) -> F64 { F64(count) * 1e-14 }

@@ -16,6 +16,14 @@ pub fn Rect.has(self, column: Int, row: Int) -> Bool {
   @left <= column < @right and @top <= row < @bottom
 }
 
+pub const max_picture_side = 1_000_000
+
+// The size in pixels of a picture that covers a whole map.
+pub data Picture { width: Int, height: Int }
+
+// Pixels are numbered from 0 at the picture's top left.
+pub data Pixel { column: Int, row: Int }
+
 // A point of the unit square, in which x runs along the columns and y along the rows. Both inputs
 // and positions on a map are Points, whatever the map's size.
 pub data Point { x: F64, y: F64 }

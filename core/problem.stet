@@ -1,4 +1,4 @@
-import ./geometry { Cell, Point, max_side }
+import ./geometry { Cell, Picture, Point, max_picture_side, max_side }
 import ./worth { max_dots }
 
 // Why a call was refused. A call that's refused changes nothing.
@@ -16,7 +16,8 @@ pub type Problem =
   | too_large(Int)  // the most cells that the merged map may have
   | bad_worth(Int)
   | negative_count(Int)
-  | too_many_dots(Int)  // the number that the request came to
+  | too_many_dots(Int)             // the number that the request came to
+  | bad_picture(Picture, Picture)  // the one that was given, and the smallest for the map
 
 Problem is Shown {
   fn text(self) -> Text {
@@ -36,6 +37,12 @@ Problem is Shown {
       :bad_worth(worth) => "a dot's worth has to be 1 or more, not {worth}"
       :negative_count(count) => "the count {count} is negative"
       :too_many_dots(count) => "that comes to {count} dots, and the limit is {max_dots}"
+      :bad_picture(_, least) if max(least.width, least.height) > max_picture_side =>
+        "no picture fits this map, which needs at least {least.width} by {least.height} pixels, "
+          + "and the limit is {max_picture_side} on a side"
+      :bad_picture(given, least) =>
+        "the picture has to be from {least.width} to {max_picture_side} pixels wide and from "
+          + "{least.height} to {max_picture_side} high, not {given.width} by {given.height}"
     }
   }
 }

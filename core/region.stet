@@ -1,10 +1,10 @@
-part dots, laws/dots, laws/region, lemmas/dot_edits, lemmas/dots, lemmas/region
+part dots, laws/dots, laws/region, lemmas/dot_edits, lemmas/dots, lemmas/region, snapping
 
 import ./axis
 import ./border { Border }
 import ./density_map { DensityMap, covers_the_cells }
 import ./descent { Descent }
-import ./geometry { Cell, Point, Rect, Side, max_side }
+import ./geometry { Cell, Picture, Pixel, Point, Rect, Side, max_picture_side, max_side }
 import ./grid { clipping_loses_nothing, quarters_add_up }
 import ./lemmas/sums { goes_by_rows }
 import ./pattern
