@@ -1,4 +1,4 @@
-import pointwarp { Cell, DensityMap, Dot, Rect, Region }
+import pointwarp { Cell, DensityMap, Dot, Picture, Rect, Region }
 import random
 import ./model { Insets, Mass, Model, Sketch, hill, map_by }
 
@@ -89,4 +89,28 @@ test "the dots don't depend on the edits that led to a map" (
     expect region.dots_by_worth(worth) == Region.whole(built).dots_by_worth(worth)
     expect region.dots_by_count(count) == Region.whole(built).dots_by_count(count)
   }
+}
+
+// No side has a whole number of pixels to a cell, and most edits empty a cell or fill an empty one.
+test "edits leave the other snapped dots alone, and undoing one brings them all back" {
+  var rng = random.new(1)
+  var map = map_by(13, 9, (_, _) => 200 * rng.below(2))
+  (rect, worth) = (Rect { left: 1, top: 0, right: 12, bottom: 8 }, each(7, 150, 900))
+  for _ in 0..30 {
+    cell = Cell { column: rng.below(13), row: rng.below(9) }
+    weight = map.weight(cell) else panic("the cell is on the map")
+    before = snapped_in(map, rect, worth)
+    map.set(cell, 200 - weight)
+    after = snapped_in(map, rect, worth)
+    expect changes(before, after, cell) <= 3 * map.top_level()
+    if not rect.has(cell.column, cell.row) { expect after == before }
+
+    map.set(cell, weight)
+    expect snapped_in(map, rect, worth) == before
+  }
+}
+
+fn snapped_in(map: DensityMap, rect: Rect, worth: Int) -> List<Dot> {
+  dots = Region.within(map, rect).snapped_dots_by_worth(worth, Picture { width: 30, height: 14 })
+  dots.map(dot => Dot { position: dot.position, cell: dot.cell })
 }
