@@ -1,5 +1,5 @@
 // Times each call on a map the size of a large sky. Times are for one call.
-import pointwarp { Blend, Cell, DensityMap, Layer, Point, Rect, Region }
+import pointwarp { Blend, Cell, DensityMap, Layer, Picture, Point, Rect, Region }
 import random
 
 const width = 4096
@@ -45,6 +45,10 @@ fn main() {
   positions = inputs.map(input => whole.warp(input).position)
   report("map back", calls, i => whole.unwarp(positions[i]).x)
   report("1,000,000 dots", 3, _ => F64(whole.dots_by_count(1_000_000).size))
+  for side in [8192, 1_000_000] {
+    picture = Picture { width: side, height: side }
+    report("snapped to {side}", 3, _ => F64(whole.snapped_dots_by_count(1_000_000, picture).size))
+  }
 
   blend = Blend([whole, part, cached].map(region => Layer { region, share: 1 }))
   report("warp in a blend of 3", calls, i => blend.warp(inputs[i]).density)
