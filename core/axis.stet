@@ -1,5 +1,7 @@
 // Converts between cells and positions along one side of a map, where positions run from 0 to 1.
-import ./geometry { Side }
+part lemmas/axis
+
+import ./geometry { Side, max_picture_side }
 
 // A position stays this far from its cell's edges, so that rounding can't put it in the next cell,
 // which may have no weight.
@@ -43,9 +45,16 @@ pub fn middle_of(index: Int, count: Side) -> F64 { (F64(index) + 0.5) / F64(coun
 // have no weight. Then it returns the next pixel toward the position's own cell. No pixel is wider
 // than a cell, so that one's middle is always in it.
 pub fn pixel_for(position: F64, cells: Side, pixels: Side) -> Int {
+  proved require 0.0 <= position <= 1.0, cells <= pixels <= max_picture_side
+
+  claim 0 <= result < pixels and is_pixel_for(position, result, cells, pixels)
+  claim 0.0 < middle_of(result, pixels) < 1.0 by { is_halfway(result, pixels) }
+  claim index_at(middle_of(result, pixels), cells) == index_at(position, cells)
+
+  proof the_next_pixel_fits(position, cells, pixels)
   pixel = index_at(position, pixels)
   (own, other) = (index_at(position, cells), index_at(middle_of(pixel, pixels), cells))
-  pixel + (own - other).sign()
+  if other < own { pixel + 1 } else if other > own { pixel - 1 } else { pixel }
 }
 
 // Returns how far an input may be from what comes back after it's warped and mapped back. The more
@@ -64,4 +73,17 @@ pub spec fn is_in_cell(position: F64, index: Int, count: Side) -> Bool {
   0 <= index < count
     and F64(index) <= position * F64(count) <= F64(index) + 1.0
     and (position * F64(count) < F64(index) + 1.0 or index == count - 1)
+}
+
+// The position is the middle of a pixel that's in the picture.
+pub spec fn is_middle(position: F64, pixel: Int, pixels: Side) -> Bool {
+  0 <= pixel < pixels and position == (F64(pixel) + 0.5) / F64(pixels)
+}
+
+// The pixel is the one that the position is in, or is beside it if that one's middle is in another
+// cell.
+pub spec fn is_pixel_for(position: F64, pixel: Int, cells: Side, pixels: Side) -> Bool {
+  own = index_at(position, pixels)
+  strays = index_at((F64(own) + 0.5) / F64(pixels), cells) != index_at(position, cells)
+  if strays { pixel == own - 1 or pixel == own + 1 } else { pixel == own }
 }

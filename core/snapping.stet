@@ -8,15 +8,27 @@ pub data SnappedDot { pixel: Pixel, position: Point, cell: Cell }
 // Returns the dots of dots_by_worth, in the same order, each at the middle of a pixel.
 pub fn Region.snapped_dots_by_worth(self, worth: Int, picture: Picture) -> List<SnappedDot>
     fails Problem {
+  claim succeeds == (fits(@map, picture) and @dots_by_worth(worth) returns _)
+  claim if succeeds { @are_snapped(result, @dots_by_worth(worth), picture) }
+  claim if succeeds {
+    every dot in result { @allows_snapped(dot) }
+  }
+
   check_picture(@map, picture)
-  @dots_by_worth(worth).map(dot => dot.snapped(@map, picture))
+  @dots_by_worth(worth).map(dot => @snapped(dot, picture))
 }
 
 // Returns the dots of dots_by_count, in the same order, each at the middle of a pixel.
 pub fn Region.snapped_dots_by_count(self, count: Int, picture: Picture) -> List<SnappedDot>
     fails Problem {
+  claim succeeds == (fits(@map, picture) and @dots_by_count(count) returns _)
+  claim if succeeds { @are_snapped(result, @dots_by_count(count), picture) }
+  claim if succeeds {
+    every dot in result { @allows_snapped(dot) }
+  }
+
   check_picture(@map, picture)
-  @dots_by_count(count).map(dot => dot.snapped(@map, picture))
+  @dots_by_count(count).map(dot => @snapped(dot, picture))
 }
 
 fn check_picture(map: DensityMap, picture: Picture) fails Problem {
@@ -28,10 +40,14 @@ fn check_picture(map: DensityMap, picture: Picture) fails Problem {
 }
 
 // This reads no weights, so an edit can't move a snapped dot unless it moves the dot itself.
-fn Dot.snapped(self, map: DensityMap, picture: Picture) -> SnappedDot {
+fn Region.snapped(self, dot: Dot, picture: Picture) -> SnappedDot {
+  proved require fits(@map, picture), @allows(dot.position, dot.cell)
+
+  claim @is_snapped(result, dot, picture) and @allows_snapped(result)
+
   pixel = Pixel {
-    column: axis.pixel_for(@position.x, map.width(), picture.width),
-    row: axis.pixel_for(@position.y, map.height(), picture.height),
+    column: axis.pixel_for(dot.position.x, @map.width(), picture.width),
+    row: axis.pixel_for(dot.position.y, @map.height(), picture.height),
   }
 
   position = Point {
@@ -39,5 +55,33 @@ fn Dot.snapped(self, map: DensityMap, picture: Picture) -> SnappedDot {
     y: axis.middle_of(pixel.row, picture.height),
   }
 
-  SnappedDot { pixel, position, cell: @cell }
+  SnappedDot { pixel, position, cell: dot.cell }
+}
+
+// The claims are written in terms of these definitions, which are never compiled.
+
+spec fn fits(map: DensityMap, picture: Picture) -> Bool {
+  map.width() <= picture.width <= 1_000_000 and map.height() <= picture.height <= 1_000_000
+}
+
+// There's one snapped dot for each plain one, in the same order.
+pub spec fn Region.are_snapped(self, dots: [SnappedDot], plain: [Dot], picture: Picture) -> Bool {
+  dots.size == plain.size and every i, dot in dots { @is_snapped(dot, plain[i], picture) }
+}
+
+spec fn Region.is_snapped(self, dot: SnappedDot, plain: Dot, picture: Picture) -> Bool {
+  fits(@map, picture)
+    and dot.cell == plain.cell
+    and axis.is_middle(dot.position.x, dot.pixel.column, picture.width)
+    and axis.is_middle(dot.position.y, dot.pixel.row, picture.height)
+    and axis.is_pixel_for(plain.position.x, dot.pixel.column, @map.width(), picture.width)
+    and axis.is_pixel_for(plain.position.y, dot.pixel.row, @map.height(), picture.height)
+}
+
+// The position is in the cell, which has some weight and is inside the rectangle. Unlike a plain
+// dot's, it may be right on the cell's left or top edge.
+pub spec fn Region.allows_snapped(self, dot: SnappedDot) -> Bool {
+  (@map.cell_at(dot.position) returns cell and cell == dot.cell)
+    and @map.levels[0].weight_at(dot.cell.column, dot.cell.row) > 0
+    and @rect.has(dot.cell.column, dot.cell.row)
 }
