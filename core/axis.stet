@@ -80,10 +80,10 @@ pub spec fn is_middle(position: F64, pixel: Int, pixels: Side) -> Bool {
   0 <= pixel < pixels and position == (F64(pixel) + 0.5) / F64(pixels)
 }
 
-// The pixel is the one that the position is in, or is beside it if that one's middle is in another
-// cell.
+// The pixel is the one that the position is in, or is one step toward the position's cell if that
+// one's middle is in another.
 pub spec fn is_pixel_for(position: F64, pixel: Int, cells: Side, pixels: Side) -> Bool {
-  own = index_at(position, pixels)
-  strays = index_at((F64(own) + 0.5) / F64(pixels), cells) != index_at(position, cells)
-  if strays { pixel == own - 1 or pixel == own + 1 } else { pixel == own }
+  under = index_at(position, pixels)
+  way = index_at(position, cells) - index_at((F64(under) + 0.5) / F64(pixels), cells)
+  pixel - under == way.clamp(-1, 1)
 }

@@ -69,7 +69,7 @@ pub spec fn Region.are_snapped(self, dots: [SnappedDot], plain: [Dot], picture: 
   dots.size == plain.size and every i, dot in dots { @is_snapped(dot, plain[i], picture) }
 }
 
-spec fn Region.is_snapped(self, dot: SnappedDot, plain: Dot, picture: Picture) -> Bool {
+pub spec fn Region.is_snapped(self, dot: SnappedDot, plain: Dot, picture: Picture) -> Bool {
   fits(@map, picture)
     and dot.cell == plain.cell
     and axis.is_middle(dot.position.x, dot.pixel.column, picture.width)

@@ -53,6 +53,21 @@ pub proof fn an_edit_outside_changes_no_dot(
   }
 }
 
+// A dot's pixel depends on no weight. So one that an edit leaves where it was keeps its pixel too.
+pub proof fn a_dot_that_stays_keeps_its_pixel(
+  before: Region,
+  after: Region,
+  picture: Picture,
+  dot: Dot,
+  first: SnappedDot,
+  second: SnappedDot,
+) {
+  require before.map.has_the_shape_of(after.map)
+  require before.is_snapped(first, dot, picture), after.is_snapped(second, dot, picture)
+
+  claim first == second
+}
+
 // The two regions have the same rectangle, and the same weights inside it but for one cell.
 pub spec fn Region.differs_only_at(self, other: Region, edited: Cell) -> Bool {
   @map.has_the_shape_of(other.map) and @rect == other.rect and every cell: Cell {
