@@ -54,10 +54,7 @@ proof fn is_found(position: F64, index: Int, count: Side) {
   require F64(index) < position * F64(count) < F64(index) + 1.0
   claim index_at(position, count) == index and 0.0 < position < 1.0
 
-  prove F64(index) + 1.0 == F64(index + 1) and F64(index + 1) <= F64(count)
   prove position * F64(count) < F64(count)
-  prove position > 0.0
-  prove position < 1.0
 }
 
 proof fn is_on_the_side(index: Int, count: Side) {
@@ -77,9 +74,7 @@ proof fn stays_ahead(first: F64, second: F64, cells: F64, pixels: F64) {
   claim second * cells > first * cells
 
   gap = second - first
-  prove gap * pixels >= 0.39
   prove gap >= 3e-7
-  prove gap * cells >= 2e-7
 }
 
 // If there are more pixels than cells, a step of one pixel is too short to cross a cell.
