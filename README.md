@@ -1,5 +1,5 @@
 # pointwarp
-Warps evenly spread points onto an editable grid of weights, keeping their even spacing. Use it to aim rays at the bright parts of a sky, or to scatter dots where people live. It reports each point's density, maps points back to their inputs, and can keep to a rectangle, blend several maps or merge them into one. It also makes dot maps whose dots can be counted.
+Warps evenly spread points onto an editable grid of weights, keeping their even spacing. Use it to aim rays at the bright parts of a sky, or to scatter dots where people live. It reports each point's density, maps points back to their inputs, and can keep to a rectangle, blend several maps or merge them into one. It also makes dot maps whose dots can be counted, and snaps them to a picture's pixels.
 
 Add it to your project with `stet add PATH/TO/THIS/FOLDER local/pointwarp`, and then:
 
@@ -69,6 +69,29 @@ o = 100 people, 12 dots in all
 - **Dots by worth stay put.** After an edit to one cell, at most three dots for each level of the pyramid appear or vanish outside it, and the rest are exactly where they were. By count, the worth changes with the total, so any dot may move.
 - **The limit** is 2^26 dots, at 32 bytes each. More is refused at once with `:too_many_dots`, a worth below 1 with `:bad_worth`, and a negative count with `:negative_count`.
 
+### Snapping dots to pixels
+**To print a raster picture, give its size in pixels,** to `snapped_dots_by_worth` or `snapped_dots_by_count`. You get the same dots in the same order, each with its `pixel`, its `cell`, and a `position` that's the middle of that pixel.
+
+```stet
+import local/pointwarp { DensityMap, Picture, Region }
+
+fn main() {
+  people = DensityMap(3, 2, [300, 0, 100, 0, 200, 0])
+  dots = Region.whole(people).snapped_dots_by_worth(100, Picture { width: 15, height: 10 })
+  Console.print(dots.map(dot => "({dot.pixel.column}, {dot.pixel.row})").join(" "))
+}
+```
+```text
+(2, 2) (1, 0) (0, 3) (7, 7) (6, 5) (11, 2)
+```
+
+- **The picture covers the whole map,** even if the region is a rectangle. Its pixels are numbered from 0 at the top left, and needn't be square.
+- **Each side needs at least as many pixels as the map has cells there, and at most 1,000,000.** Any other size is refused with `:bad_picture`, which gives the sizes allowed, even if the request comes to no dots.
+- **A dot takes the pixel that it's in,** or the right or lower one if it's on a line, as `cell_at` would on a map of the picture's size.
+- **But a dot never leaves its cell.** A pixel that straddles a cell's edge may have its middle in the next cell, which could be empty or outside the rectangle. A dot there takes the next pixel toward its own cell, so it moves by up to one and a half pixels on that axis, and not half of one. With a whole number of pixels to a cell, no pixel straddles an edge.
+- **Dots that land on one pixel are all kept,** so a coarse picture shows fewer than the legend counts.
+- **The cost** doesn't depend on the picture's size. A snapped dot takes 48 bytes, and 32 more while the call runs.
+
 ### Dots or a warp?
 **Ask for dots if readers will count them, or compare two editions.** A warped lattice is only right on average, so a cell that's worth a dot may get none, and any edit moves every point.
 
@@ -132,13 +155,14 @@ A `Scale` rounds each value up to a whole number of steps, and a step is about 2
 | `region.density(position)` | Returns the density per unit of area, which is 1 all over a map of equal weights. |
 | `region.unwarp(position)` | Returns the input, to within `map.tolerance()`, which is 1e-14 times the map's longer side. It refuses a position in a cell that no input leads to. |
 | `region.dots_by_worth(worth)`, `region.dots_by_count(count)` | Return a dot map, as each dot's position and cell. |
+| `region.snapped_dots_by_worth(worth, picture)`, `region.snapped_dots_by_count(count, picture)` | Return the same dots at the middles of a picture's pixels, as each one's pixel, position and cell. |
 | `Blend(layers)` | Mixes regions by their shares. Their maps may have different sizes. It has `warp`, `density` and `unwarp(layer, position)`. |
 | `blend.merged()` | Returns one map that has the blend's density. |
 | `Scale.fit(values)` | Chooses a scale for floats. It has `weights(values)`, and `weight(value)` for an edit. |
 
 A call that's refused fails with a `Problem`. A region borrows its map, so the compiler won't let you use one that's older than an edit. A position can be very near its cell's edge, so if you round it, as to an F32, go by `sample.cell`.
 
-On a map of 4096 by 2048, bench/main.stet measured about 0.2 µs for an edit, 0.9 µs for `warp`, 0.2 µs a point for `warp_all`, 0.2 µs a dot for a million dots, and 80 µs to make a large rectangle's region, which is worth keeping. A square map takes about 11 bytes a cell.
+On a map of 4096 by 2048, bench/main.stet measured about 0.2 µs for an edit, 0.9 µs for `warp`, 0.2 µs a point for `warp_all`, 0.2 µs a dot for a million dots, snapped or not, and 80 µs to make a large rectangle's region, which is worth keeping. A square map takes about 11 bytes a cell.
 
 ## What's proved
 These hold for every map and input, with the floats' rounding counted. A cell's *share* is its weight over its region's total. In a blend, that's multiplied by its layer's fraction of the shares.
@@ -170,11 +194,19 @@ These hold for every map and input, with the floats' rounding counted. A cell's 
   - At the middle of each cell, the merged map's density is the blend's to within one part in a million. A cell with less than a billionth of the weight may be rounded up, but no further than to a billionth, within the same error.
   - There's room for edits to make the total 2,000 times larger.
 
-**Dots**
+**Dots, without a picture**
 - There are exactly as many as were asked for, or as the worth comes to. A request is refused only if its worth is below 1, its count is negative or it comes to more than 2^26 dots, and then it always is.
 - Every cell and every block gets its fair count, rounded down or up, and exactly that if it's whole.
 - Each dot is inside the cell that it names, which has weight and is inside the rectangle.
 - With the same worth and rectangle, an edit to one cell makes at most three dots appear or vanish outside it for each level above the cells. The others keep their exact positions. An edit outside the rectangle leaves the same dots by worth, in the same order.
+
+**Snapped dots**
+- A request is refused exactly when its picture's size isn't allowed, or it would be refused without a picture.
+- There's one for each dot that you'd get without a picture, in the same order and with the same cell. So the counts are just as fair.
+- Each position is the middle of the pixel that it names, and that pixel is in the picture.
+- `cell_at` puts that position in the dot's cell, which has weight and is inside the rectangle. It may be right on the cell's left or top edge.
+- On each axis, the pixel is the one that the dot was in, unless its middle is in another cell. Then it's the next one toward the dot's cell.
+- A dot that an edit leaves where it was keeps its pixel in the same picture.
 
 **The rest**
 - A `Scale` turns only zero into zero.
@@ -186,6 +218,7 @@ The rules that take several calls to state are in core/laws/, and the others are
 - Evenly spread inputs stay evenly spread, in a region, within each layer of a blend and across the layers of a merged one, with the limits above. The proof only covers the even stretch inside one cell, and not the distance to the next cell's points.
 - Dots are evenly spread, and light cells get their share of them, with the limits above.
 - The same size, weights, rectangle and request give the same dots in the same order, whatever edits led there.
+- Dots without a picture are the same as before snapping was added. Four dot maps are pinned by their checksums.
 - A position can be mapped back, and returns close to where it was, for shares from 1e-12 down to 1e-14.
 - A `Scale` keeps its values' proportions to within a step, accepts the values that it was fitted to, and leaves room for edits.
 - Which `Problem` a refusal gives.
