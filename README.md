@@ -182,9 +182,10 @@ These hold for every map and input, with the floats' rounding counted. A cell's 
 - Points land as often as that says. The inputs that lead to a cell make one rectangle, which is stretched evenly over the cell, and whose area is the cell's share to within 5e-13. In a blend, add 2e-14 for each earlier layer. That error is absolute, so this says little about a cell whose share is near 1e-12 or less. It leaves out inputs with a coordinate of exactly 1.
 
 **Mapping back**
-- A point from a region's or a blend's `warp` maps back to its input, to within 1e-14 times its map's longer side.
+- A point from a region's or a blend's `warp` maps back to its input, to within 1e-14 times its map's longer side. In a blend, map it back through the layer that it came from.
 - A position that's mapped back and warped again is in the same cell, and in a blend comes through the same layer.
-- If its cell's share is at least 1e-12, any position can be mapped back, and on each axis it returns to within 1e-14 of the square plus 1e-14 / share of a cell. In a blend, the second layer's cells need 2e-12, the third's 3e-12, and so on.
+- A position can always be mapped back if its cell's share is at least 1e-12. In a blend, that's for the first layer: the second's cells need 2e-12, the third's 3e-12, and so on.
+- Warping such a position's input brings it back to where it was. On each axis, it's off by at most 1e-14, plus the cell's side times 1e-14 / share.
 
 **Merging**
 - A merged map's sides are the least common multiples, and it's within the size limit.
@@ -195,17 +196,17 @@ These hold for every map and input, with the floats' rounding counted. A cell's 
   - There's room for edits to make the total 2,000 times larger.
 
 **Dots, without a picture**
-- There are exactly as many as were asked for, or as the worth comes to. A request is refused only if its worth is below 1, its count is negative or it comes to more than 2^26 dots, and then it always is.
-- Every cell and every block gets its fair count, rounded down or up, and exactly that if it's whole.
-- Each dot is inside the cell that it names, which has weight and is inside the rectangle.
+- There are exactly as many as were asked for, or as the worth comes to. A request is refused exactly when its worth is below 1, its count is negative or it comes to more than 2^26 dots.
+- Every cell and every block gets its fair count, rounded down or up, and exactly that if it's whole. Which way each is rounded isn't proved, so many light cells may together get far more or fewer dots than they're due.
+- Each dot is inside the cell that it names, which has weight and is inside the rectangle. How far it is from the other dots isn't proved.
 - With the same worth and rectangle, an edit to one cell makes at most three dots appear or vanish outside it for each level above the cells. The others keep their exact positions. An edit outside the rectangle leaves the same dots by worth, in the same order.
 
 **Snapped dots**
 - A request is refused exactly when its picture's size isn't allowed, or it would be refused without a picture.
 - There's one for each dot that you'd get without a picture, in the same order and with the same cell. So the counts are just as fair.
 - Each position is the middle of the pixel that it names, and that pixel is in the picture.
-- `cell_at` puts that position in the dot's cell, which has weight and is inside the rectangle. It may be right on the cell's left or top edge.
-- On each axis, the pixel is the one that the dot was in, unless its middle is in another cell. Then it's the next one toward the dot's cell.
+- `cell_at` puts that position in the dot's cell, which has weight and is inside the rectangle. It may be right on any of the cell's edges, so go by `dot.cell`, and don't work the cell out from the pixel.
+- On each axis, the pixel is the one that the dot was in, unless its middle is in another cell. Then it's the next one toward the dot's cell. A dot that's on the line between two pixels may take either, by the floats' rounding.
 - A dot that an edit leaves where it was keeps its pixel in the same picture.
 
 **The rest**
