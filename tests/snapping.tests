@@ -1,5 +1,5 @@
 import pointwarp { Cell, DensityMap, Picture, Pixel, Point, Problem, Rect, Region, SnappedDot }
-import ./model { gap, hill }
+import ./model { gap, hill, map_by }
 
 fn picture(width: Int, height: Int) -> Picture { Picture { width, height } }
 
@@ -81,6 +81,24 @@ test "a pixel that straddles two cells with weight leaves each its fair count" {
 
   // The second cell's dots don't shun that pixel, since its middle is theirs.
   expect dots[20..].any(dot => dot.pixel.column == 1)
+}
+
+// The middle of pixel 22 of 33 is exactly 15/22, though cell_at rounds it into cell 14.
+test "a pixel whose middle is on the line between two cells takes no dot into an empty one" {
+  across = map_by(22, 1, (column, _) => 20 * (1 - column % 2))
+  down = map_by(1, 22, (_, row) => 20 * (1 - row % 2))
+  expected = List.filled_by(220, i => i / 20 * 3)
+  expect pixels(Region.whole(across).snapped_dots_by_worth(1, picture(33, 1)))
+    == expected.map(column => (column, 0))
+  expect pixels(Region.whole(down).snapped_dots_by_worth(1, picture(1, 33)))
+    == expected.map(row => (0, row))
+}
+
+test "neither cell takes a pixel that whole numbers put in one, and cell_at in the other" {
+  map = map_by(22, 1, (_, _) => 20)
+  dots = Region.whole(map).snapped_dots_by_worth(1, picture(33, 1))
+  expect pixels(dots.filter(dot => dot.cell.column == 14)) == List.filled(20, (21, 0))
+  expect pixels(dots.filter(dot => dot.cell.column == 15)) == List.filled(20, (23, 0))
 }
 
 test "a picture that's too coarse or too large is refused, even for no dots" {
