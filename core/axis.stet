@@ -50,6 +50,7 @@ pub fn pixel_for(position: F64, cells: Side, pixels: Side) -> Int {
   claim 0 <= result < pixels and is_pixel_for(position, result, cells, pixels)
   claim 0.0 < middle_of(result, pixels) < 1.0 by { is_halfway(result, pixels) }
   claim index_at(middle_of(result, pixels), cells) == index_at(position, cells)
+  claim has_middle_in(result, pixels, index_at(position, cells), cells)
 
   proof the_next_pixel_fits(position, cells, pixels)
   pixel = index_at(position, pixels)
@@ -78,6 +79,12 @@ pub spec fn is_in_cell(position: F64, index: Int, count: Side) -> Bool {
 // The position is the middle of a pixel that's in the picture.
 pub spec fn is_middle(position: F64, pixel: Int, pixels: Side) -> Bool {
   0 <= pixel < pixels and position == (F64(pixel) + 0.5) / F64(pixels)
+}
+
+// One of so many parts of a side has its middle in one of so many others, with no rounding. A
+// middle that's on a line is in the later one.
+pub spec fn has_middle_in(index: Int, count: Int, other: Int, other_count: Int) -> Bool {
+  2 * other * count <= (2 * index + 1) * other_count < 2 * (other + 1) * count
 }
 
 // The pixel is the one that the position is in, or is one step toward the position's cell if that

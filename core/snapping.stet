@@ -11,7 +11,7 @@ pub fn Region.snapped_dots_by_worth(self, worth: Int, picture: Picture) -> List<
   claim succeeds == (fits(@map, picture) and @dots_by_worth(worth) returns _)
   claim if succeeds { @are_snapped(result, @dots_by_worth(worth), picture) }
   claim if succeeds {
-    every dot in result { @allows_snapped(dot) }
+    every dot in result { @allows_snapped(dot, picture) }
   }
 
   check_picture(@map, picture)
@@ -24,7 +24,7 @@ pub fn Region.snapped_dots_by_count(self, count: Int, picture: Picture) -> List<
   claim succeeds == (fits(@map, picture) and @dots_by_count(count) returns _)
   claim if succeeds { @are_snapped(result, @dots_by_count(count), picture) }
   claim if succeeds {
-    every dot in result { @allows_snapped(dot) }
+    every dot in result { @allows_snapped(dot, picture) }
   }
 
   check_picture(@map, picture)
@@ -43,7 +43,7 @@ fn check_picture(map: DensityMap, picture: Picture) fails Problem {
 fn Region.snapped(self, dot: Dot, picture: Picture) -> SnappedDot {
   proved require fits(@map, picture), @allows(dot.position, dot.cell)
 
-  claim @is_snapped(result, dot, picture) and @allows_snapped(result)
+  claim @is_snapped(result, dot, picture) and @allows_snapped(result, picture)
 
   pixel = Pixel {
     column: axis.pixel_for(dot.position.x, @map.width(), picture.width),
@@ -78,10 +78,12 @@ pub spec fn Region.is_snapped(self, dot: SnappedDot, plain: Dot, picture: Pictur
     and axis.is_pixel_for(plain.position.y, dot.pixel.row, @map.height(), picture.height)
 }
 
-// The position is in the cell, which has some weight and is inside the rectangle. Unlike a plain
-// dot's, it may be right on the cell's left or top edge.
-pub spec fn Region.allows_snapped(self, dot: SnappedDot) -> Bool {
+// Both the position and the pixel lead to the cell, which has some weight and is inside the
+// rectangle. Unlike a plain dot, it may be right on the cell's left or top edge.
+pub spec fn Region.allows_snapped(self, dot: SnappedDot, picture: Picture) -> Bool {
   (@map.cell_at(dot.position) returns cell and cell == dot.cell)
+    and axis.has_middle_in(dot.pixel.column, picture.width, dot.cell.column, @map.width())
+    and axis.has_middle_in(dot.pixel.row, picture.height, dot.cell.row, @map.height())
     and @map.levels[0].weight_at(dot.cell.column, dot.cell.row) > 0
     and @rect.has(dot.cell.column, dot.cell.row)
 }

@@ -1,5 +1,5 @@
 // Checks snapped dots at a real size, and at the limits on the picture and on the dots.
-import pointwarp { DensityMap, Picture, Region, SnappedDot }
+import pointwarp { Cell, DensityMap, Picture, Region, SnappedDot }
 
 fn check(holds: Bool, rule: Str) {
   if not holds { panic("broken: {rule}") }
@@ -13,6 +13,12 @@ fn check_snapped(region: Region, picture: Picture, dots: [SnappedDot], count: In
     check(dot.position.x == F64(2 * column + 1) / F64(2 * picture.width), "x is a pixel's middle")
     check(dot.position.y == F64(2 * row + 1) / F64(2 * picture.height), "y is a pixel's middle")
     check(region.map.cell_at(dot.position) == dot.cell, "a dot is in the cell that it names")
+    by_pixel = Cell {
+      column: (2 * column + 1) * region.map.width() / (2 * picture.width),
+      row: (2 * row + 1) * region.map.height() / (2 * picture.height),
+    }
+
+    check(by_pixel == dot.cell, "a pixel's middle is in the cell, in whole numbers too")
     check(region.density(dot.position) > 0.0, "a dot's cell has weight")
   }
 }

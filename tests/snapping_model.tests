@@ -2,14 +2,16 @@
 import pointwarp { Cell, DensityMap, Dot, Picture, Point, Region, SnappedDot }
 import ./model { Insets, Sketch, map_by }
 
-// Searches outward from a position's pixel, for one whose middle is in the position's cell. The two
-// maps have one row each, and are as long as a side of the real map and of its picture.
+// Searches outward from a position's pixel, for one whose middle is in the position's cell, both by
+// cell_at and in whole numbers. The two maps have one row each, and are as long as a side of the
+// real map and of its picture.
 fn plain_pixel(position: F64, cells: DensityMap, pixels: DensityMap) -> Int {
-  own = column_at(pixels, position)
+  (cell, own) = (column_at(cells, position), column_at(pixels, position))
   candidates = [0, -1, 1, -2, 2, -3, 3].map(step => own + step)
   candidates.first_where(pixel => {
     0 <= pixel < pixels.width()
-      and column_at(cells, middle(pixel, pixels.width())) == column_at(cells, position)
+      and column_at(cells, middle(pixel, pixels.width())) == cell
+      and (2 * pixel + 1) * cells.width() / (2 * pixels.width()) == cell
   }) else panic("the cell has no pixel")
 }
 
