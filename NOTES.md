@@ -1,7 +1,7 @@
 # Notes
 
 ## Open questions about the spec
-- **Where should a dot go if the middle of its pixel is in another cell?** The ticket for snapping says that each dot moves to the middle of the pixel that it's in. But unless there's a whole number of pixels to a cell, some pixels straddle a cell's edge, and that could put a dot in an empty cell, outside the rectangle or in another cell's count, against rules 1, 2 and 10. On the map [1, 0] with a picture of 3 by 1, a dot at x = 0.4 is in pixel 1, whose middle is in the empty cell. I kept the rules, so such a dot takes the next pixel toward its own cell, here pixel 0. It does so even if the other cell has weight, since the counts have to stay fair.
+None.
 
 ## Rules that must always hold
 1. No point or dot lands in a cell of zero weight.
@@ -17,7 +17,7 @@
 11. With the same worth and rectangle, an edit to one cell leaves the dots elsewhere exactly where they were, but for three a level at most. An edit outside the rectangle changes no dot.
 12. The same size, weights, rectangle and request give the same dots in the same order, whatever edits led there.
 13. Dots are about as evenly spread as a warped lattice, with the cells taken as squares, and their rounding favors neither heavy cells nor light ones. Snapped dots need only be as even as the pixels allow.
-14. A snapped dot's position is the middle of the pixel that it names, and that pixel is in the picture.
+14. A snapped dot's position is the middle of the pixel that it names, and that pixel is in the picture. Both `cell_at` of that position and the pixel's middle in whole numbers give the dot's own cell.
 15. Snapping adds no dot, drops none, keeps their order and leaves each in its cell. So rules 1, 2 and 10 to 12 hold for snapped dots too, with the same picture.
 
 ## Other rules that a user would notice
@@ -42,5 +42,6 @@
 - Dots are listed block by block, so the first part of the list covers only part of the map.
 - A picture covers the whole map, whatever the rectangle. Each side has from as many pixels as the map has cells there, up to 1,000,000, so a map with a longer side than that has no picture.
 - A picture of any other size is refused with the sizes allowed, even if the request comes to no dots. If the worth or count is bad too, the picture is the reason that's given.
-- A snapped dot takes the pixel that it's in, unless that pixel's middle is in another cell. Then it takes the next pixel toward its own cell, on that axis alone. Dots that land on one pixel are all kept.
-- A dot on the line between two pixels is in the right or lower one, and so is a pixel's middle on the line between two cells. Both go by `cell_at`, with its floats' rounding.
+- A snapped dot takes the pixel that it's in, unless `cell_at` or whole numbers put that pixel's middle in another cell, even one with weight. Then it takes the next pixel toward its own cell, on that axis alone. Dots that land on one pixel are all kept.
+- A pixel's middle on the line between two cells is in the right or lower one. If `cell_at` rounds it into the other, neither cell's dots take that pixel.
+- A dot on the line between two pixels is in the right or lower one. That goes by `cell_at`, with its floats' rounding.

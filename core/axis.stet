@@ -41,9 +41,9 @@ pub fn fraction_at(position: F64, count: Side) -> F64 {
 // Returns the position of the middle of a cell, or of a pixel.
 pub fn middle_of(index: Int, count: Side) -> F64 { (F64(index) + 0.5) / F64(count) }
 
-// Returns the pixel that a position is in, unless that pixel's middle is in another cell, which may
-// have no weight. Then it returns the next pixel toward the position's own cell. No pixel is wider
-// than a cell, so that one's middle is always in it.
+// Returns the pixel that a position is in, unless floats or whole numbers put that pixel's middle
+// in another cell, which may have no weight. Then it returns the next pixel toward the position's
+// own cell. No pixel is wider than a cell, so that one's middle is always in it.
 pub fn pixel_for(position: F64, cells: Side, pixels: Side) -> Int {
   proved require 0.0 <= position <= 1.0, cells <= pixels <= max_picture_side
 
@@ -52,10 +52,22 @@ pub fn pixel_for(position: F64, cells: Side, pixels: Side) -> Int {
   claim index_at(middle_of(result, pixels), cells) == index_at(position, cells)
   claim has_middle_in(result, pixels, index_at(position, cells), cells)
 
-  proof the_next_pixel_fits(position, cells, pixels)
-  pixel = index_at(position, pixels)
-  (own, other) = (index_at(position, cells), index_at(middle_of(pixel, pixels), cells))
-  if other < own { pixel + 1 } else if other > own { pixel - 1 } else { pixel }
+  (own, pixel) = (index_at(position, cells), index_at(position, pixels))
+  proof touches_its_cell(position, cells, pixels)
+  proof the_next_pixel_fits(pixel, pixels, own, cells)
+
+  // Rounding can take a middle that's on a line into the cell before it, and never the other way.
+  if index_at(middle_of(pixel, pixels), cells) < own { return pixel + 1 }
+  if under_middle(pixel, pixels, cells) > own { pixel - 1 } else { pixel }
+}
+
+// Returns the cell that a pixel's middle is in, with no rounding.
+fn under_middle(index: Int, count: Side, other_count: Side) -> Int {
+  proved require 0 <= index < count <= max_picture_side, other_count <= max_picture_side
+
+  claim has_middle_in(index, count, result, other_count)
+
+  (2 * index + 1) * other_count / (2 * count)
 }
 
 // Returns how far an input may be from what comes back after it's warped and mapped back. The more
@@ -88,9 +100,10 @@ pub spec fn has_middle_in(index: Int, count: Int, other: Int, other_count: Int) 
 }
 
 // The pixel is the one that the position is in, or is one step toward the position's cell if that
-// one's middle is in another.
+// one's middle is in another, by floats or by whole numbers.
 pub spec fn is_pixel_for(position: F64, pixel: Int, cells: Side, pixels: Side) -> Bool {
-  under = index_at(position, pixels)
-  way = index_at(position, cells) - index_at((F64(under) + 0.5) / F64(pixels), cells)
-  pixel - under == way.clamp(-1, 1)
+  (own, under) = (index_at(position, cells), index_at(position, pixels))
+  by_floats = index_at((F64(under) + 0.5) / F64(pixels), cells)
+  exactly = (2 * under + 1) * cells / (2 * pixels)
+  pixel - under == (own - if by_floats == own { exactly } else { by_floats }).clamp(-1, 1)
 }

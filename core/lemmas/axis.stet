@@ -1,89 +1,84 @@
 // Why a cell always has a pixel's middle close by, with the floats' rounding counted.
 part of axis
 
-// If the middle of a position's pixel is in another cell, the next middle is in the position's own.
-proof fn the_next_pixel_fits(position: F64, cells: Side, pixels: Side) {
+// The pixel and the cell overlap, or at least meet at an edge.
+spec fn touches(pixel: Int, pixels: Side, cell: Int, cells: Side) -> Bool {
+  pixel * cells <= (cell + 1) * pixels and cell * pixels <= (pixel + 1) * cells
+}
+
+proof fn touches_its_cell(position: F64, cells: Side, pixels: Side) {
   require 0.0 <= position <= 1.0, cells <= pixels <= max_picture_side
 
   spec (pixel, own) = (index_at(position, pixels), index_at(position, cells))
-  spec other = index_at(middle_of(pixel, pixels), cells)
-  claim if other < own {
-    pixel + 1 < pixels and index_at(middle_of(pixel + 1, pixels), cells) == own
-  }
+  claim touches(pixel, pixels, own, cells) and (cells < pixels or pixel == own)
 
-  claim if other > own {
-    pixel > 0 and index_at(middle_of(pixel - 1, pixels), cells) == own
-  }
+  keeps_order(position, pixel, pixels, own + 1, cells)
+  keeps_order(position, own, cells, pixel + 1, pixels)
+}
 
-  middle = middle_of(pixel, pixels)
+// If a position seems to be between two fractions, they're in order. Rounding is far smaller than
+// the least gap between them.
+proof fn keeps_order(position: F64, low: Int, low_count: Side, high: Int, high_count: Side) {
+  require 0.0 <= position <= 1.0, 0 <= low <= low_count <= max_picture_side
+  require 0 <= high <= high_count <= max_picture_side
+  require F64(low) <= position * F64(low_count), position * F64(high_count) <= F64(high)
+  claim low * high_count <= high * low_count
+
+  (lows, highs) = (F64(low_count), F64(high_count))
+  prove F64(low) * highs <= position * lows * highs + 0.01
+  prove position * highs * lows <= F64(high) * lows + 0.01
+  prove position * lows * highs <= position * highs * lows + 0.01
+  multiplies_closely(low, high_count)
+  multiplies_closely(high, low_count)
+  prove F64(low * high_count) <= F64(high * low_count) + 0.1
+}
+
+proof fn multiplies_closely(a: Int, b: Int) {
+  require 0 <= a <= max_picture_side, 0 <= b <= max_picture_side
+  claim 0 <= a * b <= 1_000_000_000_000 and (F64(a) * F64(b) - F64(a * b)).abs() <= 0.01
+}
+
+// The floats put a pixel's middle in the right cell, or in the one before if it's on their line.
+proof fn rounds_back_on_a_line(pixel: Int, pixels: Side, cell: Int, cells: Side) {
+  require 0 <= pixel < pixels <= max_picture_side, cells <= pixels
+  require has_middle_in(pixel, pixels, cell, cells)
+
+  spec found = index_at(middle_of(pixel, pixels), cells)
+  claim found == cell or (found == cell - 1 and (2 * pixel + 1) * cells == 2 * cell * pixels)
+
   is_halfway(pixel, pixels)
-  if cells == pixels {
-    is_found(middle, pixel, pixels)
-    return
-  }
+  scaled = middle_of(pixel, pixels) * F64(cells)
+  prove (scaled * F64(pixels) - (F64(pixel) + 0.5) * F64(cells)).abs() <= 0.01
+  prove 2 * found * pixels <= (2 * pixel + 1) * cells
+  prove (2 * pixel + 1) * cells <= 2 * (found + 1) * pixels
+}
 
-  is_one_more(cells, pixels)
-  if other < own {
-    next = middle_of(pixel + 1, pixels)
-    is_halfway(pixel + 1, pixels)
-    stays_ahead(position, next, F64(cells), F64(pixels))
-    is_under_a_cell(middle, next, F64(cells), F64(pixels))
-    prove F64(own) < next * F64(cells) < F64(own) + 1.0
-    is_found(next, own, cells)
-    is_on_the_side(pixel + 1, pixels)
-  } else if other > own {
-    previous = middle_of(pixel - 1, pixels)
-    is_halfway(pixel - 1, pixels)
-    stays_ahead(previous, position, F64(cells), F64(pixels))
-    is_under_a_cell(previous, middle, F64(cells), F64(pixels))
-    prove F64(own) < previous * F64(cells) < F64(own) + 1.0
-    is_found(previous, own, cells)
-    is_on_the_side(pixel - 1, pixels)
+// Floats and whole numbers both put the pixel's middle in the cell.
+spec fn belongs_to(pixel: Int, pixels: Side, cell: Int, cells: Side) -> Bool {
+  0 <= pixel < pixels
+    and index_at(middle_of(pixel, pixels), cells) == cell
+    and has_middle_in(pixel, pixels, cell, cells)
+}
+
+// If a pixel touches a cell and has its middle in another, the next middle is in the cell.
+proof fn the_next_pixel_fits(pixel: Int, pixels: Side, cell: Int, cells: Side) {
+  require 0 <= pixel < pixels <= max_picture_side, 0 <= cell < cells <= pixels
+  require touches(pixel, pixels, cell, cells), cells < pixels or pixel == cell
+
+  spec found = index_at(middle_of(pixel, pixels), cells)
+  spec exact = under_middle(pixel, pixels, cells)
+  spec step = if found < cell { 1 } else if exact > cell { -1 } else { 0 }
+  claim exact - 1 <= found <= exact and belongs_to(pixel + step, pixels, cell, cells)
+
+  rounds_back_on_a_line(pixel, pixels, exact, cells)
+  if step != 0 {
+    prove 2 * cell * pixels < (2 * (pixel + step) + 1) * cells < 2 * (cell + 1) * pixels
+    rounds_back_on_a_line(pixel + step, pixels, cell, cells)
   }
 }
 
 proof fn is_halfway(index: Int, count: Side) {
-  require -1 <= index <= count <= max_picture_side
-  claim -1.0 <= middle_of(index, count) <= 2.0
-  claim if 0 <= index < count { 0.0 < middle_of(index, count) < 1.0 }
+  require 0 <= index < count <= max_picture_side
+  claim 0.0 < middle_of(index, count) < 1.0
   claim (middle_of(index, count) * F64(count) - F64(index) - 0.5).abs() <= 1e-9
-}
-
-proof fn is_found(position: F64, index: Int, count: Side) {
-  require 0 <= index < count, -1.0 <= position <= 2.0
-  require F64(index) < position * F64(count) < F64(index) + 1.0
-  claim index_at(position, count) == index and 0.0 < position < 1.0
-
-  prove position * F64(count) < F64(count)
-}
-
-proof fn is_on_the_side(index: Int, count: Side) {
-  require -1 <= index <= count <= max_picture_side, 0.0 < middle_of(index, count) < 1.0
-  claim 0 <= index < count
-}
-
-proof fn is_one_more(fewer: Side, more: Side) {
-  require fewer < more
-  claim F64(more) - F64(fewer) >= 0.99
-}
-
-// Rounding can't close a gap of nearly half a pixel.
-proof fn stays_ahead(first: F64, second: F64, cells: F64, pixels: F64) {
-  require -1.0 <= first <= 2.0, -1.0 <= second <= 2.0, 1.0 <= cells <= pixels <= 1e6
-  require second * pixels - first * pixels >= 0.4
-  claim second * cells > first * cells
-
-  gap = second - first
-  prove gap >= 3e-7
-}
-
-// If there are more pixels than cells, a step of one pixel is too short to cross a cell.
-proof fn is_under_a_cell(first: F64, second: F64, cells: F64, pixels: F64) {
-  require -1.0 <= first <= 2.0, -1.0 <= second <= 2.0, 1.0 <= cells <= pixels <= 1e6
-  require pixels - cells >= 0.99, second * pixels - first * pixels <= 1.0 + 1e-8
-  claim second * cells - first * cells <= 1.0 - 1e-7
-
-  gap = second - first
-  prove gap * pixels <= 1.0 + 2e-8
-  if gap >= 5e-7 { prove gap * pixels - gap * cells >= 4e-7 } else { prove gap * cells <= 0.6 }
 }
