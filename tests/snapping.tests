@@ -54,6 +54,15 @@ test "a hill's dots get a pixel each, and move by half a pixel at most" {
   }
 }
 
+test "a regular field of dots on the lines between pixels has no seams" {
+  map = map_by(360, 180, (_, _) => 1)
+  dots = Region.whole(map).snapped_dots_by_worth(1, picture(720, 360))
+  expect dots.size == 64_800
+  expect dots.count(dot => {
+    dot.pixel != Pixel { column: 2 * dot.cell.column + 1, row: 2 * dot.cell.row + 1 }
+  }) == 0
+}
+
 // In each map, the middle pixel is half in either cell, and its own middle counts as the second's.
 test "a pixel that straddles two cells takes no dot into an empty one" {
   (across, down) = (DensityMap(2, 1, [1, 0]), DensityMap(1, 2, [1, 0]))
