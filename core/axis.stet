@@ -51,6 +51,7 @@ pub fn pixel_for(position: F64, cells: Side, pixels: Side) -> Int {
   claim 0.0 < middle_of(result, pixels) < 1.0 by { is_halfway(result, pixels) }
   claim index_at(middle_of(result, pixels), cells) == index_at(position, cells)
   claim has_middle_in(result, pixels, index_at(position, cells), cells)
+  claim keeps_the_middle(position, result, cells, pixels)
 
   (own, pixel) = (index_at(position, cells), index_at(position, pixels))
   proof touches_its_cell(position, cells, pixels)
@@ -97,6 +98,12 @@ pub spec fn is_middle(position: F64, pixel: Int, pixels: Side) -> Bool {
 // middle that's on a line is in the later one.
 pub spec fn has_middle_in(index: Int, count: Int, other: Int, other_count: Int) -> Bool {
   2 * other * count <= (2 * index + 1) * other_count < 2 * (other + 1) * count
+}
+
+// A position at its cell's middle takes the pixel that has that middle, with no rounding.
+pub spec fn keeps_the_middle(position: F64, pixel: Int, cells: Side, pixels: Side) -> Bool {
+  own = index_at(position, cells)
+  if is_middle(position, own, cells) { has_middle_in(own, cells, pixel, pixels) } else { true }
 }
 
 // The pixel is the one that the position is in, or is one step toward the position's cell if that

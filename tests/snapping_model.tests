@@ -4,9 +4,15 @@ import ./model { Insets, Sketch, map_by }
 
 // Searches outward from a position's pixel, for one whose middle is in the position's cell, both by
 // cell_at and in whole numbers. The two maps have one row each, and are as long as a side of the
-// real map and of its picture.
+// real map and of its picture. A position at its cell's middle counts as exactly there.
 fn plain_pixel(position: F64, cells: DensityMap, pixels: DensityMap) -> Int {
-  (cell, own) = (column_at(cells, position), column_at(pixels, position))
+  cell = column_at(cells, position)
+  own = if position == middle(cell, cells.width()) {
+    (2 * cell + 1) * pixels.width() / (2 * cells.width())
+  } else {
+    column_at(pixels, position)
+  }
+
   candidates = [0, -1, 1, -2, 2, -3, 3].map(step => own + step)
   candidates.first_where(pixel => {
     0 <= pixel < pixels.width()
