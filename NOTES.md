@@ -44,4 +44,4 @@ None.
 - A picture of any other size is refused with the sizes allowed, even if the request comes to no dots. If the worth or count is bad too, the picture is the reason that's given.
 - A snapped dot takes the pixel that it's in, unless `cell_at` or whole numbers put that pixel's middle in another cell, even one with weight. Then it takes the next pixel toward its own cell, on that axis alone. Dots that land on one pixel are all kept.
 - A pixel's middle on the line between two cells is in the right or lower one. If `cell_at` rounds it into the other, neither cell's dots take that pixel.
-- A dot on the line between two pixels is in the right or lower one. That goes by `cell_at`, with its floats' rounding.
+- A dot on the line between two pixels is in the right or lower one. On an axis where it's at its cell's middle, it counts as exactly there. Anywhere else it goes by `cell_at` on a map of the picture's size, with the floats' rounding.

@@ -87,8 +87,9 @@ fn main() {
 
 - **The picture covers the whole map,** even if the region is a rectangle. Its pixels are numbered from 0 at the top left, and needn't be square.
 - **Each side needs at least as many pixels as the map has cells there, and at most 1,000,000.** Any other size is refused with `:bad_picture`, which gives the sizes allowed, even if the request comes to no dots.
-- **A dot takes the pixel that it's in,** or the right or lower one if it's on a line, as `cell_at` would on a map of the picture's size.
+- **A dot takes the pixel that it's in,** or the right or lower one if it's on a line. A dot at its cell's middle counts as exactly there, even if its position's rounding says a hair less, so a regular field of dots has no seams.
 - **But a dot never leaves its cell.** A pixel that straddles a cell's edge may have its middle in the next cell, which could be empty or outside the rectangle. A dot there takes the next pixel toward its own cell, so it moves by up to one and a half pixels on that axis, and not half of one. With a whole number of pixels to a cell, no pixel straddles an edge.
+- **You get the dot's own cell either way,** from `cell_at` or from the pixel in whole numbers, as `(2 * pixel.column + 1) * map.width() / (2 * picture.width)`. A pixel whose middle is on a line belongs to the right or lower cell, and gets no dots if `cell_at` rounds it into the other.
 - **Dots that land on one pixel are all kept,** so a coarse picture shows fewer than the legend counts.
 - **The cost** doesn't depend on the picture's size. A snapped dot takes 48 bytes, and 32 more while the call runs.
 
@@ -205,8 +206,9 @@ These hold for every map and input, with the floats' rounding counted. A cell's 
 - A request is refused exactly when its picture's size isn't allowed, or it would be refused without a picture.
 - There's one for each dot that you'd get without a picture, in the same order and with the same cell. So the counts are just as fair.
 - Each position is the middle of the pixel that it names, and that pixel is in the picture.
-- `cell_at` puts that position in the dot's cell, which has weight and is inside the rectangle. It may be right on any of the cell's edges, so go by `dot.cell`, and don't work the cell out from the pixel.
-- On each axis, the pixel is the one that the dot was in, unless its middle is in another cell. Then it's the next one toward the dot's cell. A dot that's on the line between two pixels may take either, by the floats' rounding.
+- `cell_at` puts that position in the dot's cell, which has weight and is inside the rectangle. So does working out the pixel's middle in whole numbers.
+- On each axis, a dot at its cell's middle takes the pixel that has that exact middle, or the right or lower one if it's on a line.
+- Any other dot takes the pixel that it was in, by the floats' rounding, unless `cell_at` or whole numbers put that pixel's middle in another cell. Then it takes the next one toward its own.
 - A dot that an edit leaves where it was keeps its pixel in the same picture.
 
 **The rest**

@@ -51,9 +51,15 @@ pub fn pixel_for(position: F64, cells: Side, pixels: Side) -> Int {
   claim 0.0 < middle_of(result, pixels) < 1.0 by { is_halfway(result, pixels) }
   claim index_at(middle_of(result, pixels), cells) == index_at(position, cells)
   claim has_middle_in(result, pixels, index_at(position, cells), cells)
-  claim keeps_the_middle(position, result, cells, pixels)
 
-  (own, pixel) = (index_at(position, cells), index_at(position, pixels))
+  // A cell's middle is often on the line between two pixels, where rounding would choose the side.
+  own = index_at(position, cells)
+  if position == middle_of(own, cells) {
+    proof the_middle_pixel_fits(own, cells, pixels)
+    return under_middle(own, cells, pixels)
+  }
+
+  pixel = index_at(position, pixels)
   proof touches_its_cell(position, cells, pixels)
   proof the_next_pixel_fits(pixel, pixels, own, cells)
 
@@ -62,7 +68,7 @@ pub fn pixel_for(position: F64, cells: Side, pixels: Side) -> Int {
   if under_middle(pixel, pixels, cells) > own { pixel - 1 } else { pixel }
 }
 
-// Returns the cell that a pixel's middle is in, with no rounding.
+// Returns the cell that a pixel's middle is in, or the pixel that a cell's is in, with no rounding.
 fn under_middle(index: Int, count: Side, other_count: Side) -> Int {
   proved require 0 <= index < count <= max_picture_side, other_count <= max_picture_side
 
@@ -100,16 +106,12 @@ pub spec fn has_middle_in(index: Int, count: Int, other: Int, other_count: Int) 
   2 * other * count <= (2 * index + 1) * other_count < 2 * (other + 1) * count
 }
 
-// A position at its cell's middle takes the pixel that has that middle, with no rounding.
-pub spec fn keeps_the_middle(position: F64, pixel: Int, cells: Side, pixels: Side) -> Bool {
-  own = index_at(position, cells)
-  if is_middle(position, own, cells) { has_middle_in(own, cells, pixel, pixels) } else { true }
-}
-
-// The pixel is the one that the position is in, or is one step toward the position's cell if that
-// one's middle is in another, by floats or by whole numbers.
+// A position at its cell's middle takes the pixel that has that middle, with no rounding. Any other
+// takes the pixel that it's in, or the next one toward its cell if floats or whole numbers put that
+// pixel's middle in another.
 pub spec fn is_pixel_for(position: F64, pixel: Int, cells: Side, pixels: Side) -> Bool {
   (own, under) = (index_at(position, cells), index_at(position, pixels))
+  if is_middle(position, own, cells) { return has_middle_in(own, cells, pixel, pixels) }
   by_floats = index_at((F64(under) + 0.5) / F64(pixels), cells)
   exactly = (2 * under + 1) * cells / (2 * pixels)
   pixel - under == (own - if by_floats == own { exactly } else { by_floats }).clamp(-1, 1)

@@ -76,8 +76,6 @@ pub spec fn Region.is_snapped(self, dot: SnappedDot, plain: Dot, picture: Pictur
     and axis.is_middle(dot.position.y, dot.pixel.row, picture.height)
     and axis.is_pixel_for(plain.position.x, dot.pixel.column, @map.width(), picture.width)
     and axis.is_pixel_for(plain.position.y, dot.pixel.row, @map.height(), picture.height)
-    and axis.keeps_the_middle(plain.position.x, dot.pixel.column, @map.width(), picture.width)
-    and axis.keeps_the_middle(plain.position.y, dot.pixel.row, @map.height(), picture.height)
 }
 
 // Both the position and the pixel lead to the cell, which has some weight and is inside the

@@ -77,6 +77,17 @@ proof fn the_next_pixel_fits(pixel: Int, pixels: Side, cell: Int, cells: Side) {
   }
 }
 
+// The pixel that has a cell's middle has its own middle in that cell.
+proof fn the_middle_pixel_fits(cell: Int, cells: Side, pixels: Side) {
+  require 0 <= cell < cells <= pixels <= max_picture_side
+
+  spec pixel = under_middle(cell, cells, pixels)
+  claim belongs_to(pixel, pixels, cell, cells)
+
+  prove 2 * cell * pixels < (2 * pixel + 1) * cells < 2 * (cell + 1) * pixels
+  rounds_back_on_a_line(pixel, pixels, cell, cells)
+}
+
 proof fn is_halfway(index: Int, count: Side) {
   require 0 <= index < count <= max_picture_side
   claim 0.0 < middle_of(index, count) < 1.0
