@@ -1,5 +1,5 @@
 // Cells that are each worth far less than a dot have to get about their share between them.
-import pointwarp { DensityMap, Region }
+import pointwarp { Cell, DensityMap, Region }
 import random
 import ./model { map_by }
 
@@ -46,6 +46,40 @@ test "light cells that are scattered at random get their share" {
   weights = List.filled_by(200 * 200, _ => if rng.below(10) == 0 { 21 } else { 1 })
   due = F64(weights.count(weight => weight == 1)) / F64(weights.sum())
   expect light_share(DensityMap(200, 200, weights), each(10, 30, 100)).is_near(due, 0.03)
+}
+
+// Lays a road from a corner of a square map, with a cell of the light weight beside each heavy one.
+fn lay(edit map: DensityMap, road: Road, heavy: Int, light: Int) {
+  for along in 0..map.width() {
+    run = 1 + along * road.across.abs() / road.along
+    middle = if road.across < 0 { map.width() - 1 - run } else { run }
+    for (off, weight) in [(middle, heavy), (middle + road.side, light)] {
+      (column, row) = if road.is_steep { (off, along) } else { (along, off) }
+      if 0 <= off < map.width() { map.set(Cell { column, row }, weight) }
+    }
+  }
+}
+
+data Road { along: Int, across: Int, side: Int, is_steep: Bool }
+
+// The slopes are the simple fractions, which a pattern can fall into step with, and a fine sweep.
+test "light cells beside a road get their tenth, on either side and at any slope" {
+  set_time_limit(120s)
+  var slopes = List.filled_by(101, i => (101, 2 * i - 100))
+  for along in 1..=12 {
+    for across in -along..=along {
+      if along.gcd(across.abs()) == 1 { slopes.push((along, across)) }
+    }
+  }
+
+  var map = map_by(4096, 4096, (_, _) => 0)
+  (side, is_steep) = (each(-1, 1), each(false, true))
+  for (along, across) in slopes {
+    road = Road { along, across, side, is_steep }
+    lay(edit map, road, 9, 1)
+    for worth in [7, 12] { expect 0.08 <= light_share(map, worth) <= 0.12 }
+    lay(edit map, road, 0, 0)
+  }
 }
 
 // This is the limit that README.md gives. Nearby blocks round alike, which keeps their dots apart.
