@@ -131,7 +131,7 @@ fn Region.quarters(self, worth: Worth, lot: Lot) -> [Lot; 4] {
 
   (level, column, row) = (lot.level - 1, lot.block.column, lot.block.row)
   counts =
-    worth.share_out(lot.count, @quad(level, column, row), pattern.aim_of(lot.level, lot.block))
+    worth.share_out(lot.count, @quad(level, column, row), pattern.aims_of(lot.level, lot.block))
   (left, top) = (2 * column, 2 * row)
   [
     Lot { level, block: Cell { column: left, row: top }, count: counts.top_left },

@@ -1,26 +1,34 @@
 // The fixed patterns that dots follow. They depend on no weight, so an edit can't change them.
-import ./geometry { Cell, Point }
-import ./span { Patch, just_below_one }
-
-// Returns the point that a block aims its spare dots at, as a fraction of the way across it.
 //
-// Neighbors have nearly the same aim, which keeps their dots a block apart. Further away it drifts
-// evenly over the whole square, so that no part of a block is favored. Faster waves would crowd
-// more dots, and slower ones would be less fair to a small map. These rates were found by
-// measuring.
+// Each level has a lattice with one point in each block, and every other point of it, both ways,
+// makes the lattice of the level above. So dots keep apart even where they come from two levels.
+import ./geometry { Cell, Point }
+import ./span { Patch }
+import ./worth { Aims }
+
+// Returns the point that a block aims its only dot at, as a fraction of the way across it.
 pub fn aim_of(level: Int, block: Cell) -> Point {
   claim Patch.full().has(result)
 
-  // Each level has a pace of its own, so that its choices don't follow those of the level above.
-  phase = (F64(level) * 0.6180339887498949).floor_mod(1.0)
-  pace = 1.0 + 0.34 * phase
-  (column, row) = (F64(block.column) * pace, F64(block.row) * pace)
+  // This goes by the middle of the block above, so it's the very point that aims_of chose it for.
+  point_near(level, Point { x: F64(block.column | 1), y: F64(block.row | 1) })
+}
 
-  // A little noise keeps the waves from falling into step with fine stripes in the weights.
-  noise = scrambled((u64.wrap(block.row) <<% 32) +% u64.wrap(block.column))
-  Point {
-    x: zigzag(phase + 0.02 * column + 0.11 * row + fraction(noise) / 32.0),
-    y: zigzag(phase + 0.09 * column - 0.025 * row + fraction(noise <<% 32) / 32.0),
+// Returns how a block shares its spare dots among its quarters. The one that has its lattice point
+// comes first, and then the one that's diagonal to that.
+pub fn aims_of(level: Int, block: Cell) -> Aims {
+  claim result.are_fractions()
+
+  first = point_near(level, Point { x: F64(block.column) + 0.5, y: F64(block.row) + 0.5 })
+  (is_right, is_lower) = (first.x >= 0.5, first.y >= 0.5)
+
+  // The rest of the point settles where a quarter puts its dot. If it also settled whether the
+  // quarter gets one, some of the quarter's cells would be favored.
+  (across, down) = dither(level, block)
+  Aims {
+    halves: in_half(is_right, across),
+    first: in_half(is_lower != is_right, down),
+    second: in_half(is_lower == is_right, down),
   }
 }
 
@@ -30,26 +38,65 @@ pub fn aim_of(level: Int, block: Cell) -> Point {
 pub fn spot(index: Size) -> Point {
   claim result.is_in_square()
 
-  middle: u64 = 1 << 63
   Point {
-    x: fraction(middle +% u64(index) *% 0xc13f_a9a9_02a6_328f),
-    y: fraction(middle +% u64(index) *% 0x91e1_0da5_c79e_7b1c),
+    x: fraction(half +% u64(index) *% 0xc13f_a9a9_02a6_328f),
+    y: fraction(half +% u64(index) *% 0x91e1_0da5_c79e_7b1c),
   }
 }
 
-// Goes from 1 down to 0 and back at a steady rate, once for each whole turn. It stays just below 1.
-fn zigzag(turns: F64) -> F64 {
-  claim 0.0 <= result < 1.0
+// Returns how far across a block its lattice point is, near a place that's measured in blocks.
+//
+// The lattice is turned and shrunk a little, so its points drift evenly over the blocks, and no
+// part of a block is favored. A faster drift would crowd more dots, and a slower one would be less
+// fair to a small map. These rates were found by measuring.
+fn point_near(level: Int, place: Point) -> Point {
+  claim Patch.full().has(result)
 
-  height = (2.0 * turns.floor_mod(1.0) - 1.0).abs()
-  if height < 1.0 { height } else { just_below_one }
+  Point {
+    x: wrapped(-0.0176 * place.x + (0.0865 * place.y + bend(level, place.y))),
+    y: wrapped(-0.0205 * place.y - (0.0851 * place.x + bend(level, place.x))),
+  }
 }
 
-fn fraction(bits: u64) -> F64 { F64(bits >> 11) / F64(1 << 53) }
+// A straight lattice wouldn't drift at all along a road of just the right slope. So it's bent by a
+// slow wave, which is the same number of cells long at every level.
+fn bend(level: Int, blocks: F64) -> F64 {
+  length = 1500.0 / F64(1).ldexp(level)
+  phase = 2.0 * wrapped(blocks / length) - 1.0
+  0.015 * length * phase * (1.0 - phase.abs())
+}
 
-// This is the mixing step of SplitMix64.
-fn scrambled(bits: u64) -> u64 {
-  first = (bits ^ (bits >> 30)) *% 0xbf58_476d_1ce4_e5b9
-  second = (first ^ (first >> 27)) *% 0x94d0_49bb_1331_11eb
-  second ^ (second >> 31)
+// Returns two fractions that are evenly spread over any patch of blocks. The steps are those of the
+// R4 sequence, and differ at each level. They grow slowly, so that no road stays in step with them.
+fn dither(level: Int, block: Cell) -> (u64, u64) {
+  (column, row) = (u64.wrap(block.column), u64.wrap(block.row))
+  (pace, growth) = (2 *% u64.wrap(level) -% 1, column *% column +% row *% row)
+  (
+    pace *% (column *% 0xdb4f_0b91_75ae_2000 +% row *% 0xbbe0_5633_03a4_6000)
+      +% growth *% 0x0027_84a9_478c_868c,
+    pace *% (column *% 0xa0f2_ec75_a1fe_1000 +% row *% 0x89e1_8285_7d9e_d000)
+      +% growth *% 0x003f_f0c2_05af_a88c,
+  )
+}
+
+// In a u64, this stands for one half.
+const half: u64 = 1 << 63
+
+fn fraction(bits: u64) -> F64 {
+  claim 0.0 <= result < 1.0
+
+  F64(bits >> 11) / F64(1 << 53)
+}
+
+// Squeezes a fraction into the first or second half of its range.
+fn in_half(is_second: Bool, bits: u64) -> F64 {
+  fraction(if is_second { half | (bits >> 1) } else { bits >> 1 })
+}
+
+// Drops a number's whole part. Just below 0, what's left rounds to 1, and that wraps too.
+fn wrapped(value: F64) -> F64 {
+  claim 0.0 <= result < 1.0
+
+  rest = value - value.floor()
+  if 0.0 <= rest < 1.0 { rest } else { 0.0 }
 }

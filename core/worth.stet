@@ -1,6 +1,5 @@
 // Rounds fair counts of dots to whole ones, in exact arithmetic.
-import ./geometry { Point }
-import ./span { Patch, Span }
+import ./span { Span }
 import ./weights { Quad, Weight }
 
 pub const max_dots = 1 << 26
@@ -13,22 +12,27 @@ pub data Worth { weight: Weight, dots: DotCount } where weight >= 1
 // Whether a weight's fair count is no more than one dot.
 pub fn Worth.is_one_at_most(self, weight: Weight) -> Bool { i128(weight) * @dots <= @weight }
 
+// These settle which quarters are rounded up. The block is divided into two columns, and then each
+// of those in two. The lower an aim is, the likelier the first of its two parts is to get a dot.
+pub data Aims { halves: F64, first: F64, second: F64 }
+
+pub spec fn Aims.are_fractions(self) -> Bool {
+  0.0 <= @halves < 1.0 and 0.0 <= @first < 1.0 and 0.0 <= @second < 1.0
+}
+
 // Shares a block's dots among its quarters, so that each gets its fair count, rounded down or up.
-// The aim is a point of the unit square, and settles which are rounded up.
-pub fn Worth.share_out(self, count: DotCount, quad: Quad, aim: Point) -> Quad {
+pub fn Worth.share_out(self, count: DotCount, quad: Quad, aims: Aims) -> Quad {
   proved require quad.sum() <= Int.max_value(), @is_fair(count, quad.sum())
-  proved require Patch.full().has(aim)
+  proved require aims.are_fractions()
 
   claim result.sum() == count
   claim @is_fair(result.top_left, quad.top_left) and @is_fair(result.top_right, quad.top_right)
   claim @is_fair(result.bottom_left, quad.bottom_left)
     and @is_fair(result.bottom_right, quad.bottom_right)
 
-  (left, right) = @divide(count, quad.columns(), aim.x)
-  (top_left, bottom_left) = @divide(left, quad.column(false), aim.y)
-
-  // This column goes the other way, so that two dots are on a diagonal and not side by side.
-  (bottom_right, top_right) = @divide(right, (quad.bottom_right, quad.top_right), aim.y)
+  (left, right) = @divide(count, quad.columns(), aims.halves)
+  (top_left, bottom_left) = @divide(left, quad.column(false), aims.first)
+  (top_right, bottom_right) = @divide(right, quad.column(true), aims.second)
   Quad { top_left, top_right, bottom_left, bottom_right }
 }
 
@@ -85,22 +89,24 @@ pub proof fn no_quarter_loses(
   fewer: DotCount,
   more: DotCount,
   quad: Quad,
-  aim: Point,
+  aims: Aims,
 ) {
-  require fewer <= more, quad.sum() <= Int.max_value(), Patch.full().has(aim)
+  require fewer <= more, quad.sum() <= Int.max_value(), aims.are_fractions()
   require worth.is_fair(fewer, quad.sum()), worth.is_fair(more, quad.sum())
 
-  spec (before, after) = (worth.share_out(fewer, quad, aim), worth.share_out(more, quad, aim))
+  spec (before, after) = (worth.share_out(fewer, quad, aims), worth.share_out(more, quad, aims))
   claim before.top_left <= after.top_left and before.top_right <= after.top_right
   claim before.bottom_left <= after.bottom_left and before.bottom_right <= after.bottom_right
 
-  (few, many) =
-    (worth.divide(fewer, quad.columns(), aim.x), worth.divide(more, quad.columns(), aim.x))
+  (few, many) = (
+    worth.divide(fewer, quad.columns(), aims.halves),
+    worth.divide(more, quad.columns(), aims.halves),
+  )
 
   // Neither column loses a dot, so neither half of a column does.
-  no_part_loses(worth, fewer, more, quad.columns(), aim.x)
-  no_part_loses(worth, few.0, many.0, quad.column(false), aim.y)
-  no_part_loses(worth, few.1, many.1, (quad.bottom_right, quad.top_right), aim.y)
+  no_part_loses(worth, fewer, more, quad.columns(), aims.halves)
+  no_part_loses(worth, few.0, many.0, quad.column(false), aims.first)
+  no_part_loses(worth, few.1, many.1, quad.column(true), aims.second)
 }
 
 proof fn no_part_loses(

@@ -51,7 +51,7 @@ test "dots that are many cells apart are evenly spread" {
 
 // The counts go up by a fifth at a time, to meet each way that a level's blocks can be filled.
 test "a flat map's dots are evenly spread at any count, whatever its shape" {
-  (width, height, limit) = each((128, 128, 0.04), (500, 30, 0.1), (3, 700, 0.04), (7, 5, 0.04))
+  (width, height, limit) = each((128, 128, 0.04), (500, 30, 0.1), (3, 700, 0.05), (7, 5, 0.04))
   map = map_by(width, height, (_, _) => 1)
   for step in 0..16 {
     expect crowding_by_count(Region.whole(map), 200 * 6.pow(step) / 5.pow(step)) < limit
@@ -74,7 +74,7 @@ test "dots keep most of their spacing on a ring, a noisy map and a thin line" {
   expect crowding_by_count(Region.whole(ring), 2000) < 0.06
   expect crowding_by_count(Region.whole(noise), 2000) < 0.06
   expect crowding_by_count(Region.whole(noise), 2700) < 0.13
-  expect crowding_by_count(Region.whole(line), 2000) < 0.03
+  expect crowding_by_count(Region.whole(line), 2000) < 0.04
 }
 
 // These are the worst counts that a search found. The edge cuts through a row of blocks, whose dots

@@ -84,7 +84,7 @@ test "light cells beside a road get their tenth, on either side and at any slope
 
 // This is the limit that README.md gives. Nearby blocks round alike, which keeps their dots apart.
 test "a checkerboard with few dots can be far from its tenth either way" {
-  (light, share) = each((0, 0.01), (1, 0.17))
+  (light, share) = each((0, 0.05), (1, 0.15))
   map = map_by(32, 32, (column, row) => if (column / 4 + row / 4) % 2 == light { 1 } else { 9 })
   expect light_share(map, 33).is_near(share, 0.01)
 }

@@ -155,7 +155,7 @@ proof fn more_dots_move_none(region: Region, edited: Cell, worth: Worth, fewer: 
   }
 
   quad = region.quad(fewer.level - 1, fewer.block.column, fewer.block.row)
-  no_quarter_loses(worth, fewer.count, more.count, quad, pattern.aim_of(fewer.level, fewer.block))
+  no_quarter_loses(worth, fewer.count, more.count, quad, pattern.aims_of(fewer.level, fewer.block))
   (these, those) = (region.quarters(worth, fewer), region.quarters(worth, more))
   more_dots_move_none(region, edited, worth, these[0], those[0])
   more_dots_move_none(region, edited, worth, these[1], those[1])
