@@ -28,8 +28,7 @@ fn crowding_by_count(region: Region, count: Int) -> F64 {
   crowding(region, region.dots_by_count(count).map(dot => dot.position))
 }
 
-fn expect_even(map: DensityMap, worth: Int, count: Int, limit: F64) {
-  region = Region.whole(map)
+fn expect_even(region: Region, worth: Int, count: Int, limit: F64) {
   dots = region.dots_by_worth(worth)
   expect dots.size == count
   expect crowding(region, dots.map(dot => dot.position)) < limit
@@ -37,16 +36,19 @@ fn expect_even(map: DensityMap, worth: Int, count: Int, limit: F64) {
 
 test "dots are evenly spread on a hill, from a third to thirty in a cell" {
   (worth, count) = each((1464, 300), (146, 3009), (15, 29_286))
-  expect_even(hill(), worth, count, 0.05)
+  map = hill()
+  expect_even(Region.whole(map), worth, count, 0.05)
 }
 
 test "thousands of dots in one cell are evenly spread" {
-  expect_even(DensityMap(1, 1, [3000]), 1, 3000, 0.05)
+  map = DensityMap(1, 1, [3000])
+  expect_even(Region.whole(map), 1, 3000, 0.05)
 }
 
 test "dots that are many cells apart are evenly spread" {
   (worth, count) = each((20_000, 328), (5000, 1311), (1000, 6554))
-  expect_even(map_by(256, 256, (_, _) => 100), worth, count, 0.1)
+  map = map_by(256, 256, (_, _) => 100)
+  expect_even(Region.whole(map), worth, count, 0.1)
 }
 
 // The counts go up by a fifth at a time, to meet each way that a level's blocks can be filled.
@@ -83,6 +85,44 @@ test "a strip that's only two dots high has more seams" {
   (width, height, count) = each((700, 3, 528), (1000, 20, 216))
   map = map_by(width, height, (_, _) => 1)
   expect crowding_by_count(Region.whole(map), count) < 0.15
+}
+
+// A street that runs the whole way across or down a map.
+fn street(map: DensityMap, is_upright: Bool, first: Int, end: Int) -> Region {
+  Region.within(
+    map,
+    if is_upright {
+      Rect { left: first, top: 0, right: end, bottom: map.height() }
+    } else {
+      Rect { left: 0, top: first, right: map.width(), bottom: end }
+    },
+  )
+}
+
+test "dots along a street on the line between two blocks don't bunch into pairs" {
+  map = map_by(1024, 1024, (_, _) => 100)
+  region = street(map, each(false, true), 511, 513)
+  expect_even(region, 790, 259, 0.15)
+  expect_even(region, 700, 293, 0.15)
+  for count in 200..=600 by 10 { expect crowding_by_count(region, count) < 0.2 }
+}
+
+test "nor do dots along a wider band" {
+  map = map_by(4096, 64, (_, _) => 1)
+  expect crowding_by_count(street(map, false, 28, 36), 265) < 0.15
+}
+
+fn town(shift: Int) -> DensityMap {
+  map_by(512, 512, (column, row) => 100 * Int((column + shift) % 32 < 2 or (row + shift) % 32 < 2))
+}
+
+test "a town's streets have even dots, whether or not they're on the lines between blocks" {
+  (on_lines, off_lines) = (town(1), town(0))
+  expect_even(Region.whole(on_lines), 750, 4233, 0.15)
+  expect_even(Region.whole(off_lines), 750, 4233, 0.05)
+  for count in 3000..=5000 by 100 {
+    expect crowding_by_count(Region.whole(on_lines), count) < 0.2
+  }
 }
 
 test "the measure sees that about half of random points are crowded" {
