@@ -112,6 +112,25 @@ test "nor do dots along a wider band" {
   expect crowding_by_count(street(map, false, 28, 36), 265) < 0.15
 }
 
+// Each street is moved a cell at a time across the line between two of the largest blocks. One
+// that's cut unevenly has its two sides' dots at different rates, so some of those have to be
+// abreast.
+test "a street's dots are even wherever it lies, whatever its width and their count" {
+  set_time_limit(120s)
+  map = map_by(1024, 1024, (_, _) => 1)
+  (is_upright, width) = (each(false, true), each(1, 2, 3, 4, 5, 6, 8, 12))
+  var crowded = List<F64>()
+  for before in 0..width {
+    region = street(map, is_upright, 512 - before, 512 - before + width)
+    for step in 0..10 {
+      crowded.push(crowding_by_count(region, 200 * 6.pow(step) / 5.pow(step)))
+      expect crowded[crowded.size - 1] < if 2 * before % width == 0 { 0.15 } else { 0.22 }
+    }
+  }
+
+  expect crowded.sum() / F64(crowded.size) < 0.08
+}
+
 fn town(shift: Int) -> DensityMap {
   map_by(512, 512, (column, row) => 100 * Int((column + shift) % 32 < 2 or (row + shift) % 32 < 2))
 }
