@@ -82,7 +82,7 @@ fn main() {
 }
 ```
 ```text
-(2, 2) (1, 0) (0, 3) (7, 7) (6, 5) (10, 4)
+(2, 2) (1, 0) (0, 3) (7, 7) (6, 5) (14, 4)
 ```
 
 - **The picture covers the whole map,** even if the region is a rectangle. Its pixels are numbered from 0 at the top left, and needn't be square.

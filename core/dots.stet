@@ -130,8 +130,8 @@ fn Region.quarters(self, worth: Worth, lot: Lot) -> [Lot; 4] {
   claim result[0].count + result[1].count + result[2].count + result[3].count == lot.count
 
   (level, column, row) = (lot.level - 1, lot.block.column, lot.block.row)
-  counts =
-    worth.share_out(lot.count, @quad(level, column, row), pattern.aims_of(lot.level, lot.block))
+  quad = @quad(level, column, row)
+  counts = worth.share_out(lot.count, quad, pattern.aims_of(lot.level, lot.block, quad))
   (left, top) = (2 * column, 2 * row)
   [
     Lot { level, block: Cell { column: left, row: top }, count: counts.top_left },
@@ -144,14 +144,14 @@ fn Region.quarters(self, worth: Worth, lot: Lot) -> [Lot; 4] {
 // Places a block's only dot, by warping the block's aim. Any cell with weight is fair, and this
 // keeps the dot in step with its neighbors', which a new aim at each level wouldn't.
 fn Region.lone_dot(self, level: Size, block: Cell) -> Dot {
-  proved require level < @map.levels.size, @weight_of(level, block) > 0
+  proved require 0 < level < @map.levels.size, @weight_of(level, block) > 0
 
-  claim identical(result, @dot_from(aimed(level, block), level))
+  claim identical(result, @dot_from(@aimed(level, block), level))
 
-  var descent = aimed(level, block)
+  var descent = @aimed(level, block)
   for below in reverse 0..level {
     invariant @is_on_course(descent, below)
-    invariant identical(@dot_from(descent, below), @dot_from(aimed(level, block), level))
+    invariant identical(@dot_from(descent, below), @dot_from(@aimed(level, block), level))
 
     descent = descent.step(@quad(below, descent.block.column, descent.block.row))
   }
@@ -160,8 +160,11 @@ fn Region.lone_dot(self, level: Size, block: Cell) -> Dot {
   Dot { position: sample.position, cell: sample.cell }
 }
 
-fn aimed(level: Size, block: Cell) -> Descent {
-  Descent { point: pattern.aim_of(level, block), patch: Patch.full(), block }
+fn Region.aimed(self, level: Size, block: Cell) -> Descent {
+  proved require 0 < level < @map.levels.size, @weight_of(level, block) > 0
+
+  quad = @quad(level - 1, block.column, block.row)
+  Descent { point: pattern.aim_of(level, block, quad), patch: Patch.full(), block }
 }
 
 fn Region.dot(self, cell: Cell, index: Size) -> Dot {
@@ -237,7 +240,7 @@ spec fn Region.dots_of(self, worth: Worth, lot: Lot) -> [Dot] {
   }
 
   if @weight_of(lot.level, lot.block) * worth.dots <= worth.weight {
-    return [@dot_from(aimed(lot.level, lot.block), lot.level)]
+    return [@dot_from(@aimed(lot.level, lot.block), lot.level)]
   }
 
   quarters = @quarters(worth, lot)

@@ -31,6 +31,8 @@ pub data Point { x: F64, y: F64 }
 // This is false for a NaN.
 pub fn Point.is_in_square(self) -> Bool { 0.0 <= @x <= 1.0 and 0.0 <= @y <= 1.0 }
 
+pub fn Point.transposed(self) -> Point { Point { x: @y, y: @x } }
+
 // Neither coordinate differs by more than the tolerance.
 pub spec fn Point.is_near(self, other: Point, tolerance: F64) -> Bool {
   (@x - other.x).abs() <= tolerance and (@y - other.y).abs() <= tolerance

@@ -1,34 +1,47 @@
-// The fixed patterns that dots follow. They depend on no weight, so an edit can't change them.
+// The patterns that dots follow. A block's depends on no weight outside it, so an edit elsewhere
+// can't change it.
 //
 // Each level has a lattice with one point in each block, and every other point of it, both ways,
 // makes the lattice of the level above. So dots keep apart even where they come from two levels.
 import ./geometry { Cell, Point }
 import ./span { Patch }
+import ./weights { Quad, Weight }
 import ./worth { Aims }
 
 // Returns the point that a block aims its only dot at, as a fraction of the way across it.
-pub fn aim_of(level: Int, block: Cell) -> Point {
+pub fn aim_of(level: Int, block: Cell, quad: Quad) -> Point {
+  proved require quad.sum() <= Int.max_value()
+
   claim Patch.full().has(result)
 
   // This goes by the middle of the block above, so it's the very point that aims_of chose it for.
-  point_near(level, Point { x: F64(block.column | 1), y: F64(block.row | 1) })
+  middle = Point { x: F64(block.column | 1), y: F64(block.row | 1) }
+  point_in(level, block, lean_of(quad), middle)
 }
 
 // Returns how a block shares its spare dots among its quarters. The one that has its lattice point
 // comes first, and then the one that's diagonal to that.
-pub fn aims_of(level: Int, block: Cell) -> Aims {
+pub fn aims_of(level: Int, block: Cell, quad: Quad) -> Aims {
+  proved require quad.sum() <= Int.max_value()
+
   claim result.are_fractions()
 
-  first = point_near(level, Point { x: F64(block.column) + 0.5, y: F64(block.row) + 0.5 })
-  (is_right, is_lower) = (first.x >= 0.5, first.y >= 0.5)
+  (lean, middle) = (lean_of(quad), Point { x: F64(block.column) + 0.5, y: F64(block.row) + 0.5 })
+  point = point_in(level, block, lean, middle)
+
+  // An upright street is divided along its length first, as one that runs across is.
+  is_by_rows = lean.x != 0
+  first = if is_by_rows { point.transposed() } else { point }
+  (half, quarter) = (first.x >= 0.5, first.y >= 0.5)
 
   // The rest of the point settles where a quarter puts its dot. If it also settled whether the
   // quarter gets one, some of the quarter's cells would be favored.
   (across, down) = dither(level, block)
   Aims {
-    halves: in_half(is_right, across),
-    first: in_half(is_lower != is_right, down),
-    second: in_half(is_lower == is_right, down),
+    is_by_rows,
+    halves: in_half(half, across),
+    first: in_half(quarter != half, down),
+    second: in_half(quarter == half, down),
   }
 }
 
@@ -39,9 +52,41 @@ pub fn spot(index: Size) -> Point {
   claim result.is_in_square()
 
   Point {
-    x: fraction(half +% u64(index) *% 0xc13f_a9a9_02a6_328f),
-    y: fraction(half +% u64(index) *% 0x91e1_0da5_c79e_7b1c),
+    x: fraction(one_half +% u64(index) *% 0xc13f_a9a9_02a6_328f),
+    y: fraction(one_half +% u64(index) *% 0x91e1_0da5_c79e_7b1c),
   }
+}
+
+// On each axis, this is -1 or 1 if four fifths of a block's weight is in its first or second half.
+data Lean { x: Int, y: Int }
+
+fn lean_of(quad: Quad) -> Lean {
+  proved require quad.sum() <= Int.max_value()
+
+  Lean { x: lean_between(quad.columns()), y: lean_between(quad.transposed().columns()) }
+}
+
+fn lean_between(halves: (Weight, Weight)) -> Int {
+  if halves.1 <= halves.0 / 4 { -1 } else { Int(halves.0 <= halves.1 / 4) }
+}
+
+// Returns a block's lattice point, as a fraction of the way across it.
+//
+// A street on the line between two blocks has weight against that edge of both, so their dots would
+// be abreast. Both then go by the lattice at that edge, and move a third of a block along it, in
+// opposite ways. A third of a block is two thirds of a quarter, which comes to a third the other
+// way, so the levels take turns.
+fn point_in(level: Int, block: Cell, lean: Lean, middle: Point) -> Point {
+  claim Patch.full().has(result)
+
+  point = point_near(level, Point {
+    x: if lean.x == 0 { middle.x } else { F64(block.column) + F64(Int(lean.x > 0)) },
+    y: if lean.y == 0 { middle.y } else { F64(block.row) + F64(Int(lean.y > 0)) },
+  })
+
+  // The quarters of a block of level 1 are cells, which are far enough apart already.
+  third = if level == 1 { 0.0 } else if level % 2 == 0 { 1.0 / 3.0 } else { -1.0 / 3.0 }
+  Point { x: wrapped(point.x + third * F64(lean.y)), y: wrapped(point.y - third * F64(lean.x)) }
 }
 
 // Returns how far across a block its lattice point is, near a place that's measured in blocks.
@@ -79,8 +124,8 @@ fn dither(level: Int, block: Cell) -> (u64, u64) {
   )
 }
 
-// In a u64, this stands for one half.
-const half: u64 = 1 << 63
+// A u64 stands for a fraction of 2^64.
+const one_half: u64 = 1 << 63
 
 fn fraction(bits: u64) -> F64 {
   claim 0.0 <= result < 1.0
@@ -90,7 +135,7 @@ fn fraction(bits: u64) -> F64 {
 
 // Squeezes a fraction into the first or second half of its range.
 fn in_half(is_second: Bool, bits: u64) -> F64 {
-  fraction(if is_second { half | (bits >> 1) } else { bits >> 1 })
+  fraction(if is_second { one_half | (bits >> 1) } else { bits >> 1 })
 }
 
 // Drops a number's whole part. Just below 0, what's left rounds to 1, and that wraps too.

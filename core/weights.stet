@@ -40,3 +40,8 @@ pub fn Quad.columns(self) -> (Weight, Weight) {
 pub fn Quad.column(self, is_right: Bool) -> (Weight, Weight) {
   if is_right { (@top_right, @bottom_right) } else { (@top_left, @bottom_left) }
 }
+
+// Swaps the columns with the rows.
+pub fn Quad.transposed(self) -> Quad {
+  Quad { ..self, top_right: @bottom_left, bottom_left: @top_right }
+}

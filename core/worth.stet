@@ -12,12 +12,18 @@ pub data Worth { weight: Weight, dots: DotCount } where weight >= 1
 // Whether a weight's fair count is no more than one dot.
 pub fn Worth.is_one_at_most(self, weight: Weight) -> Bool { i128(weight) * @dots <= @weight }
 
-// These settle which quarters are rounded up. The block is divided into two columns, and then each
-// of those in two. The lower an aim is, the likelier the first of its two parts is to get a dot.
-pub data Aims { halves: F64, first: F64, second: F64 }
+// These settle which quarters are rounded up. The block is divided into two columns or rows, and
+// then each of those in two. The lower an aim is, the likelier the first of its two parts is to get
+// a dot.
+pub data Aims { is_by_rows: Bool, halves: F64, first: F64, second: F64 }
 
 pub spec fn Aims.are_fractions(self) -> Bool {
   0.0 <= @halves < 1.0 and 0.0 <= @first < 1.0 and 0.0 <= @second < 1.0
+}
+
+// Makes the halves that are divided first into columns, or puts them back.
+fn Aims.turned(self, quad: Quad) -> Quad {
+  if @is_by_rows { quad.transposed() } else { quad }
 }
 
 // Shares a block's dots among its quarters, so that each gets its fair count, rounded down or up.
@@ -30,10 +36,11 @@ pub fn Worth.share_out(self, count: DotCount, quad: Quad, aims: Aims) -> Quad {
   claim @is_fair(result.bottom_left, quad.bottom_left)
     and @is_fair(result.bottom_right, quad.bottom_right)
 
-  (left, right) = @divide(count, quad.columns(), aims.halves)
-  (top_left, bottom_left) = @divide(left, quad.column(false), aims.first)
-  (top_right, bottom_right) = @divide(right, quad.column(true), aims.second)
-  Quad { top_left, top_right, bottom_left, bottom_right }
+  weights = aims.turned(quad)
+  (left, right) = @divide(count, weights.columns(), aims.halves)
+  (top_left, bottom_left) = @divide(left, weights.column(false), aims.first)
+  (top_right, bottom_right) = @divide(right, weights.column(true), aims.second)
+  aims.turned(Quad { top_left, top_right, bottom_left, bottom_right })
 }
 
 // Divides a fair count between two weights. If the count is one more, so is one of the two parts,
@@ -98,15 +105,16 @@ pub proof fn no_quarter_loses(
   claim before.top_left <= after.top_left and before.top_right <= after.top_right
   claim before.bottom_left <= after.bottom_left and before.bottom_right <= after.bottom_right
 
+  weights = aims.turned(quad)
   (few, many) = (
-    worth.divide(fewer, quad.columns(), aims.halves),
-    worth.divide(more, quad.columns(), aims.halves),
+    worth.divide(fewer, weights.columns(), aims.halves),
+    worth.divide(more, weights.columns(), aims.halves),
   )
 
-  // Neither column loses a dot, so neither half of a column does.
-  no_part_loses(worth, fewer, more, quad.columns(), aims.halves)
-  no_part_loses(worth, few.0, many.0, quad.column(false), aims.first)
-  no_part_loses(worth, few.1, many.1, quad.column(true), aims.second)
+  // Neither half loses a dot, so neither part of a half does.
+  no_part_loses(worth, fewer, more, weights.columns(), aims.halves)
+  no_part_loses(worth, few.0, many.0, weights.column(false), aims.first)
+  no_part_loses(worth, few.1, many.1, weights.column(true), aims.second)
 }
 
 proof fn no_part_loses(

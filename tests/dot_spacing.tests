@@ -76,7 +76,7 @@ test "dots keep most of their spacing on a ring, a noisy map and a thin line" {
   expect crowding_by_count(Region.whole(ring), 2000) < 0.06
   expect crowding_by_count(Region.whole(noise), 2000) < 0.06
   expect crowding_by_count(Region.whole(noise), 2700) < 0.13
-  expect crowding_by_count(Region.whole(line), 2000) < 0.04
+  expect crowding_by_count(Region.whole(line), 2000) < 0.03
 }
 
 // These are the worst counts that a search found. The edge cuts through a row of blocks, whose dots
@@ -124,7 +124,7 @@ test "a street's dots are even wherever it lies, whatever its width and their co
     region = street(map, is_upright, 512 - before, 512 - before + width)
     for step in 0..10 {
       crowded.push(crowding_by_count(region, 200 * 6.pow(step) / 5.pow(step)))
-      expect crowded[crowded.size - 1] < if 2 * before % width == 0 { 0.15 } else { 0.22 }
+      expect crowded[crowded.size - 1] < if 2 * before % width == 0 { 0.15 } else { 0.2 }
     }
   }
 

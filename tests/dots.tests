@@ -145,6 +145,6 @@ test "dots keep their exact positions and order from one version to the next" {
   part = Region.within(map, Rect { left: 3, top: 0, right: 27, bottom: 19 })
   expect checksum(Region.whole(map).dots_by_worth(146)) == 1_795_052_211_172_248_589
   expect checksum(Region.whole(map).dots_by_count(300)) == 779_556_395_164_294_995
-  expect checksum(part.dots_by_worth(1464)) == 14_341_098_478_146_942_984
-  expect checksum(part.dots_by_count(2000)) == 17_868_893_395_526_928_036
+  expect checksum(part.dots_by_worth(1464)) == 3_837_667_184_328_294_132
+  expect checksum(part.dots_by_count(2000)) == 5_550_270_110_916_851_379
 }

@@ -24,15 +24,15 @@ test "each dot moves to the middle of the pixel that it's in" {
 test "snapped dots keep their order, and pixels needn't be square or a whole number to a cell" {
   map = towns()
   expect pixels(Region.whole(map).snapped_dots_by_worth(100, picture(15, 10)))
-    == [(2, 2), (1, 0), (0, 3), (7, 7), (6, 5), (10, 4)]
+    == [(2, 2), (1, 0), (0, 3), (7, 7), (6, 5), (14, 4)]
   expect pixels(Region.whole(map).snapped_dots_by_worth(100, picture(100, 50)))
-    == [(16, 12), (8, 1), (0, 15), (50, 37), (41, 26), (67, 23)]
+    == [(16, 12), (8, 1), (0, 15), (50, 37), (41, 26), (99, 23)]
 }
 
 test "the picture covers the whole map, even for a rectangle" {
   map = towns()
   east = Region.within(map, Rect { left: 1, top: 0, right: 3, bottom: 2 })
-  expect pixels(east.snapped_dots_by_worth(100, picture(15, 10))) == [(7, 7), (6, 5), (10, 4)]
+  expect pixels(east.snapped_dots_by_worth(100, picture(15, 10))) == [(7, 7), (6, 5), (14, 4)]
 }
 
 test "dots that land on one pixel are all kept" {

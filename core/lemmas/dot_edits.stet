@@ -73,7 +73,8 @@ proof fn same_lot_same_dots(a: Region, b: Region, edited: Cell, worth: Worth, lo
       identical(a.dot(lot.block, index), b.dot(lot.block, index))
     }
   } else if a.is_undivided(worth, lot) {
-    same_descent_same_dot(a, b, edited, aimed(lot.level, lot.block), lot.level)
+    quads_agree(a, b, edited, lot.level, lot.block)
+    same_descent_same_dot(a, b, edited, a.aimed(lot.level, lot.block), lot.level)
   } else {
     quads_agree(a, b, edited, lot.level, lot.block)
     levels_add_up(edited, lot.level - 1, 1)
@@ -155,7 +156,13 @@ proof fn more_dots_move_none(region: Region, edited: Cell, worth: Worth, fewer: 
   }
 
   quad = region.quad(fewer.level - 1, fewer.block.column, fewer.block.row)
-  no_quarter_loses(worth, fewer.count, more.count, quad, pattern.aims_of(fewer.level, fewer.block))
+  no_quarter_loses(
+    worth,
+    fewer.count,
+    more.count,
+    quad,
+    pattern.aims_of(fewer.level, fewer.block, quad),
+  )
   (these, those) = (region.quarters(worth, fewer), region.quarters(worth, more))
   more_dots_move_none(region, edited, worth, these[0], those[0])
   more_dots_move_none(region, edited, worth, these[1], those[1])

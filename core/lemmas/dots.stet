@@ -96,7 +96,7 @@ proof fn a_lone_dot_is_fair(region: Region, worth: Worth, lot: Lot, level: Size,
     region.weight_of(level, block),
   )
 
-  cell = region.dot_from(aimed(lot.level, lot.block), lot.level).cell
+  cell = region.dot_from(region.aimed(lot.level, lot.block), lot.level).cell
   only_inner_cells_count(region.map, region.borders, region.rect, cell.column, cell.row)
   a_part_weighs_no_more(region, 0, cell, level)
   a_part_weighs_no_more(region, level, block, lot.level - level)
