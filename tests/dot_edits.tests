@@ -1,6 +1,6 @@
 import pointwarp { Cell, DensityMap, Dot, Picture, Rect, Region }
 import random
-import ./model { Insets, Mass, Model, Sketch, hill, map_by }
+import ./model { Insets, Mass, Model, Sketch, hill, lane, map_by, merge }
 
 // Returns how many dots outside a cell are in one list and not the other.
 fn changes(before: [Dot], after: [Dot], edited: Cell) -> Int {
@@ -43,6 +43,20 @@ test "a town's growth leaves the hill's other dots where they were" {
 
   map.set(town, 528)
   expect Region.whole(map).dots_by_worth(146) == first
+}
+
+test "an edit to a merged map leaves its other dots where they were" {
+  var map = merge([(hill(), 5), (lane(1, 7), 1)])
+  (cell, worth) = (Cell { column: 10, row: 70 }, map.total() / 3000)
+  weight = map.weight(cell) else panic("the cell is on the map")
+  first = Region.whole(map).dots_by_worth(worth)
+
+  map.set(cell, 0)
+  expect map.top_level() + 1 == 9
+  expect changes(first, Region.whole(map).dots_by_worth(worth), cell) <= 27
+
+  map.set(cell, weight)
+  expect Region.whole(map).dots_by_worth(worth) == first
 }
 
 data Edit { index: u8, weight: u8 }

@@ -2,10 +2,10 @@ import pointwarp { DensityMap, Point, Rect, Region }
 import random
 import ./model { glow, hill, map_by }
 
-// Returns the fraction of positions that have another within half of the local spacing. Distances
-// are in cells, so that the cells are squares whatever the map's shape.
-fn crowding(region: Region, positions: [Point]) -> F64 {
-  (width, height) = (F64(region.map.width()), F64(region.map.height()))
+// Returns the fraction of positions that have another within half of the local spacing, on a ground
+// of this width and height.
+pub fn crowding_on(ground: (Int, Int), region: Region, positions: [Point]) -> F64 {
+  (width, height) = (F64(ground.0), F64(ground.1))
   points = positions.sorted_by(point => point.x)
   var crowded = 0
   for i, a in points {
@@ -22,6 +22,11 @@ fn crowding(region: Region, positions: [Point]) -> F64 {
   }
 
   F64(crowded) / F64(points.size)
+}
+
+// The cells of a map that wasn't merged are squares.
+fn crowding(region: Region, positions: [Point]) -> F64 {
+  crowding_on((region.map.width(), region.map.height()), region, positions)
 }
 
 fn crowding_by_count(region: Region, count: Int) -> F64 {

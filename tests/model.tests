@@ -1,5 +1,5 @@
 // A plain version of a map, written from the spec, for the other tests to compare with.
-import pointwarp { Cell, DensityMap, Point, Rect, Scale }
+import pointwarp { Blend, Cell, DensityMap, Layer, Point, Rect, Region, Scale }
 
 // Half of the generated cells are empty, and the rest differ by up to 17 orders of magnitude.
 pub type Mass = empty | also_empty | light(u8) | heavy(u8, Shift)
@@ -127,6 +127,18 @@ pub fn map_by(width: Int, height: Int, weight: fn(Int, Int) -> Int) -> DensityMa
 
 pub fn hill() -> DensityMap {
   DensityMap(32, 32, List.filled_by(1024, i => 600 - (i % 32 - 16).pow(2) - (i / 32 - 16).pow(2)))
+}
+
+// Returns a map whose last cell is a shipping lane.
+pub fn lane(width: Int, height: Int) -> DensityMap {
+  map_by(width, height, (column, row) => Int(column == width - 1 and row == height - 1))
+}
+
+// Merges whole maps, each of which has its share.
+pub fn merge(layers: [(DensityMap, Int)]) -> DensityMap {
+  Blend(List.filled_by(layers.size, i => {
+    Layer { region: Region.whole(layers[i].0), share: layers[i].1 }
+  })).merged()
 }
 
 // Returns a map of a bright line, given how far a position is from that line.

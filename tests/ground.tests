@@ -1,0 +1,56 @@
+// A merged map's dots are even on the ground of its first layer that has a share.
+import pointwarp { DensityMap, Region }
+import ./dot_spacing { crowding_on }
+import ./model { hill, lane, map_by, merge }
+
+const square = (1, 1)
+
+fn ones(width: Int, height: Int) -> DensityMap { map_by(width, height, (_, _) => 1) }
+fn hill_and_lane() -> DensityMap { merge([(hill(), 5), (lane(1, 7), 1)]) }
+
+fn crowding(ground: (Int, Int), region: Region, count: Int) -> F64 {
+  crowding_on(ground, region, region.dots_by_count(count).map(dot => dot.position))
+}
+
+test "a hill's dots stay even when it's merged with a map of another shape" {
+  (other, count) = each(
+    (lane(1, 7), 3000),
+    (lane(7, 1), 3000),
+    (lane(1, 9), 5000),
+    (ones(20, 32), 1000),
+    (ones(20, 32), 3000),
+  )
+
+  map = merge([(hill(), 5), (other, 1)])
+  expect crowding(square, Region.whole(map), count) < 0.15
+}
+
+test "a merged map's dots don't stand in upright lines" {
+  map = hill_and_lane()
+  expect map.width() == 32 and map.height() == 224
+
+  // Each column is cut into ten upright strips, and these are the dots in the nth strips of them
+  // all.
+  var strips = [0; 10]
+  for dot in Region.whole(map).dots_by_count(3000) {
+    strips[(dot.position.x * 320.0).to_int_clamped(0, 319) % 10] += 1
+  }
+
+  expect strips.all(count => 240 <= count <= 360)
+}
+
+test "two world grids merge into a map whose dots are even on the world" {
+  map = merge([(ones(360, 180), 1), (ones(360, 181), 1)])
+  expect map.width() == 360 and map.height() == 32_580
+  expect crowding((2, 1), Region.whole(map), 5000) < 0.15
+}
+
+test "a layer with no share doesn't set the ground" {
+  (plain, led) = (hill_and_lane(), merge([(ones(5, 1), 0), (hill(), 5), (lane(1, 7), 1)]))
+  expect Region.whole(led).dots_by_count(3000) == Region.whole(plain).dots_by_count(3000)
+}
+
+test "a merged map's ground carries over when it's merged again" {
+  map = merge([(hill_and_lane(), 1)])
+  expect crowding(square, Region.whole(map), 3000) < 0.15
+}
