@@ -1,5 +1,5 @@
 // A merged map's dots are even on the ground of its first layer that has a share.
-import pointwarp { DensityMap, Region }
+import pointwarp { Cell, DensityMap, Rect, Region }
 import ./dot_spacing { crowding_on }
 import ./model { hill, lane, map_by, merge }
 
@@ -53,4 +53,28 @@ test "a layer with no share doesn't set the ground" {
 test "a merged map's ground carries over when it's merged again" {
   map = merge([(hill_and_lane(), 1)])
   expect crowding(square, Region.whole(map), 3000) < 0.15
+}
+
+// The cells come out square, wide or tall, by up to 181 times, with anything from thousands of dots
+// in each to one in hundreds. The last merge has a layer with no share ahead of a merged one.
+test "dots are even on the first layer's ground, in a rectangle, after an edit and merged again" {
+  set_time_limit(120s)
+  first = each(hill(), ones(1, 1), ones(12, 6), ones(5, 40))
+  (width, height) = each((1, 1), (1, 3), (7, 1), (10, 9), (3, 35), (1, 181), (181, 2))
+  ground = (first.width(), first.height())
+  merged = merge([(first, 3), (ones(width, height), 1)])
+
+  var edited = copy merged
+  edited.set(Cell { column: 0, row: 0 }, merged.total() / (merged.width() * merged.height()) / 2)
+  rect = Rect { left: merged.width() / 5, top: merged.height() / 3, right: 9999, bottom: 9999 }
+  again = merge([(ones(11, 1), 0), (merged, 1), (ones(1, 3), 1)])
+  regions = [
+    Region.whole(merged),
+    Region.within(merged, rect),
+    Region.whole(edited),
+    Region.whole(again),
+  ]
+  for region in regions {
+    for count in [400, 700, 1300, 2700, 4400] { expect crowding(ground, region, count) < 0.15 }
+  }
 }
