@@ -15,8 +15,8 @@ None.
 9. A merged map's density is the blend's to within one part in a million, in every cell that holds a billionth of the blend's weight or more. A fainter cell may be rounded up, but never to zero.
 10. Every cell and every block gets its fair count of dots, rounded down or up, counting only its cells inside the rectangle. The dots add up to the count that I asked for, or to the region's total over the worth, with a half rounded up.
 11. With the same worth and rectangle, an edit to one cell leaves the dots elsewhere exactly where they were, but for three a level at most. An edit outside the rectangle changes no dot.
-12. The same size, weights, rectangle and request give the same dots in the same order, whatever edits led there.
-13. Dots are about as evenly spread as a warped lattice, with the cells taken as squares, and their rounding favors neither heavy cells nor light ones. Snapped dots need only be as even as the pixels allow.
+12. The same size, ground, weights, rectangle and request give the same dots in the same order, whatever edits led there.
+13. Dots are about as evenly spread as a warped lattice on the map's ground, along a street too, wherever it lies. Their rounding favors neither heavy cells nor light ones, on either side of a road of any slope. Snapped dots need only be as even as the pixels allow.
 14. A snapped dot's position is the middle of the pixel that it names, and that pixel is in the picture. Both `cell_at` of that position and the pixel's middle in whole numbers give the dot's own cell.
 15. Snapping adds no dot, drops none, keeps their order and leaves each in its cell. So rules 1, 2 and 10 to 12 hold for snapped dots too, with the same picture.
 
@@ -34,6 +34,7 @@ None.
 - A blend's point says which layer it came from, and mapping it back takes that layer too. A merged map needs no layer.
 - A `Scale` rounds up, even a value that's below one step, and leaves room for edits to make the total 2,000 times larger. A merged map has the same room, up to 2^32 cells. Past that its density matters more, and the room shrinks.
 - A merged map's width is the least common multiple of the widths of the layers' maps, and likewise its height. Only layers with a share count, and their whole maps do, whatever their rectangles.
+- A merged map covers the ground of its first layer that has a share: that layer's whole map, whatever its rectangle, with its cells as squares. If that map was merged, its ground carries over. An edit keeps the ground, and only dots go by it. Any other map's cells are squares.
 - A merge is refused if its map would have more cells than both 2^26 and the largest of those maps, before that memory is taken. No weights or shares can make it fail.
 - A merged map is an ordinary map. It doesn't borrow the layers' maps, and an edit to either leaves the other alone.
 - A worth below 1, a negative count, or a request that comes to more than 2^26 dots is refused before the memory is taken, each with its own reason. A request that comes to no dots isn't refused.

@@ -132,6 +132,7 @@ The warp stretches its inputs, so it can only keep a spacing that survives stret
 
 **Use the blend's own calls if its maps change often, or their sizes don't fit together,** or if you need to know which layer a point came from. Making a blend reads none of the cells.
 
+- **Ground.** A merged map covers the ground of its first layer that has a share: that layer's whole map, with its cells as squares. If that map was itself merged, its ground carries over. Dots are evenly spread on that ground, in a rectangle and after edits too. **So put first the layer that has the shape that you'll draw,** such as your base map, and not a lane of 1 by 7. Nothing but dots depends on the ground, and the cells of a map that wasn't merged are squares.
 - **Size.** The merged map's width is the least common multiple of the widths of the layers' maps, and likewise its height. Only layers with a share count. A layer's whole map does, however small its rectangle is.
 - **Limit.** A merge is refused at once, with `:too_large`, if its map would have more cells than both 2^26 (8192 by 8192) and the largest of those maps. So 4096 by 2048 merges with 64 by 32, but 1920 by 1080 doesn't with 1024 by 1024.
 - **Density.** It's the blend's to within one part in a million, in every cell that holds a billionth of the weight or more. A fainter cell may be rounded up, and never to zero.
@@ -190,6 +191,7 @@ These hold for every map and input, with the floats' rounding counted. A cell's 
 
 **Merging**
 - A merged map's sides are the least common multiples, and it's within the size limit.
+- It has the ground of its first layer that has a share, and an edit keeps a map's ground. That its dots are even there is only tested.
 - A merged cell has weight exactly when a layer with a share has weight there, inside its rectangle.
 - The next three are proved for a merged map of up to 2^27 cells and a blend of up to 65,536 layers, if cells times layers is at most 2^36. That allows 1,024 layers at 8192 by 8192.
   - A merge that's within the size limit succeeds, whatever the weights and shares.
@@ -220,7 +222,7 @@ The rules that take several calls to state are in core/laws/, and the others are
 ## What's only tested
 - Evenly spread inputs stay evenly spread, in a region, within each layer of a blend and across the layers of a merged one, with the limits above. The proof only covers the even stretch inside one cell, and not the distance to the next cell's points.
 - Dots are evenly spread, and light cells get their share of them, with the limits above.
-- The same size, weights, rectangle and request give the same dots in the same order, whatever edits led there.
+- The same size, ground, weights, rectangle and request give the same dots in the same order, whatever edits led there.
 - Dots without a picture are the same as before snapping was added. Four dot maps are pinned by their checksums.
 - A position can be mapped back, and returns close to where it was, for shares from 1e-12 down to 1e-14.
 - A `Scale` keeps its values' proportions to within a step, accepts the values that it was fitted to, and leaves room for edits.

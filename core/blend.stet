@@ -6,7 +6,7 @@ part merge, laws/blend, laws/merge, lemmas/blend, lemmas/merge, lemmas/merged_to
 
 import ./axis
 import ./density_map { DensityMap }
-import ./geometry { Cell, Point, Side }
+import ./geometry { Cell, Ground, Point, Side }
 import ./lemmas/sums {
   is_a_portion, portion, portions_add_up, splits, two_portions_add_up, units, whole_portion,
 }

@@ -1,14 +1,21 @@
 part lemmas/density_map
 
 import ./axis
-import ./geometry { Cell, Point, Rect, Side, max_halvings, max_side }
+import ./geometry { Cell, Ground, Point, Rect, Side, max_halvings, max_side }
 import ./grid { Grid, clipping_loses_nothing, quarters_add_up }
+import ./pattern { Pattern }
 import ./problem { Problem }
 import ./weights { Weight, checked_total }
 
 // A grid of weights with a pyramid of subtotals above it. Level 0 is the cells, a block of level n
 // covers 2^n cells by 2^n, and the top level is one block that covers them all.
-pub type DensityMap { internal readonly levels: List<Grid> } where levels.size >= 1
+pub type DensityMap {
+  internal readonly levels: List<Grid>,
+  // Dots are evenly spread on this. Unless the map was merged, its cells are the squares.
+  internal readonly ground: Ground,
+  internal readonly pattern: Pattern,
+} where levels.size >= 1
+  claim identical(@pattern, Pattern(@ground, @levels[0].width, @levels[0].height))
   claim @levels.size <= max_halvings + 1
   claim every level in 1..@levels.size { @levels[level].is_above(@levels[level - 1]) }
   claim @levels[@levels.size - 1].width == 1 and @levels[@levels.size - 1].height == 1
@@ -32,6 +39,9 @@ pub fn DensityMap.new(width: Int, height: Int, weights: [Int]) -> DensityMap fai
   }
 
   claim if succeeds { result.total() == weights.sum() }
+  claim if succeeds {
+    result.ground.width == width and result.ground.height == height
+  }
 
   columns = Side.of(width) else fail :bad_size(width, height)
   rows = Side.of(height) else fail :bad_size(width, height)
@@ -59,7 +69,16 @@ pub fn DensityMap.new(width: Int, height: Int, weights: [Int]) -> DensityMap fai
   }
 
   levels.push(grid)
-  DensityMap { levels }
+  ground = Ground { width: columns, height: rows }
+  DensityMap { levels, ground, pattern: Pattern(ground, columns, rows) }
+}
+
+// Returns the same map, stretched to cover another ground.
+internal fn DensityMap.covering(take self, ground: Ground) -> DensityMap {
+  claim identical(result.levels, old @levels) and result.ground == ground
+
+  pattern = Pattern(ground, @width(), @height())
+  DensityMap { levels: take @levels, ground, pattern }
 }
 
 pub fn DensityMap.width(self) -> Side { @levels[0].width }
@@ -156,7 +175,10 @@ pub fn DensityMap.set(edit self, cell: Cell, weight: Int) fails Problem {
 }
 
 pub spec fn DensityMap.has_the_shape_of(self, other: DensityMap) -> Bool {
-  @width() == other.width() and @height() == other.height() and @top_level() == other.top_level()
+  @width() == other.width()
+    and @height() == other.height()
+    and @top_level() == other.top_level()
+    and @ground == other.ground
 }
 
 // The level is in the pyramid, and the block's first cell is on the map.

@@ -7,6 +7,9 @@ pub const max_side = 1 << max_halvings
 // The number of cells along one side of a map.
 pub type Side = Int where 1 <= it <= max_side
 
+// The shape of what a map covers, as a number of squares across and down.
+pub data Ground { width: Side, height: Side }
+
 pub data Cell { column: Int, row: Int }
 
 // A rectangle of cells. It includes its left column and top row, and not its right or bottom.

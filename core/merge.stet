@@ -6,9 +6,15 @@ part of blend
 const max_merged_cells = 1 << 26
 
 // Returns a map of its own that has the blend's density. Each of its cells lies within one cell of
-// each layer that has a share. It takes about as long as calling density for each of its cells.
+// each layer that has a share, and it covers the ground of the first of those. It takes about as
+// long as calling density for each of its cells.
 pub fn Blend.merged(self) -> DensityMap fails Problem {
   claim if succeeds { @is_merged_size(result.width(), result.height()) }
+  claim every i, layer in @layers {
+    if succeeds and layer.share > 0 and @layers[..i].all(earlier => earlier.share == 0) {
+      result.ground == layer.region.map.ground
+    }
+  }
 
   // No weights or shares can make it fail.
   claim every width: Side {
@@ -62,7 +68,17 @@ pub fn Blend.merged(self) -> DensityMap fails Problem {
     }
   }
 
-  DensityMap(width, height, weights)
+  map = DensityMap(width, height, weights)
+  prove every cell: Cell {
+    if map.weight(cell) is some(weight) { weight == @weight_of(cell, width, height) }
+  }
+
+  map.covering(@ground())
+}
+
+fn Blend.ground(self) -> Ground {
+  first = @layers.find_where(layer => layer.share > 0) else never
+  @layers[first].region.map.ground
 }
 
 fn Blend.merged_size(self) -> (Side, Side) fails Problem {

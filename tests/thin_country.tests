@@ -1,7 +1,7 @@
 // Cells that are each worth far less than a dot have to get about their share between them.
 import pointwarp { Cell, DensityMap, Region }
 import random
-import ./model { map_by }
+import ./model { lane, map_by, merge }
 
 // Returns the fraction of the dots that are in cells of weight 1.
 fn light_share(map: DensityMap, worth: Int) -> F64 {
@@ -62,6 +62,15 @@ fn lay(edit map: DensityMap, road: Road, heavy: Int, light: Int) {
 
 data Road { along: Int, across: Int, side: Int, is_steep: Bool }
 
+// Returns a square map with no weight. If it's stretched, its cells are eight times as wide on the
+// ground as they're high.
+fn empty_map(side: Int, is_stretched: Bool) -> DensityMap {
+  if not is_stretched { return map_by(side, side, (_, _) => 0) }
+  var map = merge([(lane(side, side / 8), 1), (lane(1, side), 1)])
+  for i in side * (side - 8)..side * side { map.set(Cell { column: i % side, row: i / side }, 0) }
+  map
+}
+
 // The slopes are the simple fractions, which a pattern can fall into step with, and a fine sweep.
 test "light cells beside a road get their tenth, on either side and at any slope" {
   set_time_limit(120s)
@@ -72,13 +81,14 @@ test "light cells beside a road get their tenth, on either side and at any slope
     }
   }
 
-  var map = map_by(4096, 4096, (_, _) => 0)
-  (side, is_steep) = (each(-1, 1), each(false, true))
+  var map = empty_map(4096, each(false, true))
   for (along, across) in slopes {
-    road = Road { along, across, side, is_steep }
-    lay(edit map, road, 9, 1)
-    for worth in [7, 12] { expect 0.08 <= light_share(map, worth) <= 0.12 }
-    lay(edit map, road, 0, 0)
+    for (side, is_steep) in [(-1, false), (1, false), (-1, true), (1, true)] {
+      road = Road { along, across, side, is_steep }
+      lay(edit map, road, 9, 1)
+      for worth in [7, 12] { expect 0.08 <= light_share(map, worth) <= 0.12 }
+      lay(edit map, road, 0, 0)
+    }
   }
 }
 
