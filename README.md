@@ -96,7 +96,7 @@ fn main() {
 ### Dots or a warp?
 **Ask for dots if readers will count them, or compare two editions.** A warped lattice is only right on average, so a cell that's worth a dot may get none, and any edit moves every point.
 
-**Warp if you need a density with each point,** or to map back, to use your own inputs, or to add points a few at a time. Dots are listed block by block, so the first half of the list isn't a thinner map. A warp also looks less like a grid: at about one dot to a cell, dots sit at the cells' middles. An unmerged blend can only warp, so merge it to get dots.
+**Warp if you need a density with each point,** or to map back, to use your own inputs, or to add points a few at a time. Dots are listed block by block, so the first half of the list isn't a thinner map. A warp also looks less like a grid: at about one dot to a square cell, dots sit at the cells' middles. An unmerged blend can only warp, so merge it to get dots.
 
 ### Choosing the worth for floats
 **Put the legend's number through the same scale as the values,** as the demo does: `region.dots_by_worth(scale.weight(100.0))`. A plain 100 would be a hundred of the scale's tiny steps, and be refused as too many dots.
@@ -105,21 +105,46 @@ fn main() {
 - A merged map has no scale, and its total is about 2^52. If it stands for a million people, a dot of 100 is worth `merged.total() / 10_000`.
 
 ### How even the dots are
-These are the fractions that were crowded, as the next section defines it, with the cells taken as squares.
+These are the fractions that were crowded, as the next section defines it. They're measured on the ground, where the cells are squares unless the map was merged.
 
 | Map | Dots | Dots crowded | Warped lattice crowded |
 |-|-|-|-|
 | One cell | 3,000 | 0% | 0% |
-| A hill, 32 by 32 | 300 | 3% | 0% |
-| The same hill | 3,009 or 29,286 | 0% | under 1% |
+| A hill, 32 by 32 | 300, 3,009 or 29,286 | 0% | under 1% |
 | Flat, 256 by 256 | 328, 1,311 or 6,554 | 0% | 0% |
-| A ring, 200 by 200 | 2,000 | 6% | 5% |
+| A ring, 200 by 200 | 2,000 | 2% | 5% |
 | A thin slanting line, 200 by 200 | 2,000 | 3% | 11% |
 | Noise, 200 by 200 | 2,000 | 5% | 3% |
-| The same noise, at a bad count | 2,700 | 12% | 3% |
-| A flat strip two dots high, at a bad count | 216 or 528 | 14% | 0% |
+| A town's grid of streets, 512 by 512 | 4,233 | 2% | 0% |
+| The hill, merged with a lane of 1 by 7 | 3,000 | under 1% | under 1% |
+| Flat grids of 360 by 180 and 360 by 181, merged | 5,000 | 1% | 0% |
 
-The rounding favors neither heavy cells nor light ones. On a 256 by 256 checkerboard of 1s and 9s, the 1s got 326 of 3,277 dots, and 332 with the colors swapped. That takes some hundreds of dots to even out, because nearby blocks round alike. With 155 dots on a board of 8 squares by 8, each of 4 cells by 4, they got 1% one way and 17% the other.
+These are the worst that a search found, at counts from 200 up in steps of 5%. Streets were 1,024 cells long, across and upright, at every place across a line between blocks. Each merge was tried with 28 other layers, which stretch its cells up to 181 times.
+
+| Map | Mean | Worst | Where | Warped lattice there |
+|-|-|-|-|-|
+| The noise | 6% | 11% | 9,948 dots | 5% |
+| The thin slanting line | 6% | 19% | 220 dots | 18% |
+| The town's streets | 3% | 11% | 2,199 dots | 0% |
+| A street two cells wide | 0% | 0% | | |
+| A strip up to 16 wide, on one side of a line | 2% | 14% | 11 wide, 353 dots | 0% |
+| A street up to 16 wide, across a line | 5% | 22% | 11 cells on one side and 3 on the other, 448 dots | 0% |
+| The hill, merged | under 1% | 8% | With 181 by 2, 689 dots | 0% |
+| Flat, 12 by 6, merged | under 1% | 13% | With 181 by 2, 388 dots | 0% |
+| Noise, 32 by 32, merged | 7% | 22% | With 181 by 2, 210 dots | 15% |
+
+A street is at its worst when a line between blocks cuts it unevenly. Neither side's dots may depend on the other's weights, or they wouldn't stay put after an edit.
+
+### How many dots light cells get
+The rounding favors neither heavy cells nor light ones, but it takes some hundreds of dots to even out. In each of these maps, cells of weight 1 hold a tenth of the weight, and cells of weight 9 the rest. The roads had 981 slopes, with the light cells on either side, and these are the worst of them.
+
+| Map | Dots | In the light cells |
+|-|-|-|
+| A checkerboard, 256 by 256 | 3,277 | 10.3%, or 9.7% with the colors swapped |
+| A board of 8 squares by 8, each of 4 cells by 4 | 155 | 5%, or 15% with the colors swapped |
+| A road 4,096 cells long | 3,413 | From 8.2% to 11.8% |
+| The same | 1,024 | From 7% to 13% |
+| The same | 315 | From 5% to 17% |
 
 ## How even the points stay
 The warp stretches its inputs, so it can only keep a spacing that survives stretching. Here a point is *crowded* if another is within half of the local spacing, as about half of all random points are.
@@ -221,9 +246,9 @@ The rules that take several calls to state are in core/laws/, and the others are
 
 ## What's only tested
 - Evenly spread inputs stay evenly spread, in a region, within each layer of a blend and across the layers of a merged one, with the limits above. The proof only covers the even stretch inside one cell, and not the distance to the next cell's points.
-- Dots are evenly spread, and light cells get their share of them, with the limits above.
+- Dots are evenly spread on the ground, on streets and merged maps too, and light cells get their share of them, with the limits above.
 - The same size, ground, weights, rectangle and request give the same dots in the same order, whatever edits led there.
-- Dots without a picture are the same as before snapping was added. Four dot maps are pinned by their checksums.
+- Dots keep their places from one version to the next, unless a change means to move them. Five dot maps are pinned by their checksums.
 - A position can be mapped back, and returns close to where it was, for shares from 1e-12 down to 1e-14.
 - A `Scale` keeps its values' proportions to within a step, accepts the values that it was fitted to, and leaves room for edits.
 - Which `Problem` a refusal gives.

@@ -71,8 +71,8 @@ test "a rectangle's dots are evenly spread" {
   expect crowding_by_count(region, each(300, 2000)) < 0.05
 }
 
-// These are the limits that README.md gives. A noisy map is at its worst near 2,700 dots, where
-// some blocks of 4 by 4 are due less than one dot and their neighbors more.
+// These are the limits that README.md gives. A noisy map is at its worst near 2,700 and 10,000
+// dots, where some blocks are due less than one dot and their neighbors more.
 test "dots keep most of their spacing on a ring, a noisy map and a thin line" {
   var rng = random.new(1)
   ring = glow(0.05, (x, y) => (x - 0.5).hypot(y - 0.5) - 0.3)
@@ -80,14 +80,14 @@ test "dots keep most of their spacing on a ring, a noisy map and a thin line" {
   line = glow(0.01, (x, y) => x - 0.7 * y - 0.1)
   expect crowding_by_count(Region.whole(ring), 2000) < 0.06
   expect crowding_by_count(Region.whole(noise), 2000) < 0.06
-  expect crowding_by_count(Region.whole(noise), 2700) < 0.13
+  for count in [2700, 9948] { expect crowding_by_count(Region.whole(noise), count) < 0.11 }
   expect crowding_by_count(Region.whole(line), 2000) < 0.03
 }
 
-// These are the worst counts that a search found. The edge cuts through a row of blocks, whose dots
+// The last is the worst that a search found. The edge cuts through a row of blocks, whose dots
 // are then squeezed toward those of the row above.
 test "a strip that's only two dots high has more seams" {
-  (width, height, count) = each((700, 3, 528), (1000, 20, 216))
+  (width, height, count) = each((700, 3, 528), (1000, 20, 216), (11, 1024, 353))
   map = map_by(width, height, (_, _) => 1)
   expect crowding_by_count(Region.whole(map), count) < 0.15
 }
@@ -134,6 +134,12 @@ test "a street's dots are even wherever it lies, whatever its width and their co
   }
 
   expect crowded.sum() / F64(crowded.size) < 0.08
+}
+
+// This is the worst that a search found, which README.md gives.
+test "a street that's cut unevenly has more seams" {
+  map = map_by(1024, 1024, (_, _) => 1)
+  expect crowding_by_count(street(map, false, 501, 515), 448).is_near(0.22, 0.01)
 }
 
 fn town(shift: Int) -> DensityMap {

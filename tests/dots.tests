@@ -1,5 +1,5 @@
 import pointwarp { Blend, DensityMap, Dot, Layer, Problem, Rect, Region }
-import ./model { Insets, Model, Sketch, hill }
+import ./model { Insets, Model, Sketch, hill, lane, merge }
 
 // Returns each cell's number of dots, row by row, having checked that each dot is in its cell.
 fn tally(map: DensityMap, dots: [Dot]) -> List<Int> {
@@ -147,4 +147,7 @@ test "dots keep their exact positions and order from one version to the next" {
   expect checksum(Region.whole(map).dots_by_count(300)) == 779_556_395_164_294_995
   expect checksum(part.dots_by_worth(1464)) == 3_837_667_184_328_294_132
   expect checksum(part.dots_by_count(2000)) == 5_550_270_110_916_851_379
+
+  merged = merge([(map, 5), (lane(1, 7), 1)])
+  expect checksum(Region.whole(merged).dots_by_count(5000)) == 3_444_583_253_261_270_616
 }
