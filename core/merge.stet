@@ -61,13 +61,6 @@ pub fn Blend.merged(self) -> DensityMap fails Problem {
     weights.push(@merged_weight(nth_cell(i, width), width, height))
   }
 
-  prove every row in 0..height {
-    every column in 0..width {
-      row * width + column < weights.size
-        and nth_cell(row * width + column, width) == Cell { column, row }
-    }
-  }
-
   map = DensityMap(width, height, weights)
   prove every cell: Cell {
     if map.weight(cell) is some(weight) { weight == @weight_of(cell, width, height) }

@@ -45,7 +45,6 @@ pub proof fn an_edit_outside_changes_no_dot(
 
   // The two regions have the same weights, so it's as if the edit were off the map.
   nowhere = Cell { column: -1, row: -1 }
-  cells_agree(before, after, nowhere)
   weights_agree(before, after, nowhere, before.map.top_level(), 0, 0)
   if before.dots_by_worth(worth) returns first {
     rate = Worth { weight: worth, dots: 1 }

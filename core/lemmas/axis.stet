@@ -72,6 +72,7 @@ proof fn the_next_pixel_fits(pixel: Int, pixels: Side, cell: Int, cells: Side) {
 
   rounds_back_on_a_line(pixel, pixels, exact, cells)
   if step != 0 {
+    // The next middle is on neither of the cell's edges, so rounding can't move it.
     prove 2 * cell * pixels < (2 * (pixel + step) + 1) * cells < 2 * (cell + 1) * pixels
     rounds_back_on_a_line(pixel + step, pixels, cell, cells)
   }
@@ -84,7 +85,6 @@ proof fn the_middle_pixel_fits(cell: Int, cells: Side, pixels: Side) {
   spec pixel = under_middle(cell, cells, pixels)
   claim belongs_to(pixel, pixels, cell, cells)
 
-  prove 2 * cell * pixels < (2 * pixel + 1) * cells < 2 * (cell + 1) * pixels
   rounds_back_on_a_line(pixel, pixels, cell, cells)
 }
 

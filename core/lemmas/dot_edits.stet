@@ -8,11 +8,6 @@ spec fn agree(a: Region, b: Region, edited: Cell) -> Bool {
   }
 }
 
-proof fn cells_agree(a: Region, b: Region, edited: Cell) {
-  require a.differs_only_at(b, edited)
-  claim agree(a, b, edited)
-}
-
 // Only the blocks above the edited cell change their weight, each by as much as the cell does.
 proof fn weights_agree(a: Region, b: Region, edited: Cell, level: Size, column: Int, row: Int) {
   require agree(a, b, edited), level < a.map.levels.size
