@@ -1,4 +1,4 @@
-import pointwarp { Blend, DensityMap, Layer, Point, Rect, Region, Scale }
+import pointwarp { Blend, Cell, DensityMap, Layer, Point, Rect, Region, Scale }
 import ./model { Input, LayerSketch, Mass, Sketch, gap, lattice }
 
 test "a blend agrees with its layers" (sketches: [LayerSketch], inputs: [Input]) {
@@ -153,4 +153,14 @@ test "a position at the square's far edge doesn't come back through the next lay
   position = Point { x: 1.0, y: 0.5 }
   again = blend.warp(blend.unwarp(0, position))
   expect again.layer == 0 and gap(again.position, position) < 1e-14
+}
+
+test "a position outside one layer's rectangle only maps back through the other" {
+  (halves, flat) = (DensityMap(2, 1, [1, 1]), DensityMap(1, 1, [1]))
+  west = Region.within(halves, Rect { left: 0, top: 0, right: 1, bottom: 1 })
+  blend = Blend([west, Region.whole(flat)].map(region => Layer { region, share: 1 }))
+  position = Point { x: 0.75, y: 0.5 }
+  expect blend.density(position) == 0.5
+  expect blend.unwarp(0, position) fails :unreachable(Cell { column: 1, row: 0 })
+  expect blend.unwarp(1, position) == Point { x: 0.875, y: 0.5 }
 }

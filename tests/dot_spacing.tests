@@ -1,6 +1,6 @@
 import pointwarp { DensityMap, Point, Rect, Region }
 import random
-import ./model { glow, hill, map_by }
+import ./model { glow, hill, map_by, town }
 
 // Returns the fraction of positions that have another within half of the local spacing, on a ground
 // of this width and height.
@@ -140,10 +140,6 @@ test "a street's dots are even wherever it lies, whatever its width and their co
 test "a street that's cut unevenly has more seams" {
   map = map_by(1024, 1024, (_, _) => 1)
   expect crowding_by_count(street(map, false, 501, 515), 448).is_near(0.22, 0.01)
-}
-
-fn town(shift: Int) -> DensityMap {
-  map_by(512, 512, (column, row) => 100 * Int((column + shift) % 32 < 2 or (row + shift) % 32 < 2))
 }
 
 test "a town's streets have even dots, whether or not they're on the lines between blocks" {

@@ -1,5 +1,5 @@
 import pointwarp { Blend, DensityMap, Dot, Layer, Problem, Rect, Region }
-import ./model { Insets, Model, Sketch, hill, lane, merge }
+import ./model { Insets, Model, Sketch, hill, lane, merge, town }
 
 // Returns each cell's number of dots, row by row, having checked that each dot is in its cell.
 fn tally(map: DensityMap, dots: [Dot]) -> List<Int> {
@@ -150,4 +150,17 @@ test "dots keep their exact positions and order from one version to the next" {
 
   merged = merge([(map, 5), (lane(1, 7), 1)])
   expect checksum(Region.whole(merged).dots_by_count(5000)) == 3_444_583_253_261_270_616
+}
+
+test "so do the dots of tall cells and of wide ones" {
+  (tall, wide) = (merge([(hill(), 5), (lane(7, 1), 1)]), merge([(hill(), 5), (lane(1, 7), 1)]))
+  expect checksum(Region.whole(tall).dots_by_count(300)) == 9_017_607_398_772_634_429
+  expect checksum(Region.whole(tall).dots_by_count(30_000)) == 11_163_410_897_749_260_070
+  expect checksum(Region.whole(wide).dots_by_count(300)) == 8_661_212_275_828_523_209
+}
+
+test "so do the dots of streets on the lines between blocks" {
+  map = town(1)
+  dots = Region.whole(map).dots_by_worth(750)
+  expect dots.size == 4233 and checksum(dots) == 2_658_676_212_798_881_391
 }

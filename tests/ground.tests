@@ -1,7 +1,7 @@
 // A merged map's dots are even on the ground of its first layer that has a share.
-import pointwarp { Cell, DensityMap, Rect, Region }
+import pointwarp { Blend, Cell, DensityMap, Layer, Point, Rect, Region }
 import ./dot_spacing { crowding_on }
-import ./model { hill, lane, map_by, merge }
+import ./model { gap, hill, lane, map_by, merge }
 
 const square = (1, 1)
 
@@ -48,6 +48,31 @@ test "two world grids merge into a map whose dots are even on the world" {
 test "a layer with no share doesn't set the ground" {
   (plain, led) = (hill_and_lane(), merge([(ones(5, 1), 0), (hill(), 5), (lane(1, 7), 1)]))
   expect Region.whole(led).dots_by_count(3000) == Region.whole(plain).dots_by_count(3000)
+}
+
+test "the order of the layers changes only the dots' positions" {
+  (across, down) = (DensityMap(2, 1, [1, 3]), ones(1, 2))
+  maps = [merge([(across, 1), (down, 1)]), merge([(down, 1), (across, 1)])]
+  cells = List.filled_by(4, i => Cell { column: i % 2, row: i / 2 })
+  expect cells.all(cell => maps[0].weight(cell) == maps[1].weight(cell))
+
+  dots = maps.map(map => Region.whole(map).dots_by_count(16))
+  expect dots[0] != dots[1]
+  for i, map in maps {
+    expect map.width() == 2 and map.height() == 2
+    expect cells.map(cell => dots[i].count(dot => dot.cell == cell)) == [3, 5, 3, 5]
+
+    sample = Region.whole(map).warp(Point { x: 0.625, y: 0.25 })
+    expect gap(sample.position, Point { x: 0.7, y: 0.25 }) < 1e-14 and sample.density == 1.25
+  }
+}
+
+test "a layer's rectangle doesn't change the ground" {
+  (flat, thirds) = (ones(4, 2), ones(1, 3))
+  west = Region.within(flat, Rect { left: 0, top: 0, right: 2, bottom: 2 })
+  limited = Blend([west, Region.whole(thirds)].map(region => Layer { region, share: 1 })).merged()
+  masked = merge([(DensityMap(4, 2, [1, 1, 0, 0, 1, 1, 0, 0]), 1), (thirds, 1)])
+  expect Region.whole(limited).dots_by_count(500) == Region.whole(masked).dots_by_count(500)
 }
 
 test "a merged map's ground carries over when it's merged again" {

@@ -150,3 +150,8 @@ pub fn glow(width: F64, distance: fn(F64, F64) -> F64) -> DensityMap {
 
   DensityMap(200, 200, Scale.fit(values).weights(values))
 }
+
+// Returns a grid of streets two cells wide. A shift of 1 puts them on the lines between blocks.
+pub fn town(shift: Int) -> DensityMap {
+  map_by(512, 512, (column, row) => 100 * Int((column + shift) % 32 < 2 or (row + shift) % 32 < 2))
+}

@@ -32,6 +32,11 @@ test "an edit can use the scale that its map was made with" {
   expect scale.weight(1e6) fails :too_heavy
 }
 
+test "a value's weight depends on the total that the scale was fitted to" {
+  expect Scale.fit([1e6]).weight(100.0) == 429_496_729_600
+  expect Scale.fit([0.02, 0.01]).weight(100.0) fails :too_heavy
+}
+
 test "a value that's negative or isn't finite is refused" {
   bad = each(-1e-300, F64.nan(), F64.infinity())
   expect Scale.fit([1.0, bad]) fails :bad_value(_)

@@ -1,5 +1,5 @@
 import pointwarp { Cell, DensityMap, Picture, Pixel, Point, Problem, Rect, Region, SnappedDot }
-import ./model { gap, hill, map_by }
+import ./model { gap, hill, lane, map_by, merge }
 
 fn picture(width: Int, height: Int) -> Picture { Picture { width, height } }
 
@@ -136,6 +136,17 @@ test "a picture that's too coarse or too large is refused, even for no dots" {
         and least == picture(3, 2)
     }
   }
+}
+
+test "a merged map needs a pixel for each of its own cells" {
+  map = merge([(hill(), 5), (lane(1, 7), 1)])
+  region = Region.whole(map)
+  expect region.snapped_dots_by_count(3000, picture(200, 200)) fails :bad_picture(_, least)
+    and least == picture(32, 224)
+
+  dots = region.snapped_dots_by_count(3000, picture(32, 224))
+  expect pixels(dots) == dots.map(dot => (dot.cell.column, dot.cell.row))
+  expect dots.map(dot => dot.cell) == region.dots_by_count(3000).map(dot => dot.cell)
 }
 
 test "a bad worth or count is refused as it is without a picture, unless the picture is bad too" {
