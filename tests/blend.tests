@@ -1,5 +1,6 @@
 import pointwarp { Blend, Cell, DensityMap, Layer, Point, Rect, Region, Scale }
-import ./model { Input, LayerSketch, Mass, Sketch, gap, lattice }
+import ./helpers/generators { Input, LayerSketch, Mass, Sketch }
+import ./helpers/points { gap, lattice }
 
 test "a blend agrees with its layers" (sketches: [LayerSketch], inputs: [Input]) {
   usable = sketches.filter(layer => layer.sketch.model().masked(layer.rect()).weights.sum() > 0)

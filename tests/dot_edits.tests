@@ -1,6 +1,8 @@
 import pointwarp { Cell, DensityMap, Dot, Picture, Rect, Region }
 import random
-import ./model { Insets, Mass, Model, Sketch, hill, lane, map_by, merge }
+import ./helpers/generators { Insets, Mass, Sketch }
+import ./helpers/maps { hill, lane, map_by, merge }
+import ./helpers/model { Model }
 
 // Returns how many dots outside a cell are in one list and not the other.
 fn changes(before: [Dot], after: [Dot], edited: Cell) -> Int {

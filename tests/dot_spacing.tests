@@ -1,6 +1,6 @@
 import pointwarp { DensityMap, Point, Rect, Region }
 import random
-import ./model { glow, hill, map_by, town }
+import ./helpers/maps { glow, hill, map_by, town }
 
 // Returns the fraction of positions that have another within half of the local spacing, on a ground
 // of this width and height.

@@ -1,5 +1,7 @@
 import pointwarp { Blend, DensityMap, Dot, Layer, Problem, Rect, Region }
-import ./model { Insets, Model, Sketch, hill, lane, merge, town }
+import ./helpers/generators { Insets, Sketch }
+import ./helpers/maps { hill, lane, merge, town }
+import ./helpers/model { Model }
 
 // Returns each cell's number of dots, row by row, having checked that each dot is in its cell.
 fn tally(map: DensityMap, dots: [Dot]) -> List<Int> {

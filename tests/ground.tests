@@ -1,7 +1,8 @@
 // A merged map's dots are even on the ground of its first layer that has a share.
 import pointwarp { Blend, Cell, DensityMap, Layer, Point, Rect, Region }
 import ./dot_spacing { crowding_on }
-import ./model { gap, hill, lane, map_by, merge }
+import ./helpers/maps { hill, lane, map_by, merge }
+import ./helpers/points { gap }
 
 const square = (1, 1)
 

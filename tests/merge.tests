@@ -1,5 +1,7 @@
 import pointwarp { Blend, Cell, DensityMap, Layer, Point, Problem, Rect, Region }
-import ./model { Input, LayerSketch, Model, expect_exact_subtotals, gap }
+import ./helpers/generators { Input, LayerSketch }
+import ./helpers/model { Model, expect_exact_subtotals }
+import ./helpers/points { gap }
 
 fn ones(width: Int, height: Int) -> DensityMap {
   DensityMap(width, height, List.filled(width * height, 1))

@@ -1,5 +1,6 @@
 import pointwarp { Cell, DensityMap, Problem }
-import ./model { Mass, Model, Sketch, expect_exact_subtotals }
+import ./helpers/generators { Mass, Sketch }
+import ./helpers/model { Model, expect_exact_subtotals }
 
 test "each subtotal of a new map is the sum of its cells" (sketch: Sketch) {
   model = sketch.model()

@@ -1,6 +1,8 @@
 import pointwarp { DensityMap, Point, Rect, Region }
 import random
-import ./model { Input, Insets, Model, Sketch, gap, lattice }
+import ./helpers/generators { Input, Insets, Sketch }
+import ./helpers/model { Model }
+import ./helpers/points { gap, lattice }
 
 // A rectangle has to act just like a map whose other cells are empty.
 fn expect_same_as_masked(model: Model, rect: Rect, inputs: [Point]) {

@@ -1,5 +1,6 @@
-import pointwarp { Cell, DensityMap, Picture, Pixel, Point, Problem, Rect, Region, SnappedDot }
-import ./model { gap, hill, lane, map_by, merge }
+import pointwarp { DensityMap, Picture, Pixel, Problem, Rect, Region, SnappedDot }
+import ./helpers/maps { hill, lane, map_by, merge }
+import ./helpers/points { gap }
 
 fn picture(width: Int, height: Int) -> Picture { Picture { width, height } }
 

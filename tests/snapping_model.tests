@@ -1,6 +1,7 @@
 // Compares snapped dots with a plain search of the pixels, and checks the harm that mustn't happen.
-import pointwarp { Cell, DensityMap, Dot, Picture, Point, Region, SnappedDot }
-import ./model { Insets, Sketch, map_by }
+import pointwarp { DensityMap, Dot, Picture, Point, Region, SnappedDot }
+import ./helpers/generators { Insets, Sketch }
+import ./helpers/maps { map_by }
 
 // Searches outward from a position's pixel, for one whose middle is in the position's cell, both by
 // cell_at and in whole numbers. The two maps have one row each, and are as long as a side of the

@@ -1,6 +1,7 @@
 import pointwarp { Blend, Cell, DensityMap, Layer, Point, Rect, Region }
 import random
-import ./model { glow, hill, lattice }
+import ./helpers/maps { glow, hill }
+import ./helpers/points { lattice }
 
 fn square_grid(side: Size) -> List<Point> {
   List.filled_by(side * side, i => {

@@ -1,7 +1,7 @@
 // Cells that are each worth far less than a dot have to get about their share between them.
 import pointwarp { Cell, DensityMap, Region }
 import random
-import ./model { lane, map_by, merge }
+import ./helpers/maps { lane, map_by, merge }
 
 // Returns the fraction of the dots that are in cells of weight 1.
 fn light_share(map: DensityMap, worth: Int) -> F64 {

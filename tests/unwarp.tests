@@ -1,5 +1,6 @@
 import pointwarp { Cell, DensityMap, Point, Region }
-import ./model { Input, Insets, Sketch, gap, lattice }
+import ./helpers/generators { Input, Insets, Sketch }
+import ./helpers/points { gap, lattice }
 
 test "a warped point maps back to its input" (sketch: Sketch, inputs: [Input]) {
   map = sketch.model().build()

@@ -1,6 +1,8 @@
 import pointwarp { Cell, DensityMap, Point, Region }
 import random
-import ./model { Input, Insets, Model, Sketch, lattice }
+import ./helpers/generators { Input, Insets, Sketch }
+import ./helpers/model { Model }
+import ./helpers/points { lattice }
 
 test "a point is rescaled within the cell whose share it falls in" {
   map = DensityMap(2, 2, [1, 1, 0, 2])
