@@ -1,16 +1,9 @@
 // Checks merges of a real size, up to the limit and just past it.
 import pointwarp { Blend, Cell, DensityMap, Layer, Point, Region }
+import /tests/helpers/maps { blend_of, ones }
 
 fn check(holds: Bool, rule: Str) {
   if not holds { panic("broken: {rule}") }
-}
-
-fn ones(width: Int, height: Int) -> DensityMap {
-  DensityMap(width, height, List.filled(width * height, 1))
-}
-
-fn blend_of(maps: [DensityMap], shares: [Int]) -> Blend {
-  Blend(List.filled_by(maps.size, i => Layer { region: Region.whole(maps[i]), share: shares[i] }))
 }
 
 fn check_flat(map: DensityMap, width: Int, height: Int) {

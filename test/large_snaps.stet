@@ -1,5 +1,6 @@
 // Checks snapped dots at a real size, and at the limits on the picture and on the dots.
 import pointwarp { Cell, DensityMap, Picture, Region, SnappedDot }
+import /tests/helpers/maps { ones }
 
 fn check(holds: Bool, rule: Str) {
   if not holds { panic("broken: {rule}") }
@@ -43,7 +44,7 @@ fn check_the_longest_strips() {
     check_snapped(Region.whole(map), picture, dots, map.total())
   }
 
-  too_long = DensityMap(1, 1_000_001, List.filled(1_000_001, 1))
+  too_long = ones(1, 1_000_001)
   _ = Region.whole(too_long).snapped_dots_by_count(1, picture) catch :bad_picture(_, _) { return }
   panic("broken: a map that's longer than any picture is refused")
 }

@@ -1,5 +1,6 @@
 import pointwarp { Blend, Cell, DensityMap, Layer, Point, Rect, Region, Scale }
 import ./helpers/generators { Input, LayerSketch, Mass, Sketch }
+import ./helpers/maps { blend_of }
 import ./helpers/points { gap, lattice }
 
 test "a blend agrees with its layers" (sketches: [LayerSketch], inputs: [Input]) {
@@ -60,10 +61,7 @@ test "points land as often as the combined density says" {
 
 test "a point's density counts the layers that it didn't come from" {
   (left, even) = (DensityMap(2, 1, [7, 0]), DensityMap(1, 1, [1000]))
-  blend = Blend([
-    Layer { region: Region.whole(left), share: 3 },
-    Layer { region: Region.whole(even), share: 1 },
-  ])
+  blend = blend_of([left, even], [3, 1])
 
   overlapped = blend.warp(Point { x: 0.8, y: 0.5 })
   expect overlapped.layer == 1 and overlapped.density == 0.75 * 2.0 + 0.25
@@ -150,7 +148,7 @@ test "a position that's mapped back comes back through its layer" (
 
 test "a position at the square's far edge doesn't come back through the next layer" {
   map = DensityMap(1, 1, [1])
-  blend = Blend([1, 1].map(share => Layer { region: Region.whole(map), share }))
+  blend = blend_of([map, map], [1, 1])
   position = Point { x: 1.0, y: 0.5 }
   again = blend.warp(blend.unwarp(0, position))
   expect again.layer == 0 and gap(again.position, position) < 1e-14

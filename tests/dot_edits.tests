@@ -1,7 +1,7 @@
 import pointwarp { Cell, DensityMap, Dot, Picture, Rect, Region }
 import random
 import ./helpers/generators { Insets, Mass, Sketch }
-import ./helpers/maps { hill, lane, map_by, merge }
+import ./helpers/maps { hill, hill_and_lane, map_by }
 import ./helpers/model { Model }
 
 // Returns how many dots outside a cell are in one list and not the other.
@@ -48,7 +48,7 @@ test "a town's growth leaves the hill's other dots where they were" {
 }
 
 test "an edit to a merged map leaves its other dots where they were" {
-  var map = merge([(hill(), 5), (lane(1, 7), 1)])
+  var map = hill_and_lane()
   (cell, worth) = (Cell { column: 10, row: 70 }, map.total() / 3000)
   weight = map.weight(cell) else panic("the cell is on the map")
   first = Region.whole(map).dots_by_worth(worth)

@@ -1,6 +1,6 @@
 import pointwarp { DensityMap, Point, Rect, Region }
 import random
-import ./helpers/maps { glow, hill, map_by, town }
+import ./helpers/maps { hill, map_by, noise, ones, ring, thin_line, town }
 
 // Returns the fraction of positions that have another within half of the local spacing, on a ground
 // of this width and height.
@@ -59,7 +59,7 @@ test "dots that are many cells apart are evenly spread" {
 // The counts go up by a fifth at a time, to meet each way that a level's blocks can be filled.
 test "a flat map's dots are evenly spread at any count, whatever its shape" {
   (width, height, limit) = each((128, 128, 0.04), (500, 30, 0.1), (3, 700, 0.05), (7, 5, 0.04))
-  map = map_by(width, height, (_, _) => 1)
+  map = ones(width, height)
   for step in 0..16 {
     expect crowding_by_count(Region.whole(map), 200 * 6.pow(step) / 5.pow(step)) < limit
   }
@@ -74,21 +74,20 @@ test "a rectangle's dots are evenly spread" {
 // These are the limits that README.md gives. A noisy map is at its worst near 2,700 and 10,000
 // dots, where some blocks are due less than one dot and their neighbors more.
 test "dots keep most of their spacing on a ring, a noisy map and a thin line" {
-  var rng = random.new(1)
-  ring = glow(0.05, (x, y) => (x - 0.5).hypot(y - 0.5) - 0.3)
-  noise = DensityMap(200, 200, List.filled_by(200 * 200, _ => rng.below(1000)))
-  line = glow(0.01, (x, y) => x - 0.7 * y - 0.1)
-  expect crowding_by_count(Region.whole(ring), 2000) < 0.06
-  expect crowding_by_count(Region.whole(noise), 2000) < 0.06
-  for count in [2700, 9948] { expect crowding_by_count(Region.whole(noise), count) < 0.11 }
-  expect crowding_by_count(Region.whole(line), 2000) < 0.03
+  expect crowding_by_count(Region.whole(ring()), 2000) < 0.06
+  expect crowding_by_count(Region.whole(noise()), 2000) < 0.06
+  for count in [2700, 9948] {
+    expect crowding_by_count(Region.whole(noise()), count) < 0.11
+  }
+
+  expect crowding_by_count(Region.whole(thin_line()), 2000) < 0.03
 }
 
 // The last is the worst that a search found. The edge cuts through a row of blocks, whose dots
 // are then squeezed toward those of the row above.
 test "a strip that's only two dots high has more seams" {
   (width, height, count) = each((700, 3, 528), (1000, 20, 216), (11, 1024, 353))
-  map = map_by(width, height, (_, _) => 1)
+  map = ones(width, height)
   expect crowding_by_count(Region.whole(map), count) < 0.15
 }
 
@@ -113,7 +112,7 @@ test "dots along a street on the line between two blocks don't bunch into pairs"
 }
 
 test "nor do dots along a wider band" {
-  map = map_by(4096, 64, (_, _) => 1)
+  map = ones(4096, 64)
   expect crowding_by_count(street(map, false, 28, 36), 265) < 0.15
 }
 
@@ -122,7 +121,7 @@ test "nor do dots along a wider band" {
 // abreast.
 test "a street's dots are even wherever it lies, whatever its width and their count" {
   set_time_limit(120s)
-  map = map_by(1024, 1024, (_, _) => 1)
+  map = ones(1024, 1024)
   (is_upright, width) = (each(false, true), each(1, 2, 3, 4, 5, 6, 8, 12))
   var crowded = List<F64>()
   for before in 0..width {
@@ -138,7 +137,7 @@ test "a street's dots are even wherever it lies, whatever its width and their co
 
 // This is the worst that a search found, which README.md gives.
 test "a street that's cut unevenly has more seams" {
-  map = map_by(1024, 1024, (_, _) => 1)
+  map = ones(1024, 1024)
   expect crowding_by_count(street(map, false, 501, 515), 448).is_near(0.22, 0.01)
 }
 
@@ -153,7 +152,7 @@ test "a town's streets have even dots, whether or not they're on the lines betwe
 
 test "the measure sees that about half of random points are crowded" {
   var rng = random.new(1)
-  map = map_by(500, 30, (_, _) => 1)
+  map = ones(500, 30)
   positions = List.filled_by(2000, _ => Point { x: rng.float(), y: rng.float() })
   expect 0.45 < crowding(Region.whole(map), positions) < 0.65
 }

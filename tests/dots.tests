@@ -1,6 +1,6 @@
-import pointwarp { Blend, DensityMap, Dot, Layer, Problem, Rect, Region }
+import pointwarp { DensityMap, Dot, Problem, Rect, Region }
 import ./helpers/generators { Insets, Sketch }
-import ./helpers/maps { hill, lane, merge, town }
+import ./helpers/maps { blend_of, hill, hill_and_lane, lane, town }
 import ./helpers/model { Model }
 
 // Returns each cell's number of dots, row by row, having checked that each dot is in its cell.
@@ -122,7 +122,7 @@ test "a refusal of dots says why" {
 
 test "a merged blend has dots like any other map" {
   maps = [DensityMap(2, 1, [1, 3]), DensityMap(3, 1, [0, 0, 5])]
-  merged = Blend(maps.map(map => Layer { region: Region.whole(map), share: 1 })).merged()
+  merged = blend_of(maps, [1, 1]).merged()
   counts = tally_by_count(merged, 10)
   expect counts.size == 6 and counts.sum() == 10
   expect counts[..2].sum() <= 1 and 2 <= counts[..4].sum() <= 3
@@ -150,12 +150,12 @@ test "dots keep their exact positions and order from one version to the next" {
   expect checksum(part.dots_by_worth(1464)) == 3_837_667_184_328_294_132
   expect checksum(part.dots_by_count(2000)) == 5_550_270_110_916_851_379
 
-  merged = merge([(map, 5), (lane(1, 7), 1)])
+  merged = hill_and_lane()
   expect checksum(Region.whole(merged).dots_by_count(5000)) == 3_444_583_253_261_270_616
 }
 
 test "so do the dots of tall cells and of wide ones" {
-  (tall, wide) = (merge([(hill(), 5), (lane(7, 1), 1)]), merge([(hill(), 5), (lane(1, 7), 1)]))
+  (tall, wide) = (blend_of([hill(), lane(7, 1)], [5, 1]).merged(), hill_and_lane())
   expect checksum(Region.whole(tall).dots_by_count(300)) == 9_017_607_398_772_634_429
   expect checksum(Region.whole(tall).dots_by_count(30_000)) == 11_163_410_897_749_260_070
   expect checksum(Region.whole(wide).dots_by_count(300)) == 8_661_212_275_828_523_209

@@ -1,13 +1,10 @@
 // A merged map's dots are even on the ground of its first layer that has a share.
 import pointwarp { Blend, Cell, DensityMap, Layer, Point, Rect, Region }
 import ./dot_spacing { crowding_on }
-import ./helpers/maps { hill, lane, map_by, merge }
+import ./helpers/maps { blend_of, hill, hill_and_lane, lane, ones }
 import ./helpers/points { gap }
 
 const square = (1, 1)
-
-fn ones(width: Int, height: Int) -> DensityMap { map_by(width, height, (_, _) => 1) }
-fn hill_and_lane() -> DensityMap { merge([(hill(), 5), (lane(1, 7), 1)]) }
 
 fn crowding(ground: (Int, Int), region: Region, count: Int) -> F64 {
   crowding_on(ground, region, region.dots_by_count(count).map(dot => dot.position))
@@ -22,7 +19,7 @@ test "a hill's dots stay even when it's merged with a map of another shape" {
     (ones(20, 32), 3000),
   )
 
-  map = merge([(hill(), 5), (other, 1)])
+  map = blend_of([hill(), other], [5, 1]).merged()
   expect crowding(square, Region.whole(map), count) < 0.15
 }
 
@@ -41,19 +38,19 @@ test "a merged map's dots don't stand in upright lines" {
 }
 
 test "two world grids merge into a map whose dots are even on the world" {
-  map = merge([(ones(360, 180), 1), (ones(360, 181), 1)])
+  map = blend_of([ones(360, 180), ones(360, 181)], [1, 1]).merged()
   expect map.width() == 360 and map.height() == 32_580
   expect crowding((2, 1), Region.whole(map), 5000) < 0.15
 }
 
 test "a layer with no share doesn't set the ground" {
-  (plain, led) = (hill_and_lane(), merge([(ones(5, 1), 0), (hill(), 5), (lane(1, 7), 1)]))
+  (plain, led) = (hill_and_lane(), blend_of([ones(5, 1), hill(), lane(1, 7)], [0, 5, 1]).merged())
   expect Region.whole(led).dots_by_count(3000) == Region.whole(plain).dots_by_count(3000)
 }
 
 test "the order of the layers changes only the dots' positions" {
   (across, down) = (DensityMap(2, 1, [1, 3]), ones(1, 2))
-  maps = [merge([(across, 1), (down, 1)]), merge([(down, 1), (across, 1)])]
+  maps = [blend_of([across, down], [1, 1]).merged(), blend_of([down, across], [1, 1]).merged()]
   cells = List.filled_by(4, i => Cell { column: i % 2, row: i / 2 })
   expect cells.all(cell => maps[0].weight(cell) == maps[1].weight(cell))
 
@@ -72,12 +69,12 @@ test "a layer's rectangle doesn't change the ground" {
   (flat, thirds) = (ones(4, 2), ones(1, 3))
   west = Region.within(flat, Rect { left: 0, top: 0, right: 2, bottom: 2 })
   limited = Blend([west, Region.whole(thirds)].map(region => Layer { region, share: 1 })).merged()
-  masked = merge([(DensityMap(4, 2, [1, 1, 0, 0, 1, 1, 0, 0]), 1), (thirds, 1)])
+  masked = blend_of([DensityMap(4, 2, [1, 1, 0, 0, 1, 1, 0, 0]), thirds], [1, 1]).merged()
   expect Region.whole(limited).dots_by_count(500) == Region.whole(masked).dots_by_count(500)
 }
 
 test "a merged map's ground carries over when it's merged again" {
-  map = merge([(hill_and_lane(), 1)])
+  map = blend_of([hill_and_lane()], [1]).merged()
   expect crowding(square, Region.whole(map), 3000) < 0.15
 }
 
@@ -88,12 +85,12 @@ test "dots are even on the first layer's ground, in a rectangle, after an edit a
   first = each(hill(), ones(1, 1), ones(12, 6), ones(5, 40))
   (width, height) = each((1, 1), (1, 3), (7, 1), (10, 9), (3, 35), (1, 181), (181, 2))
   ground = (first.width(), first.height())
-  merged = merge([(first, 3), (ones(width, height), 1)])
+  merged = blend_of([first, ones(width, height)], [3, 1]).merged()
 
   var edited = copy merged
   edited.set(Cell { column: 0, row: 0 }, merged.total() / (merged.width() * merged.height()) / 2)
   rect = Rect { left: merged.width() / 5, top: merged.height() / 3, right: 9999, bottom: 9999 }
-  again = merge([(ones(11, 1), 0), (merged, 1), (ones(1, 3), 1)])
+  again = blend_of([ones(11, 1), merged, ones(1, 3)], [0, 1, 1]).merged()
   regions = [
     Region.whole(merged),
     Region.within(merged, rect),

@@ -1,15 +1,8 @@
 import pointwarp { Blend, Cell, DensityMap, Layer, Point, Problem, Rect, Region }
 import ./helpers/generators { Input, LayerSketch }
+import ./helpers/maps { blend_of, ones }
 import ./helpers/model { Model, expect_exact_subtotals }
 import ./helpers/points { gap }
-
-fn ones(width: Int, height: Int) -> DensityMap {
-  DensityMap(width, height, List.filled(width * height, 1))
-}
-
-fn in_equal_shares(maps: [DensityMap]) -> Blend {
-  Blend(maps.map(map => Layer { region: Region.whole(map), share: 1 }))
-}
 
 fn model_of(map: DensityMap) -> Model {
   weights = List.filled_by(map.width() * map.height(), i => {
@@ -85,7 +78,7 @@ test "a merged map agrees with its layers" (sketches: [LayerSketch; 3], inputs: 
 
 test "maps of different sizes merge into one that maps back with no layer named" {
   maps = [DensityMap(2, 1, [1, 3]), DensityMap(3, 1, [0, 0, 5])]
-  merged = in_equal_shares(maps).merged()
+  merged = blend_of(maps, [1, 1]).merged()
   expect_densities(merged, 6, 1, [0.25, 0.25, 0.25, 0.75, 2.25, 2.25])
 
   (region, input) = (Region.whole(merged), Point { x: 0.75, y: 0.5 })
@@ -110,10 +103,7 @@ test "a merge counts each layer's rectangle and share, and leaves out a layer wi
 test "the largest weights and shares merge, and the faintest cell keeps some weight" {
   most = Int.max_value()
   (heavy, faint) = (DensityMap(3, 1, [most, 0, 0]), DensityMap(3, 1, [most - 1, 0, 1]))
-  merged = Blend([
-    Layer { region: Region.whole(heavy), share: most - 1 },
-    Layer { region: Region.whole(faint), share: 1 },
-  ]).merged()
+  merged = blend_of([heavy, faint], [most - 1, 1]).merged()
 
   expect Region.whole(merged).density(Point { x: 0.1, y: 0.5 }).is_near(3.0, 3e-6)
   expect model_of(merged).weights[1..] == [0, 1]
@@ -129,7 +119,7 @@ test "a cell with a billionth of the weight keeps its density, however many laye
 test "cells that have just over a billionth of the weight each keep their density" {
   weights = List.filled_by(50, i => if i == 0 { 999_000_000_000 } else { 1000 + i })
   map = DensityMap(50, 1, weights)
-  merged = Blend([Layer { region: Region.whole(map), share: 1 }]).merged()
+  merged = blend_of([map], [1]).merged()
   expect_densities(merged, 50, 1, weights.map(weight => 50.0 * F64(weight) / F64(weights.sum())))
 }
 
@@ -138,7 +128,7 @@ test "a merged cell isn't read from its neighbor when their edge is rounded" {
   stripes = List.filled_by(49, i => i % 2)
   (width, height) = each((49, 1), (1, 49))
   map = DensityMap(width, height, stripes)
-  merged = Blend([Layer { region: Region.whole(map), share: 1 }]).merged()
+  merged = blend_of([map], [1]).merged()
   expect_densities(merged, width, height, stripes.map(weight => F64(weight) * 49.0 / 24.0))
 }
 
@@ -162,7 +152,7 @@ test "an edit to a layer's map or to the merged map leaves the other alone" {
 
 test "a merged map can be warped in a batch, kept to a rectangle and blended again" {
   maps = [DensityMap(2, 1, [1, 3]), DensityMap(3, 1, [0, 0, 5])]
-  merged = in_equal_shares(maps).merged()
+  merged = blend_of(maps, [1, 1]).merged()
   middle = Region.within(merged, Rect { left: 2, top: 0, right: 4, bottom: 1 })
   samples = middle.warp_all([0.0, 0.24, 0.26, 1.0].map(x => Point { x, y: 0.5 }))
   expect samples.map(sample => sample.cell.column) == [2, 2, 3, 3]
@@ -184,17 +174,14 @@ test "a merge that's too large is refused, and its blend still warps" {
   )
 
   maps = sizes.map(((width, height)) => ones(width, height))
-  blend = in_equal_shares(maps)
+  blend = blend_of(maps, List.filled(maps.size, 1))
   expect blend.merged() fails :too_large(67_108_864)
   expect blend.warp(Point { x: 0.7, y: 0.2 }).density.is_near(1.0, 1e-12)
 }
 
 test "a layer with no share can't make a merge too large" {
   (wide, tall) = (ones(8193, 1), ones(1, 8192))
-  merged = Blend([
-    Layer { region: Region.whole(wide), share: 0 },
-    Layer { region: Region.whole(tall), share: 1 },
-  ]).merged()
+  merged = blend_of([wide, tall], [0, 1]).merged()
 
   expect merged.width() == 1 and merged.height() == 8192
 }

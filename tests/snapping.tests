@@ -1,5 +1,5 @@
 import pointwarp { DensityMap, Picture, Pixel, Problem, Rect, Region, SnappedDot }
-import ./helpers/maps { hill, lane, map_by, merge }
+import ./helpers/maps { hill, hill_and_lane, map_by, ones }
 import ./helpers/points { gap }
 
 fn picture(width: Int, height: Int) -> Picture { Picture { width, height } }
@@ -56,7 +56,7 @@ test "a hill's dots get a pixel each, and move by half a pixel at most" {
 }
 
 test "a regular field of dots on the lines between pixels has no seams" {
-  map = map_by(360, 180, (_, _) => 1)
+  map = ones(360, 180)
   dots = Region.whole(map).snapped_dots_by_worth(1, picture(720, 360))
   expect dots.size == 64_800
   expect dots.count(dot => {
@@ -140,7 +140,7 @@ test "a picture that's too coarse or too large is refused, even for no dots" {
 }
 
 test "a merged map needs a pixel for each of its own cells" {
-  map = merge([(hill(), 5), (lane(1, 7), 1)])
+  map = hill_and_lane()
   region = Region.whole(map)
   expect region.snapped_dots_by_count(3000, picture(200, 200)) fails :bad_picture(_, least)
     and least == picture(32, 224)

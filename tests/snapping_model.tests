@@ -1,7 +1,7 @@
 // Compares snapped dots with a plain search of the pixels, and checks the harm that mustn't happen.
 import pointwarp { DensityMap, Dot, Picture, Point, Region, SnappedDot }
 import ./helpers/generators { Insets, Sketch }
-import ./helpers/maps { map_by }
+import ./helpers/maps { map_by, ones }
 
 // Searches outward from a position's pixel, for one whose middle is in the position's cell, both by
 // cell_at and in whole numbers. The two maps have one row each, and are as long as a side of the
@@ -24,11 +24,10 @@ fn plain_pixel(position: F64, cells: DensityMap, pixels: DensityMap) -> Int {
 
 fn column_at(map: DensityMap, x: F64) -> Int { map.cell_at(Point { x, y: 0.0 }).column }
 fn middle(pixel: Int, count: Int) -> F64 { F64(2 * pixel + 1) / F64(2 * count) }
-fn strip(length: Int) -> DensityMap { map_by(length, 1, (_, _) => 1) }
 
 fn expect_snapped(region: Region, picture: Picture, plain: [Dot], dots: [SnappedDot]) {
-  (across, down) = (strip(region.map.width()), strip(region.map.height()))
-  (columns, rows) = (strip(picture.width), strip(picture.height))
+  (across, down) = (ones(region.map.width(), 1), ones(region.map.height(), 1))
+  (columns, rows) = (ones(picture.width, 1), ones(picture.height, 1))
   expect dots.size == plain.size
   for i, dot in dots {
     expect dot.pixel.column == plain_pixel(plain[i].position.x, across, columns)
@@ -73,7 +72,7 @@ test "snapped dots match a plain search" (
 // These sizes put many pixels' middles right on a cell's edge.
 test "every small strip keeps its dots in their cells, on every small picture" {
   for cells in 1..=50 {
-    map = strip(cells)
+    map = ones(cells, 1)
     for width in cells..=2 * cells + 10 {
       expect_snapped_by_count(Region.whole(map), Picture { width, height: 1 }, 8 * cells)
     }

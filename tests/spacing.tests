@@ -1,6 +1,6 @@
 import pointwarp { Blend, Cell, DensityMap, Layer, Point, Rect, Region }
 import random
-import ./helpers/maps { glow, hill }
+import ./helpers/maps { blend_of, hill, noise, ones, ring, thin_line }
 import ./helpers/points { lattice }
 
 fn square_grid(side: Size) -> List<Point> {
@@ -34,7 +34,7 @@ fn crowding_by_layer(blend: Blend, inputs: [Point]) -> List<F64> {
 }
 
 test "a lattice keeps its spacing within each layer, whatever the shares" {
-  (smooth, flat) = (hill(), DensityMap(3, 5, List.filled(15, 1)))
+  (smooth, flat) = (hill(), ones(3, 5))
   corner = Region.within(smooth, Rect { left: 3, top: 0, right: 27, bottom: 19 })
   regions = [Region.whole(smooth), Region.whole(flat), corner]
   shares = each([1, 1, 1], [5, 2, 1], [1, 18, 1])
@@ -44,17 +44,14 @@ test "a lattice keeps its spacing within each layer, whatever the shares" {
 
 test "a square grid keeps its spacing within each of two equal layers" {
   map = hill()
-  blend = Blend([1, 1].map(share => Layer { region: Region.whole(map), share }))
+  blend = blend_of([map, map], [1, 1])
   expect crowding_by_layer(blend, square_grid(56)) == [0.0, 0.0]
 }
 
 // On the hill, neighboring columns are cut at nearly the same height, so it has hardly any seams.
 test "a lattice keeps most of its spacing across the seams of a ring or a noisy map" {
-  var rng = random.new(1)
-  ring = glow(0.05, (x, y) => (x - 0.5).hypot(y - 0.5) - 0.3)
-  noise = DensityMap(200, 200, List.filled_by(200 * 200, _ => rng.below(1000)))
   part = Rect { left: 13, top: 41, right: 170, bottom: 200 }
-  for map in [ring, noise] {
+  for map in [ring(), noise()] {
     for region in [Region.whole(map), Region.within(map, part)] {
       expect crowding_of_lattice(region, 2000) < 0.05
     }
@@ -72,11 +69,8 @@ test "a merged blend of different layers is as even as one map of their summed w
     max(100 - (i % 24 - 12).pow(2) - (i / 24 - 12).pow(2), 0)
   }))
 
-  flat = DensityMap(3, 2, List.filled(6, 1))
-  blend = Blend([
-    Layer { region: Region.whole(island), share: 1 },
-    Layer { region: Region.whole(flat), share: 1 },
-  ])
+  flat = ones(3, 2)
+  blend = blend_of([island, flat], [1, 1])
 
   by_hand = DensityMap(24, 24, List.filled_by(24 * 24, i => {
     weight = island.weight(Cell { column: i % 24, row: i / 24 }) else panic("it's on the map")
@@ -96,7 +90,7 @@ test "a merged blend of different layers is as even as one map of their summed w
 test "about half of random points are crowded" {
   var rng = random.new(1)
   map = hill()
-  blend = Blend([1, 1].map(share => Layer { region: Region.whole(map), share }))
+  blend = blend_of([map, map], [1, 1])
   inputs = List.filled_by(2000, _ => Point { x: rng.float(), y: rng.float() })
   expect crowding_by_layer(blend, inputs).all(crowded => 0.45 < crowded < 0.65)
 }
@@ -115,14 +109,14 @@ test "a blend's own warp doesn't keep the points of two layers apart" {
 
 test "a square grid can miss a small layer altogether, and a lattice doesn't" {
   map = hill()
-  blend = Blend([99, 1].map(share => Layer { region: Region.whole(map), share }))
+  blend = blend_of([map, map], [99, 1])
   expect square_grid(32).count(input => blend.warp(input).layer == 1) == 0
   expect lattice(1024).count(input => blend.warp(input).layer == 1) == 10
 }
 
 test "a square grid that's stretched eight times falls into lines, and a lattice doesn't" {
   (flat, band) = (DensityMap(1, 1, [1]), DensityMap(8, 1, [0, 0, 0, 1, 0, 0, 0, 0]))
-  blend = Blend([7, 1].map(share => Layer { region: Region.whole(flat), share }))
+  blend = blend_of([flat, flat], [7, 1])
   expect crowding_by_layer(blend, square_grid(32)) == [0.0, 1.0]
   expect crowding_by_layer(blend, lattice(1024)) == [0.0, 0.0]
 
@@ -132,6 +126,6 @@ test "a square grid that's stretched eight times falls into lines, and a lattice
 }
 
 test "a thin slanting line has more seams" {
-  line = glow(0.01, (x, y) => x - 0.7 * y - 0.1)
+  line = thin_line()
   expect 0.1 < crowding_of_lattice(Region.whole(line), each(500, 2000)) < 0.15
 }

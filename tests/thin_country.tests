@@ -1,7 +1,7 @@
 // Cells that are each worth far less than a dot have to get about their share between them.
 import pointwarp { Cell, DensityMap, Region }
 import random
-import ./helpers/maps { lane, map_by, merge }
+import ./helpers/maps { blend_of, lane, map_by }
 
 // Returns the fraction of the dots that are in cells of weight 1.
 fn light_share(map: DensityMap, worth: Int) -> F64 {
@@ -66,7 +66,7 @@ data Road { along: Int, across: Int, side: Int, is_steep: Bool }
 // ground as they're high.
 fn empty_map(side: Int, is_stretched: Bool) -> DensityMap {
   if not is_stretched { return map_by(side, side, (_, _) => 0) }
-  var map = merge([(lane(side, side / 8), 1), (lane(1, side), 1)])
+  var map = blend_of([lane(side, side / 8), lane(1, side)], [1, 1]).merged()
   for i in side * (side - 8)..side * side { map.set(Cell { column: i % side, row: i / side }, 0) }
   map
 }

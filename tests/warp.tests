@@ -1,6 +1,7 @@
 import pointwarp { Cell, DensityMap, Point, Region }
 import random
 import ./helpers/generators { Input, Insets, Sketch }
+import ./helpers/maps { hill }
 import ./helpers/model { Model }
 import ./helpers/points { lattice }
 
@@ -80,12 +81,7 @@ test "even inputs fill the cells far more evenly than random ones" {
 }
 
 test "even inputs don't bunch up" {
-  // The weights make a smooth hill.
-  map = DensityMap(
-    32,
-    32,
-    List.filled_by(1024, i => 600 - (i % 32 - 16).pow(2) - (i / 32 - 16).pow(2)),
-  )
+  map = hill()
   samples = lattice(1000).map(input => Region.whole(map).warp(input))
   var crowded = 0
   for i, a in samples {
