@@ -1,9 +1,6 @@
 // Checks dot maps of a real size, up to the limit on their dots.
 import pointwarp { Cell, DensityMap, Dot, Region }
-
-fn check(holds: Bool, rule: Str) {
-  if not holds { panic("broken: {rule}") }
-}
+import ./helpers/check { check }
 
 // Counts the dots into a map of their own, whose subtotals are then each block's count.
 fn check_fair(map: DensityMap, dots: [Dot], weight: Int, per: Int) {

@@ -1,10 +1,7 @@
 // Checks the rules on maps of a real size, which the generated tests are too small to reach.
 import pointwarp { Cell, DensityMap, Point, Rect, Region }
 import random
-
-fn check(holds: Bool, rule: Str) {
-  if not holds { panic("broken: {rule}") }
-}
+import ./helpers/check { check }
 
 fn check_map(width: Int, height: Int) {
   // Half of the cells are empty, and the rest differ by up to nine orders of magnitude.

@@ -1,10 +1,7 @@
 // Checks merges of a real size, up to the limit and just past it.
 import pointwarp { Blend, Cell, DensityMap, Layer, Point, Region }
+import ./helpers/check { check }
 import /tests/helpers/maps { blend_of, ones }
-
-fn check(holds: Bool, rule: Str) {
-  if not holds { panic("broken: {rule}") }
-}
 
 fn check_flat(map: DensityMap, width: Int, height: Int) {
   check(map.width() == width and map.height() == height, "a merged map has the common size")

@@ -1,10 +1,7 @@
 // Checks snapped dots at a real size, and at the limits on the picture and on the dots.
 import pointwarp { Cell, DensityMap, Picture, Region, SnappedDot }
+import ./helpers/check { check }
 import /tests/helpers/maps { ones }
-
-fn check(holds: Bool, rule: Str) {
-  if not holds { panic("broken: {rule}") }
-}
 
 fn check_snapped(region: Region, picture: Picture, dots: [SnappedDot], count: Int) {
   check(dots.size == count, "there are as many dots as were asked for")

@@ -1,17 +1,12 @@
 // Checks that the light cells beside a long slanting road get their tenth of the dots.
-import pointwarp { Cell, DensityMap, Region }
+import pointwarp { DensityMap, Region }
+import /tests/helpers/maps { map_by }
+import /tests/helpers/road { Road }
 
 // The road has a 9 in each row, and a 1 to one side of that.
-data Road { length: Int, across: Int, down: Int, side: Int }
-
-fn Road.build(self) -> DensityMap {
-  var map = DensityMap(@length, @length, List.filled(@length * @length, 0))
-  for row in 0..@length {
-    column = row * @across / @down
-    map.set(Cell { column, row }, 9)
-    if 0 <= column + @side < @length { map.set(Cell { column: column + @side, row }, 1) }
-  }
-
+fn road_map(length: Int, along: Int, across: Int, side: Int) -> DensityMap {
+  var map = map_by(length, length, (_, _) => 0)
+  Road { along, across, side, is_steep: true, inset: 0 }.lay(edit map, 9, 1)
   map
 }
 
@@ -25,10 +20,10 @@ fn check_share(map: DensityMap, worth: Int, count: Int) {
 
 fn main() {
   for side in [1, -1] {
-    diagonal = Road { length: 8192, across: 1, down: 1, side }.build()
+    diagonal = road_map(8192, along: 1, across: 1, side: side)
     check_share(diagonal, 20, 4096)
     check_share(diagonal, 25, 3277)
-    check_share(Road { length: 4096, across: 5, down: 18, side }.build(), 12, 3413)
-    check_share(Road { length: 4096, across: 7, down: 10, side }.build(), 12, 3413)
+    check_share(road_map(4096, along: 18, across: 5, side: side), 12, 3413)
+    check_share(road_map(4096, along: 10, across: 7, side: side), 12, 3413)
   }
 }

@@ -2,6 +2,7 @@
 import pointwarp { Cell, DensityMap, Region }
 import random
 import ./helpers/maps { blend_of, lane, map_by }
+import ./helpers/road { Road }
 
 // Returns the fraction of the dots that are in cells of weight 1.
 fn light_share(map: DensityMap, worth: Int) -> F64 {
@@ -48,20 +49,6 @@ test "light cells that are scattered at random get their share" {
   expect light_share(DensityMap(200, 200, weights), each(10, 30, 100)).is_near(due, 0.03)
 }
 
-// Lays a road from a corner of a square map, with a cell of the light weight beside each heavy one.
-fn lay(edit map: DensityMap, road: Road, heavy: Int, light: Int) {
-  for along in 0..map.width() {
-    run = 1 + along * road.across.abs() / road.along
-    middle = if road.across < 0 { map.width() - 1 - run } else { run }
-    for (off, weight) in [(middle, heavy), (middle + road.side, light)] {
-      (column, row) = if road.is_steep { (off, along) } else { (along, off) }
-      if 0 <= off < map.width() { map.set(Cell { column, row }, weight) }
-    }
-  }
-}
-
-data Road { along: Int, across: Int, side: Int, is_steep: Bool }
-
 // Returns a square map with no weight. If it's stretched, its cells are eight times as wide on the
 // ground as they're high.
 fn empty_map(side: Int, is_stretched: Bool) -> DensityMap {
@@ -84,10 +71,10 @@ test "light cells beside a road get their tenth, on either side and at any slope
   var map = empty_map(4096, each(false, true))
   for (along, across) in slopes {
     for (side, is_steep) in [(-1, false), (1, false), (-1, true), (1, true)] {
-      road = Road { along, across, side, is_steep }
-      lay(edit map, road, 9, 1)
+      road = Road { along, across, side, is_steep, inset: 1 }
+      road.lay(edit map, 9, 1)
       for worth in [7, 12] { expect 0.08 <= light_share(map, worth) <= 0.12 }
-      lay(edit map, road, 0, 0)
+      road.lay(edit map, 0, 0)
     }
   }
 }
