@@ -1,42 +1,12 @@
 import pointwarp { DensityMap, Point, Rect, Region }
 import random
+import ./helpers/crowding { crowding, dot_crowding }
 import ./helpers/maps { hill, map_by, noise, ones, ring, thin_line, town }
-
-// Returns the fraction of positions that have another within half of the local spacing, on a ground
-// of this width and height.
-pub fn crowding_on(ground: (Int, Int), region: Region, positions: [Point]) -> F64 {
-  (width, height) = (F64(ground.0), F64(ground.1))
-  points = positions.sorted_by(point => point.x)
-  var crowded = 0
-  for i, a in points {
-    reach = (width * height / (region.density(a) * F64(points.size))).sqrt() / 2.0
-    first = points.partition_point(b => (a.x - b.x) * width >= reach)
-    end = points.partition_point(b => (b.x - a.x) * width < reach)
-    for j in first..end {
-      (across, down) = ((a.x - points[j].x) * width, (a.y - points[j].y) * height)
-      if j != i and across * across + down * down < reach * reach {
-        crowded += 1
-        break
-      }
-    }
-  }
-
-  F64(crowded) / F64(points.size)
-}
-
-// The cells of a map that wasn't merged are squares.
-fn crowding(region: Region, positions: [Point]) -> F64 {
-  crowding_on((region.map.width(), region.map.height()), region, positions)
-}
-
-fn crowding_by_count(region: Region, count: Int) -> F64 {
-  crowding(region, region.dots_by_count(count).map(dot => dot.position))
-}
 
 fn expect_even(region: Region, worth: Int, count: Int, limit: F64) {
   dots = region.dots_by_worth(worth)
   expect dots.size == count
-  expect crowding(region, dots.map(dot => dot.position)) < limit
+  expect crowding(:square_cells, region, dots.map(dot => dot.position)) < limit
 }
 
 test "dots are evenly spread on a hill, from a third to thirty in a cell" {
@@ -61,26 +31,26 @@ test "a flat map's dots are evenly spread at any count, whatever its shape" {
   (width, height, limit) = each((128, 128, 0.04), (500, 30, 0.1), (3, 700, 0.05), (7, 5, 0.04))
   map = ones(width, height)
   for step in 0..16 {
-    expect crowding_by_count(Region.whole(map), 200 * 6.pow(step) / 5.pow(step)) < limit
+    expect dot_crowding(:square_cells, Region.whole(map), 200 * 6.pow(step) / 5.pow(step)) < limit
   }
 }
 
 test "a rectangle's dots are evenly spread" {
   map = hill()
   region = Region.within(map, Rect { left: 3, top: 0, right: 27, bottom: 19 })
-  expect crowding_by_count(region, each(300, 2000)) < 0.05
+  expect dot_crowding(:square_cells, region, each(300, 2000)) < 0.05
 }
 
 // These are the limits that README.md gives. A noisy map is at its worst near 2,700 and 10,000
 // dots, where some blocks are due less than one dot and their neighbors more.
 test "dots keep most of their spacing on a ring, a noisy map and a thin line" {
-  expect crowding_by_count(Region.whole(ring()), 2000) < 0.06
-  expect crowding_by_count(Region.whole(noise()), 2000) < 0.06
+  expect dot_crowding(:square_cells, Region.whole(ring()), 2000) < 0.06
+  expect dot_crowding(:square_cells, Region.whole(noise()), 2000) < 0.06
   for count in [2700, 9948] {
-    expect crowding_by_count(Region.whole(noise()), count) < 0.11
+    expect dot_crowding(:square_cells, Region.whole(noise()), count) < 0.11
   }
 
-  expect crowding_by_count(Region.whole(thin_line()), 2000) < 0.03
+  expect dot_crowding(:square_cells, Region.whole(thin_line()), 2000) < 0.03
 }
 
 // The last is the worst that a search found. The edge cuts through a row of blocks, whose dots
@@ -88,7 +58,7 @@ test "dots keep most of their spacing on a ring, a noisy map and a thin line" {
 test "a strip that's only two dots high has more seams" {
   (width, height, count) = each((700, 3, 528), (1000, 20, 216), (11, 1024, 353))
   map = ones(width, height)
-  expect crowding_by_count(Region.whole(map), count) < 0.15
+  expect dot_crowding(:square_cells, Region.whole(map), count) < 0.15
 }
 
 // A street that runs the whole way across or down a map.
@@ -108,12 +78,12 @@ test "dots along a street on the line between two blocks don't bunch into pairs"
   region = street(map, each(false, true), 511, 513)
   expect_even(region, 790, 259, 0.15)
   expect_even(region, 700, 293, 0.15)
-  for count in 200..=600 by 10 { expect crowding_by_count(region, count) < 0.2 }
+  for count in 200..=600 by 10 { expect dot_crowding(:square_cells, region, count) < 0.2 }
 }
 
 test "nor do dots along a wider band" {
   map = ones(4096, 64)
-  expect crowding_by_count(street(map, false, 28, 36), 265) < 0.15
+  expect dot_crowding(:square_cells, street(map, false, 28, 36), 265) < 0.15
 }
 
 // Each street is moved a cell at a time across the line between two of the largest blocks. One
@@ -127,7 +97,7 @@ test "a street's dots are even wherever it lies, whatever its width and their co
   for before in 0..width {
     region = street(map, is_upright, 512 - before, 512 - before + width)
     for step in 0..10 {
-      crowded.push(crowding_by_count(region, 200 * 6.pow(step) / 5.pow(step)))
+      crowded.push(dot_crowding(:square_cells, region, 200 * 6.pow(step) / 5.pow(step)))
       expect crowded[crowded.size - 1] < if 2 * before % width == 0 { 0.15 } else { 0.2 }
     }
   }
@@ -138,7 +108,7 @@ test "a street's dots are even wherever it lies, whatever its width and their co
 // This is the worst that a search found, which README.md gives.
 test "a street that's cut unevenly has more seams" {
   map = ones(1024, 1024)
-  expect crowding_by_count(street(map, false, 501, 515), 448).is_near(0.22, 0.01)
+  expect dot_crowding(:square_cells, street(map, false, 501, 515), 448).is_near(0.22, 0.01)
 }
 
 test "a town's streets have even dots, whether or not they're on the lines between blocks" {
@@ -146,7 +116,7 @@ test "a town's streets have even dots, whether or not they're on the lines betwe
   expect_even(Region.whole(on_lines), 750, 4233, 0.15)
   expect_even(Region.whole(off_lines), 750, 4233, 0.05)
   for count in 3000..=5000 by 100 {
-    expect crowding_by_count(Region.whole(on_lines), count) < 0.2
+    expect dot_crowding(:square_cells, Region.whole(on_lines), count) < 0.2
   }
 }
 
@@ -154,5 +124,5 @@ test "the measure sees that about half of random points are crowded" {
   var rng = random.new(1)
   map = ones(500, 30)
   positions = List.filled_by(2000, _ => Point { x: rng.float(), y: rng.float() })
-  expect 0.45 < crowding(Region.whole(map), positions) < 0.65
+  expect 0.45 < crowding(:square_cells, Region.whole(map), positions) < 0.65
 }

@@ -1,14 +1,8 @@
 // A merged map's dots are even on the ground of its first layer that has a share.
 import pointwarp { Blend, Cell, DensityMap, Layer, Point, Rect, Region }
-import ./dot_spacing { crowding_on }
+import ./helpers/crowding { Ground, dot_crowding }
 import ./helpers/maps { blend_of, hill, hill_and_lane, lane, ones }
 import ./helpers/points { gap }
-
-const square = (1, 1)
-
-fn crowding(ground: (Int, Int), region: Region, count: Int) -> F64 {
-  crowding_on(ground, region, region.dots_by_count(count).map(dot => dot.position))
-}
 
 test "a hill's dots stay even when it's merged with a map of another shape" {
   (other, count) = each(
@@ -20,7 +14,7 @@ test "a hill's dots stay even when it's merged with a map of another shape" {
   )
 
   map = blend_of([hill(), other], [5, 1]).merged()
-  expect crowding(square, Region.whole(map), count) < 0.15
+  expect dot_crowding(:sides(1, 1), Region.whole(map), count) < 0.15
 }
 
 test "a merged map's dots don't stand in upright lines" {
@@ -40,7 +34,7 @@ test "a merged map's dots don't stand in upright lines" {
 test "two world grids merge into a map whose dots are even on the world" {
   map = blend_of([ones(360, 180), ones(360, 181)], [1, 1]).merged()
   expect map.width() == 360 and map.height() == 32_580
-  expect crowding((2, 1), Region.whole(map), 5000) < 0.15
+  expect dot_crowding(:sides(2, 1), Region.whole(map), 5000) < 0.15
 }
 
 test "a layer with no share doesn't set the ground" {
@@ -75,7 +69,7 @@ test "a layer's rectangle doesn't change the ground" {
 
 test "a merged map's ground carries over when it's merged again" {
   map = blend_of([hill_and_lane()], [1]).merged()
-  expect crowding(square, Region.whole(map), 3000) < 0.15
+  expect dot_crowding(:sides(1, 1), Region.whole(map), 3000) < 0.15
 }
 
 // The cells come out square, wide or tall, by up to 181 times, with anything from thousands of dots
@@ -84,7 +78,7 @@ test "dots are even on the first layer's ground, in a rectangle, after an edit a
   set_time_limit(120s)
   first = each(hill(), ones(1, 1), ones(12, 6), ones(5, 40))
   (width, height) = each((1, 1), (1, 3), (7, 1), (10, 9), (3, 35), (1, 181), (181, 2))
-  ground = (first.width(), first.height())
+  ground = Ground.sides(first.width(), first.height())
   merged = blend_of([first, ones(width, height)], [3, 1]).merged()
 
   var edited = copy merged
@@ -98,6 +92,6 @@ test "dots are even on the first layer's ground, in a rectangle, after an edit a
     Region.whole(again),
   ]
   for region in regions {
-    for count in [400, 700, 1300, 2700, 4400] { expect crowding(ground, region, count) < 0.15 }
+    for count in [400, 700, 1300, 2700, 4400] { expect dot_crowding(ground, region, count) < 0.15 }
   }
 }

@@ -1,5 +1,6 @@
 import pointwarp { Blend, Cell, DensityMap, Layer, Point, Rect, Region }
 import random
+import ./helpers/crowding { crowding, warp_crowding }
 import ./helpers/maps { blend_of, hill, noise, ones, ring, thin_line }
 import ./helpers/points { lattice }
 
@@ -9,28 +10,17 @@ fn square_grid(side: Size) -> List<Point> {
   })
 }
 
-// Returns the fraction of a region's points that have another within half of the local spacing.
-fn crowding(region: Region, positions: [Point]) -> F64 {
-  var crowded = 0
-  for a in positions {
-    spacing = 1.0 / (region.density(a) * F64(positions.size)).sqrt()
-    near = positions.count(b => (a.x - b.x).powi(2) + (a.y - b.y).powi(2) < (spacing / 2.0).powi(2))
-    if near > 1 { crowded += 1 }
-  }
-
-  F64(crowded) / F64(positions.size)
-}
-
-fn crowding_of_lattice(region: Region, count: Size) -> F64 {
-  crowding(region, region.warp_all(lattice(count)).map(sample => sample.position))
-}
-
 fn crowding_by_layer(blend: Blend, inputs: [Point]) -> List<F64> {
   samples = inputs.map(input => blend.warp(input))
   List.filled_by(blend.layers.size, layer => {
     own = samples.filter(sample => sample.layer == layer).map(sample => sample.position)
-    crowding(blend.layers[layer].region, own)
+    crowding(:unit_square, blend.layers[layer].region, own)
   })
+}
+
+test "even inputs don't bunch up" {
+  map = hill()
+  expect warp_crowding(:unit_square, Region.whole(map), lattice(1000)) == 0.0
 }
 
 test "a lattice keeps its spacing within each layer, whatever the shares" {
@@ -53,7 +43,7 @@ test "a lattice keeps most of its spacing across the seams of a ring or a noisy 
   part = Rect { left: 13, top: 41, right: 170, bottom: 200 }
   for map in [ring(), noise()] {
     for region in [Region.whole(map), Region.within(map, part)] {
-      expect crowding_of_lattice(region, 2000) < 0.05
+      expect warp_crowding(:unit_square, region, lattice(2000)) < 0.05
     }
   }
 }
@@ -61,7 +51,7 @@ test "a lattice keeps most of its spacing across the seams of a ring or a noisy 
 test "a merged blend keeps the points of equal layers apart" {
   (map, layers) = each((hill(), 2), (DensityMap(1, 1, [1]), 8))
   merged = Blend(List.filled(layers, Layer { region: Region.whole(map), share: 1 })).merged()
-  expect crowding_of_lattice(Region.whole(merged), each(2000, 3000)) < 0.01
+  expect warp_crowding(:unit_square, Region.whole(merged), lattice(each(2000, 3000))) < 0.01
 }
 
 test "a merged blend of different layers is as even as one map of their summed weights" {
@@ -78,11 +68,12 @@ test "a merged blend of different layers is as even as one map of their summed w
   }))
 
   (merged, count) = (blend.merged(), each(2000, 3000))
-  crowded = crowding_of_lattice(Region.whole(merged), count)
-  expect crowded == crowding_of_lattice(Region.whole(by_hand), count) and crowded < 0.05
+  crowded = warp_crowding(:unit_square, Region.whole(merged), lattice(count))
+  expect crowded == warp_crowding(:unit_square, Region.whole(by_hand), lattice(count))
+    and crowded < 0.05
 
   unmerged = lattice(count).map(input => blend.warp(input).position)
-  expect crowding(Region.whole(merged), unmerged) > 0.2
+  expect crowding(:unit_square, Region.whole(merged), unmerged) > 0.2
 }
 
 // The rest show that the measure does see crowding, and are the limits that README.md gives.
@@ -99,12 +90,13 @@ test "a blend's own warp doesn't keep the points of two layers apart" {
   map = hill()
   region = Region.whole(map)
   blend = Blend([1, 1].map(share => Layer { region, share }))
-  expect crowding(region, square_grid(56).map(input => blend.warp(input).position)) == 1.0
+  expect crowding(:unit_square, region, square_grid(56).map(input => blend.warp(input).position))
+    == 1.0
 
   // A lattice doesn't help. How crowded it gets depends on its count.
   (count, crowded) = each((2000, 0.12), (3000, 0.98))
   positions = lattice(count).map(input => blend.warp(input).position)
-  expect crowding(region, positions).is_near(crowded, 0.01)
+  expect crowding(:unit_square, region, positions).is_near(crowded, 0.01)
 }
 
 test "a square grid can miss a small layer altogether, and a lattice doesn't" {
@@ -121,11 +113,11 @@ test "a square grid that's stretched eight times falls into lines, and a lattice
   expect crowding_by_layer(blend, lattice(1024)) == [0.0, 0.0]
 
   narrow = Region.whole(band)
-  expect crowding(narrow, narrow.warp_all(square_grid(32)).map(sample => sample.position)) == 1.0
-  expect crowding(narrow, narrow.warp_all(lattice(1024)).map(sample => sample.position)) == 0.0
+  expect warp_crowding(:unit_square, narrow, square_grid(32)) == 1.0
+  expect warp_crowding(:unit_square, narrow, lattice(1024)) == 0.0
 }
 
 test "a thin slanting line has more seams" {
   line = thin_line()
-  expect 0.1 < crowding_of_lattice(Region.whole(line), each(500, 2000)) < 0.15
+  expect 0.1 < warp_crowding(:unit_square, Region.whole(line), lattice(each(500, 2000))) < 0.15
 }

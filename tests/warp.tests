@@ -1,7 +1,6 @@
 import pointwarp { Cell, DensityMap, Point, Region }
 import random
 import ./helpers/generators { Input, Insets, Sketch }
-import ./helpers/maps { hill }
 import ./helpers/model { Model }
 import ./helpers/points { lattice }
 
@@ -78,21 +77,6 @@ test "even inputs fill the cells far more evenly than random ones" {
   expect unevenness(model, lattice(10_000)) < 2.0
   expect unevenness(model, List.filled_by(10_000, _ => Point { x: rng.float(), y: rng.float() }))
     > 10.0
-}
-
-test "even inputs don't bunch up" {
-  map = hill()
-  samples = lattice(1000).map(input => Region.whole(map).warp(input))
-  var crowded = 0
-  for i, a in samples {
-    spacing = 1.0 / (a.density * 1000.0).sqrt()
-    crowded += samples[..i].count(b => {
-      (a.position.x - b.position.x).hypot(a.position.y - b.position.y) < spacing / 2.0
-    })
-  }
-
-  // Random points would have about 390 pairs that are within half of the local spacing.
-  expect crowded < 60
 }
 
 test "the far edges of the square belong to the last cells" {
