@@ -4,6 +4,7 @@
 // Each level has a lattice with one point in each block, and every other point of it, both ways,
 // makes the lattice of the level above. So dots keep apart even where they come from two levels.
 import ./geometry { Cell, Ground, Point, Side, max_halvings }
+import ./sequences { halves_dither, in_half, quarters_dither, r2_point }
 import ./span { Patch }
 import ./weights { Quad, Weight }
 import ./worth { Aims }
@@ -80,7 +81,7 @@ pub fn Pattern.aims_of(self, level: Int, block: Cell, quad: Quad) -> Aims {
 
   // The rest of the point settles where a quarter puts its dot. If it also settled whether the
   // quarter gets one, some of the quarter's cells would be favored.
-  (across, down) = dither(level, block)
+  (across, down) = (halves_dither.at(level, block), quarters_dither.at(level, block))
   Aims {
     is_by_rows,
     halves: in_half(first.x >= 0.5, across),
@@ -89,16 +90,12 @@ pub fn Pattern.aims_of(self, level: Int, block: Cell, quad: Quad) -> Aims {
   }
 }
 
-// Returns where a cell's dot goes, as a fraction of the way across it. This is the R2 sequence,
-// begun at the middle. Any number of its first points are evenly spread, and stay so when they're
-// repeated in the cells around, so a cell can gain or lose a dot without moving the others.
+// Returns where a cell's dot goes, as a fraction of the way across it. It doesn't depend on the
+// cell's count, so a cell can gain or lose a dot without moving the others.
 pub fn Pattern.spot(self, cell: Cell, index: Size) -> Point {
   claim result.is_in_square()
 
-  spot = Point {
-    x: fraction(one_half +% u64(index) *% 0xc13f_a9a9_02a6_328f),
-    y: fraction(one_half +% u64(index) *% 0x91e1_0da5_c79e_7b1c),
-  }
+  spot = r2_point(index)
 
   // A stretched cell would stretch the sequence, so there it's laid along the lattice's steps.
   if @stretch == 1.0 { return spot }
@@ -161,19 +158,22 @@ fn Pattern.point_in(
   }
 }
 
-// Returns how far across a block its lattice point is, if the lattice is moved by an offset. The
-// drift is that of a place nearby. Both are measured in blocks.
-//
 // The lattice is turned and shrunk a little, so its points drift evenly over the blocks, and no
 // part of a block is favored. A faster drift would crowd more dots, and a slower one would be less
-// fair to a small map. These rates were found by measuring.
+// fair to a small map. These rates, in blocks per block, were found by measuring.
+const turn_rate = Point { x: 0.0865, y: 0.0851 }
+const shrink_rate = Point { x: 0.0176, y: 0.0205 }
+
+// Returns how far across a block its lattice point is, if the lattice is moved by an offset. The
+// drift is that of a place nearby. Both are measured in blocks.
 fn Pattern.point_near(self, level: Int, block: Cell, place: Point, offset: Point) -> Point {
   claim Patch.full().has(result)
 
   // A turn moves a point less far along a cell's long side, as a fraction of that side.
-  turn_x = (0.0865 * place.y + bend(level, place.y)) / max(@stretch, 1.0)
-  turn_y = (0.0851 * place.x + bend(level, place.x)) * min(@stretch, 1.0)
-  (x, y) = (offset.x - 0.0176 * place.x + turn_x, offset.y - 0.0205 * place.y - turn_y)
+  turn_x = (turn_rate.x * place.y + bend(level, place.y)) / max(@stretch, 1.0)
+  turn_y = (turn_rate.y * place.x + bend(level, place.x)) * min(@stretch, 1.0)
+  (x, y) =
+    (offset.x - shrink_rate.x * place.x + turn_x, offset.y - shrink_rate.y * place.y - turn_y)
 
   // The lattice has drifted, so the shift goes by its own row or column, and not the block's.
   Point {
@@ -186,37 +186,13 @@ fn Pattern.point_near(self, level: Int, block: Cell, place: Point, offset: Point
 
 // A straight lattice wouldn't drift at all along a road of just the right slope. So it's bent by a
 // slow wave, which is the same number of cells long at every level.
+const bend_length = 1500.0
+const bend_size = 0.015  // The wave's height is a quarter of this times its length.
+
 fn bend(level: Int, blocks: F64) -> F64 {
-  length = 1500.0 / F64(1).ldexp(level)
+  length = bend_length / F64(1).ldexp(level)
   phase = 2.0 * wrapped(blocks / length) - 1.0
-  0.015 * length * phase * (1.0 - phase.abs())
-}
-
-// Returns two fractions that are evenly spread over any patch of blocks. The steps are those of the
-// R4 sequence, and differ at each level. They grow slowly, so that no road stays in step with them.
-fn dither(level: Int, block: Cell) -> (u64, u64) {
-  (column, row) = (u64.wrap(block.column), u64.wrap(block.row))
-  (pace, growth) = (2 *% u64.wrap(level) -% 1, column *% column +% row *% row)
-  (
-    pace *% (column *% 0xdb4f_0b91_75ae_2000 +% row *% 0xbbe0_5633_03a4_6000)
-      +% growth *% 0x0027_84a9_478c_868c,
-    pace *% (column *% 0xa0f2_ec75_a1fe_1000 +% row *% 0x89e1_8285_7d9e_d000)
-      +% growth *% 0x003f_f0c2_05af_a88c,
-  )
-}
-
-// A u64 stands for a fraction of 2^64.
-const one_half: u64 = 1 << 63
-
-fn fraction(bits: u64) -> F64 {
-  claim 0.0 <= result < 1.0
-
-  F64(bits >> 11) / F64(1 << 53)
-}
-
-// Squeezes a fraction into the first or second half of its range.
-fn in_half(is_second: Bool, bits: u64) -> F64 {
-  fraction(if is_second { one_half | (bits >> 1) } else { bits >> 1 })
+  bend_size * length * phase * (1.0 - phase.abs())
 }
 
 // Drops a number's whole part. Just below 0, what's left rounds to 1, and that wraps too.
