@@ -3,7 +3,7 @@ part lemmas/density_map
 import ./axis
 import ./geometry { Cell, Ground, Point, Rect, Side, max_halvings, max_side }
 import ./grid { Grid, clipping_loses_nothing, quarters_add_up }
-import ./pattern { Pattern }
+import ./lattice { Lattice }
 import ./problem { Problem }
 import ./weights { Weight, checked_total }
 
@@ -13,9 +13,11 @@ pub type DensityMap {
   internal readonly levels: List<Grid>,
   // Dots are evenly spread on this. Unless the map was merged, its cells are the squares.
   internal readonly ground: Ground,
-  internal readonly pattern: Pattern,
+  // This follows from the ground and the size. Finding it takes a search, and every block of a dot
+  // map needs it, so it's kept.
+  internal readonly lattice: Lattice,
 } where levels.size >= 1
-  claim identical(@pattern, Pattern(@ground, @levels[0].width, @levels[0].height))
+  claim identical(@lattice, Lattice(@ground, @levels[0].width, @levels[0].height))
   claim @levels.size <= max_halvings + 1
   claim every level in 1..@levels.size { @levels[level].is_above(@levels[level - 1]) }
   claim @levels[@levels.size - 1].width == 1 and @levels[@levels.size - 1].height == 1
@@ -70,15 +72,15 @@ pub fn DensityMap.new(width: Int, height: Int, weights: [Int]) -> DensityMap fai
 
   levels.push(grid)
   ground = Ground { width: columns, height: rows }
-  DensityMap { levels, ground, pattern: Pattern(ground, columns, rows) }
+  DensityMap { levels, ground, lattice: Lattice(ground, columns, rows) }
 }
 
 // Returns the same map, stretched to cover another ground.
 internal fn DensityMap.covering(take self, ground: Ground) -> DensityMap {
   claim identical(result.levels, old @levels) and result.ground == ground
 
-  pattern = Pattern(ground, @width(), @height())
-  DensityMap { levels: take @levels, ground, pattern }
+  lattice = Lattice(ground, @width(), @height())
+  DensityMap { levels: take @levels, ground, lattice }
 }
 
 pub fn DensityMap.width(self) -> Side { @levels[0].width }

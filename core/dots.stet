@@ -131,7 +131,8 @@ fn Region.quarters(self, worth: Worth, lot: Lot) -> [Lot; 4] {
 
   (level, column, row) = (lot.level - 1, lot.block.column, lot.block.row)
   quad = @quad(level, column, row)
-  counts = worth.share_out(lot.count, quad, @map.pattern.aims_of(lot.level, lot.block, quad))
+  counts =
+    worth.share_out(lot.count, quad, pattern.aims_of(@map.lattice, lot.level, lot.block, quad))
   (left, top) = (2 * column, 2 * row)
   [
     Lot { level, block: Cell { column: left, row: top }, count: counts.top_left },
@@ -164,7 +165,7 @@ fn Region.aimed(self, level: Size, block: Cell) -> Descent {
   proved require 0 < level < @map.levels.size, @weight_of(level, block) > 0
 
   quad = @quad(level - 1, block.column, block.row)
-  Descent { point: @map.pattern.aim_of(level, block, quad), patch: Patch.full(), block }
+  Descent { point: pattern.aim_of(@map.lattice, level, block, quad), patch: Patch.full(), block }
 }
 
 fn Region.dot(self, cell: Cell, index: Size) -> Dot {
@@ -172,7 +173,7 @@ fn Region.dot(self, cell: Cell, index: Size) -> Dot {
 
   claim @allows(result.position, result.cell) and result.cell == cell
 
-  spot = @map.pattern.spot(cell, index)
+  spot = pattern.spot(@map.lattice, cell, index)
   position = Point {
     x: axis.position_in(cell.column, spot.x, @map.width()),
     y: axis.position_in(cell.row, spot.y, @map.height()),

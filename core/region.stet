@@ -7,6 +7,7 @@ import ./descent { Descent }
 import ./geometry { Cell, Picture, Pixel, Point, Rect, Side, max_picture_side, max_side }
 import ./grid { clipping_loses_nothing, quarters_add_up }
 import ./lemmas/sums { goes_by_rows }
+import ./pattern
 import ./problem { Problem }
 import ./span { Patch, Span, checked_input, corner_is_fair, ratio, shares_multiply }
 import ./weights { Quad, Weight }
