@@ -131,8 +131,8 @@ fn Region.quarters(self, worth: Worth, lot: Lot) -> [Lot; 4] {
 
   (level, column, row) = (lot.level - 1, lot.block.column, lot.block.row)
   quad = @quad(level, column, row)
-  counts =
-    worth.share_out(lot.count, quad, pattern.aims_of(@map.lattice, lot.level, lot.block, quad))
+  aims = pattern.aims_for_quarters(@map.lattice, lot.level, lot.block, quad)
+  counts = worth.share_out(lot.count, quad, aims)
   (left, top) = (2 * column, 2 * row)
   [
     Lot { level, block: Cell { column: left, row: top }, count: counts.top_left },
@@ -142,8 +142,8 @@ fn Region.quarters(self, worth: Worth, lot: Lot) -> [Lot; 4] {
   ]
 }
 
-// Places a block's only dot, by warping the block's aim. Any cell with weight is fair, and this
-// keeps the dot in step with its neighbors', which a new aim at each level wouldn't.
+// Places a block's only dot, by warping one input. Any cell with weight is fair, and this keeps the
+// dot in step with its neighbors', which new aims at each level wouldn't.
 fn Region.lone_dot(self, level: Size, block: Cell) -> Dot {
   proved require 0 < level < @map.levels.size, @weight_of(level, block) > 0
 
@@ -165,7 +165,8 @@ fn Region.aimed(self, level: Size, block: Cell) -> Descent {
   proved require 0 < level < @map.levels.size, @weight_of(level, block) > 0
 
   quad = @quad(level - 1, block.column, block.row)
-  Descent { point: pattern.aim_of(@map.lattice, level, block, quad), patch: Patch.full(), block }
+  point = pattern.lone_dot_input(@map.lattice, level, block, quad)
+  Descent { point, patch: Patch.full(), block }
 }
 
 fn Region.dot(self, cell: Cell, index: Size) -> Dot {

@@ -7,8 +7,8 @@ import ./span { Patch }
 import ./weights { Quad, Weight }
 import ./worth { Aims }
 
-// Returns the point that a block aims its only dot at, as a fraction of the way across it.
-pub fn aim_of(lattice: Lattice, level: Int, block: Cell, quad: Quad) -> Point {
+// Returns the input that a block warps, over its own cells, to place its only dot.
+pub fn lone_dot_input(lattice: Lattice, level: Int, block: Cell, quad: Quad) -> Point {
   proved require quad.sum() <= Int.max_value()
 
   claim Patch.full().has(result)
@@ -18,29 +18,49 @@ pub fn aim_of(lattice: Lattice, level: Int, block: Cell, quad: Quad) -> Point {
 
 // Returns how a block shares its spare dots among its quarters. The one that has its lattice point
 // comes first, and then the one that has the middle of a gap in the lattice.
-pub fn aims_of(lattice: Lattice, level: Int, block: Cell, quad: Quad) -> Aims {
+pub fn aims_for_quarters(lattice: Lattice, level: Int, block: Cell, quad: Quad) -> Aims {
   proved require quad.sum() <= Int.max_value()
 
   claim result.are_fractions()
 
-  (lean, middle) = (lean_of(quad), Point { x: F64(block.column) + 0.5, y: F64(block.row) + 0.5 })
+  (lean, middle) = (lean_of(quad), middle_of_block(block))
   point = staggered_point(lattice, level, block, lean, middle, no_offset)
   gap = staggered_point(lattice, level, block, lean, middle, lattice.offset_to_gap())
+  dithered(order_of(point, gap, divides_by_rows(lean, point, gap)), level, block)
+}
 
-  // Each half gets a dot before either gets two, so those quarters have to be in different halves.
-  // A street is divided along its length first.
-  is_by_rows = lean.x != 0 or (lean.y == 0 and (point.x >= 0.5) == (gap.x >= 0.5))
-  (first, next) = if is_by_rows { (point.transposed(), gap.transposed()) } else { (point, gap) }
-  (in_first, in_second) = if first.x < 0.5 { (first, next) } else { (next, first) }
+// Each half gets a dot before either gets two, so the point and the gap have to be in different
+// halves. But a street is divided along its length first.
+fn divides_by_rows(lean: Lean, point: Point, gap: Point) -> Bool {
+  lean.x != 0 or (lean.y == 0 and (point.x >= 0.5) == (gap.x >= 0.5))
+}
 
-  // The rest of the point settles where a quarter puts its dot. If it also settled whether the
-  // quarter gets one, some of the quarter's cells would be favored.
-  (across, down) = (halves_dither.at(level, block), quarters_dither.at(level, block))
-  Aims {
+// For each of the three divisions in Aims, whether its second part is first in line for a dot.
+data Order { is_by_rows: Bool, halves: Bool, first: Bool, second: Bool }
+
+// The point's half comes first, and the point leads there. The gap leads in the other half.
+fn order_of(point: Point, gap: Point, is_by_rows: Bool) -> Order {
+  (leader, next) = if is_by_rows { (point.transposed(), gap.transposed()) } else { (point, gap) }
+  (in_first, in_second) = if leader.x < 0.5 { (leader, next) } else { (next, leader) }
+  Order {
     is_by_rows,
-    halves: in_half(first.x >= 0.5, across),
-    first: in_half(in_first.y >= 0.5, down),
-    second: in_half(in_second.y >= 0.5, down),
+    halves: leader.x >= 0.5,
+    first: in_first.y >= 0.5,
+    second: in_second.y >= 0.5,
+  }
+}
+
+// Turns an order into fractions. They can't come from the lattice point, which settles where a
+// quarter puts its dot. If it also settled whether it gets one, some of its cells would be favored.
+fn dithered(order: Order, level: Int, block: Cell) -> Aims {
+  claim result.are_fractions()
+
+  (for_halves, for_quarters) = (halves_dither.at(level, block), quarters_dither.at(level, block))
+  Aims {
+    is_by_rows: order.is_by_rows,
+    halves: in_half(order.halves, for_halves),
+    first: in_half(order.first, for_quarters),
+    second: in_half(order.second, for_quarters),
   }
 }
 
@@ -50,17 +70,24 @@ pub fn spot(lattice: Lattice, cell: Cell, index: Size) -> Point {
   claim result.is_in_square()
 
   spot = r2_point(index)
+  if lattice.shape is :square { return spot }
 
   // A stretched cell would stretch the sequence, so there it's laid along the lattice's steps.
-  if lattice.shape is :square { return spot }
   lattice.point_in(0, cell, middle_above(cell), lattice.offset_by(spot.x - 0.5, spot.y - 0.5))
 }
 
-// A block goes by the middle of the one above it, so its point is the very one that it was chosen
-// for.
+fn middle_of_block(block: Cell) -> Point {
+  Point { x: F64(block.column) + 0.5, y: F64(block.row) + 0.5 }
+}
+
+// A block places its dots by the middle of the one above it, so its point is the very one that it
+// was chosen for.
 fn middle_above(block: Cell) -> Point { Point { x: F64(block.column | 1), y: F64(block.row | 1) } }
 
-// On each axis, this is -1 or 1 if four fifths of a block's weight is in its first or second half.
+// A block leans toward a half that's at least this many times as heavy as the other.
+const lean_ratio = 4
+
+// On each axis, this is -1 or 1 if a block leans toward its first or second half, and otherwise 0.
 data Lean { x: Int, y: Int }
 
 fn lean_of(quad: Quad) -> Lean {
@@ -70,7 +97,7 @@ fn lean_of(quad: Quad) -> Lean {
 }
 
 fn lean_between(halves: (Weight, Weight)) -> Int {
-  if halves.1 <= halves.0 / 4 { -1 } else { Int(halves.0 <= halves.1 / 4) }
+  if halves.1 <= halves.0 / lean_ratio { -1 } else { Int(halves.0 <= halves.1 / lean_ratio) }
 }
 
 // Returns a block's lattice point, moved along any street that lies against the block's edge.

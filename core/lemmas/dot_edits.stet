@@ -156,7 +156,7 @@ proof fn more_dots_move_none(region: Region, edited: Cell, worth: Worth, fewer: 
     fewer.count,
     more.count,
     quad,
-    pattern.aims_of(region.map.lattice, fewer.level, fewer.block, quad),
+    pattern.aims_for_quarters(region.map.lattice, fewer.level, fewer.block, quad),
   )
   (these, those) = (region.quarters(worth, fewer), region.quarters(worth, more))
   more_dots_move_none(region, edited, worth, these[0], those[0])
