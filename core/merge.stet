@@ -112,7 +112,7 @@ fn Blend.merged_size(self) -> (Side, Side) fails Problem {
 // The layers are added up before anything is rounded, so the error doesn't grow with their number.
 // It rounds up, so that points can still land on the faintest cell.
 fn Blend.merged_weight(self, cell: Cell, width: Side, height: Side) -> Int fails Problem {
-  density = @density(middle_of(cell, width, height))
+  density = @density(cell_middle(cell, width, height))
   rounded_up(density * mean_weight(width, height))
 }
 
@@ -127,8 +127,8 @@ fn rounded_up(weight: F64) -> Int fails Problem {
 fn nth_cell(index: Size, width: Side) -> Cell { Cell { column: index % width, row: index / width } }
 
 // At a cell's edge, rounding could put a position in a layer's next cell.
-fn middle_of(cell: Cell, width: Side, height: Side) -> Point {
-  Point { x: (F64(cell.column) + 0.5) / F64(width), y: (F64(cell.row) + 0.5) / F64(height) }
+fn cell_middle(cell: Cell, width: Side, height: Side) -> Point {
+  Point { x: axis.middle_of(cell.column, width), y: axis.middle_of(cell.row, height) }
 }
 
 // A merged map gets the largest total that a fitted Scale gives. Past 2^32 cells it needs more, or

@@ -8,6 +8,7 @@ import ./geometry { Cell, Picture, Pixel, Point, Rect, Side, max_picture_side, m
 import ./grid { clipping_loses_nothing, quarters_add_up }
 import ./lemmas/sums { goes_by_rows }
 import ./pattern
+import ./pixel_axis { is_middle, is_pixel_for, pixel_for, pixel_middle_is_in_cell }
 import ./problem { Problem }
 import ./span { Patch, Span, checked_input, corner_is_fair, ratio, shares_multiply }
 import ./weights { Quad, Weight }

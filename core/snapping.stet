@@ -46,8 +46,8 @@ fn Region.snapped(self, dot: Dot, picture: Picture) -> SnappedDot {
   claim @is_snapped(result, dot, picture) and @allows_snapped(result, picture)
 
   pixel = Pixel {
-    column: axis.pixel_for(dot.position.x, @map.width(), picture.width),
-    row: axis.pixel_for(dot.position.y, @map.height(), picture.height),
+    column: pixel_for(dot.position.x, @map.width(), picture.width),
+    row: pixel_for(dot.position.y, @map.height(), picture.height),
   }
 
   position = Point {
@@ -72,18 +72,18 @@ pub spec fn Region.are_snapped(self, dots: [SnappedDot], plain: [Dot], picture: 
 pub spec fn Region.is_snapped(self, dot: SnappedDot, plain: Dot, picture: Picture) -> Bool {
   fits(@map, picture)
     and dot.cell == plain.cell
-    and axis.is_middle(dot.position.x, dot.pixel.column, picture.width)
-    and axis.is_middle(dot.position.y, dot.pixel.row, picture.height)
-    and axis.is_pixel_for(plain.position.x, dot.pixel.column, @map.width(), picture.width)
-    and axis.is_pixel_for(plain.position.y, dot.pixel.row, @map.height(), picture.height)
+    and is_middle(dot.position.x, dot.pixel.column, picture.width)
+    and is_middle(dot.position.y, dot.pixel.row, picture.height)
+    and is_pixel_for(plain.position.x, dot.pixel.column, @map.width(), picture.width)
+    and is_pixel_for(plain.position.y, dot.pixel.row, @map.height(), picture.height)
 }
 
 // Both the position and the pixel lead to the cell, which has some weight and is inside the
 // rectangle. Unlike a plain dot, it may be right on the cell's left or top edge.
 pub spec fn Region.allows_snapped(self, dot: SnappedDot, picture: Picture) -> Bool {
   (@map.cell_at(dot.position) returns cell and cell == dot.cell)
-    and axis.has_middle_in(dot.pixel.column, picture.width, dot.cell.column, @map.width())
-    and axis.has_middle_in(dot.pixel.row, picture.height, dot.cell.row, @map.height())
+    and pixel_middle_is_in_cell(dot.pixel.column, picture.width, dot.cell.column, @map.width())
+    and pixel_middle_is_in_cell(dot.pixel.row, picture.height, dot.cell.row, @map.height())
     and @map.levels[0].weight_at(dot.cell.column, dot.cell.row) > 0
     and @rect.has(dot.cell.column, dot.cell.row)
 }

@@ -23,7 +23,7 @@ pub proof fn a_merged_map_has_the_blends_density(blend: Blend, cell: Cell) {
   claim if blend.merged() returns merged
       and merged.weight(cell) is not none
       and blend.is_covered(merged.width(), merged.height()) {
-    middle = middle_of(cell, merged.width(), merged.height())
+    middle = cell_middle(cell, merged.width(), merged.height())
     billionth = 1e-9 * (F64(merged.width()) * F64(merged.height()))
     merged.cell_at(middle) == cell
       and is_to_a_millionth(Region.whole(merged).density(middle), blend.density(middle), billionth)

@@ -29,7 +29,7 @@ proof fn reads_the_cell_around(layer: Layer, cell: Cell, width: Side, height: Si
   require width % layer.region.map.width() == 0, height % layer.region.map.height() == 0
 
   spec own = cell_around(layer, cell, width, height)
-  spec density = density_of(layer, middle_of(cell, width, height))
+  spec density = density_of(layer, cell_middle(cell, width, height))
   claim layer.region.map.weight(own) is not none
   claim layer.region.is_density_of(own, density)
   claim (density > 0.0) == (layer.region.share_of(own) > 0.0)
@@ -50,7 +50,7 @@ proof fn weighs_where_a_layer_does(blend: Blend, cell: Cell, width: Side, height
     }
   }
 
-  middle = middle_of(cell, width, height)
+  middle = cell_middle(cell, width, height)
   prove middle.is_in_square()
   exact = blend.density(middle) * mean_weight(width, height)
   prove if blend.reaches(blend.layers.size, middle) { exact >= 1e-40 } else { exact == 0.0 }
@@ -76,7 +76,7 @@ proof fn has_the_blends_density(blend: Blend, map: DensityMap, cell: Cell) {
   require width * height <= 1 << 27, is_near_its_aim(map.total())
   require map.weight(cell) is some(weight) and weight == blend.weight_of(cell, width, height)
 
-  spec middle = middle_of(cell, width, height)
+  spec middle = cell_middle(cell, width, height)
   spec cells = F64(width) * F64(height)
   claim map.cell_at(middle) == cell
   claim is_to_a_millionth(Region.whole(map).density(middle), blend.density(middle), 1e-9 * cells)

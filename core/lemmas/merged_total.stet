@@ -23,7 +23,7 @@ spec fn Blend.mass(self, count: Size, index: Int, width: Side, height: Side) -> 
   if count > @layers.size or not (0 <= index < 1 << 48) { return 0 }
 
   units(
-    @mixture(count, middle_of(nth_cell(index, width), width, height)) * mean_mass(width, height)
+    @mixture(count, cell_middle(nth_cell(index, width), width, height)) * mean_mass(width, height)
   )
 }
 
@@ -202,7 +202,7 @@ proof fn cell_gains_its_portion(
   claim (gain - portion(amount, weight, layer.region.total)).abs() <= 3 + after / (1 << 44)
 
   cell = nth_cell(index, width)
-  middle = middle_of(cell, width, height)
+  middle = cell_middle(cell, width, height)
   prove width % map.width() == 0 and height % map.height() == 0
   prove width / map.width() == across and height / map.height() == down
   reads_the_cell_around(layer, cell, width, height)
@@ -299,7 +299,7 @@ proof fn adds_no_mass(blend: Blend, count: Size, index: Size, width: Side, heigh
   require count < blend.layers.size, index < width * height, blend.layers[count].share == 0
   claim blend.mass(count + 1, index, width, height) == blend.mass(count, index, width, height)
 
-  middle = middle_of(nth_cell(index, width), width, height)
+  middle = cell_middle(nth_cell(index, width), width, height)
   prove ratio(0, blend.total_share) == 0.0
   (mixed, density) = (blend.mixture(count, middle), density_of(blend.layers[count], middle))
   prove identical(blend.mixture(count + 1, middle), mixed + ratio(0, blend.total_share) * density)
@@ -414,7 +414,7 @@ proof fn weight_follows_mass(blend: Blend, index: Size, width: Side, height: Sid
   spec weight = blend.nth_weight(index, width, height)
   claim weight >= 0 and (512 * weight - mass).abs() * (1 << 28) <= 520 * (1 << 28) + mass
 
-  middle = middle_of(nth_cell(index, width), width, height)
+  middle = cell_middle(nth_cell(index, width), width, height)
   prove middle.is_in_square()
   aims_for_the_total(width, height)
   cells = F64(width) * F64(height)

@@ -1,5 +1,5 @@
 // Why a cell always has a pixel's middle close by, with the floats' rounding counted.
-part of axis
+part of pixel_axis
 
 // The pixel and the cell overlap, or at least meet at an edge.
 spec fn touches(pixel: Int, pixels: Side, cell: Int, cells: Side) -> Bool {
@@ -41,7 +41,7 @@ proof fn multiplies_closely(a: Int, b: Int) {
 // The floats put a pixel's middle in the right cell, or in the one before if it's on their line.
 proof fn rounds_back_on_a_line(pixel: Int, pixels: Side, cell: Int, cells: Side) {
   require 0 <= pixel < pixels <= max_picture_side, cells <= pixels
-  require has_middle_in(pixel, pixels, cell, cells)
+  require pixel_middle_is_in_cell(pixel, pixels, cell, cells)
 
   spec found = index_at(middle_of(pixel, pixels), cells)
   claim found == cell or (found == cell - 1 and (2 * pixel + 1) * cells == 2 * cell * pixels)
@@ -57,7 +57,7 @@ proof fn rounds_back_on_a_line(pixel: Int, pixels: Side, cell: Int, cells: Side)
 spec fn belongs_to(pixel: Int, pixels: Side, cell: Int, cells: Side) -> Bool {
   0 <= pixel < pixels
     and index_at(middle_of(pixel, pixels), cells) == cell
-    and has_middle_in(pixel, pixels, cell, cells)
+    and pixel_middle_is_in_cell(pixel, pixels, cell, cells)
 }
 
 // If a pixel touches a cell and has its middle in another, the next middle is in the cell.
@@ -66,7 +66,7 @@ proof fn the_next_pixel_fits(pixel: Int, pixels: Side, cell: Int, cells: Side) {
   require touches(pixel, pixels, cell, cells), cells < pixels or pixel == cell
 
   spec found = index_at(middle_of(pixel, pixels), cells)
-  spec exact = under_middle(pixel, pixels, cells)
+  spec exact = cell_at_pixel_middle(pixel, pixels, cells)
   spec step = if found < cell { 1 } else if exact > cell { -1 } else { 0 }
   claim exact - 1 <= found <= exact and belongs_to(pixel + step, pixels, cell, cells)
 
@@ -82,7 +82,7 @@ proof fn the_next_pixel_fits(pixel: Int, pixels: Side, cell: Int, cells: Side) {
 proof fn the_middle_pixel_fits(cell: Int, cells: Side, pixels: Side) {
   require 0 <= cell < cells <= pixels <= max_picture_side
 
-  spec pixel = under_middle(cell, cells, pixels)
+  spec pixel = pixel_at_cell_middle(cell, cells, pixels)
   claim belongs_to(pixel, pixels, cell, cells)
 
   rounds_back_on_a_line(pixel, pixels, cell, cells)
