@@ -149,15 +149,7 @@ fn Region.lone_dot(self, level: Size, block: Cell) -> Dot {
 
   claim identical(result, @dot_from(@aimed(level, block), level))
 
-  var descent = @aimed(level, block)
-  for below in reverse 0..level {
-    invariant @is_on_course(descent, below)
-    invariant identical(@dot_from(descent, below), @dot_from(@aimed(level, block), level))
-
-    descent = descent.step(@quad(below, descent.block.column, descent.block.row))
-  }
-
-  sample = @landing(descent)
+  sample = @landing(@descend(@aimed(level, block), level))
   Dot { position: sample.position, cell: sample.cell }
 }
 
@@ -252,16 +244,12 @@ spec fn Region.dots_of(self, worth: Worth, lot: Lot) -> [Dot] {
     + @dots_of(worth, quarters[3])
 }
 
-// Where a point ends up, from a block of this level.
+// The dot that a point becomes, from a block of this level.
 spec fn Region.dot_from(self, descent: Descent, level: Size) -> Dot {
   require level < @map.levels.size, @is_on_course(descent, level)
-  decreases level
 
   claim @allows(result.position, result.cell) and is_under(result.cell, level, descent.block)
 
-  if level == 0 {
-    return Dot { position: @landing(descent).position, cell: descent.block }
-  }
-
-  @dot_from(descent.step(@quad(level - 1, descent.block.column, descent.block.row)), level - 1)
+  end = @end_of(descent, level)
+  Dot { position: @landing(end).position, cell: end.block }
 }

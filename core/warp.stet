@@ -32,14 +32,25 @@ internal fn Region.warp_from(self, inputs: Patch, point: Point) -> Sample {
   claim identical(result.density, @density_in(result.cell))
   claim @unwarp_to(inputs, result.position).is_near(point, @rounding())
 
-  var descent = Descent(inputs, point)
-  for level in reverse 0..@map.top_level() {
-    invariant identical(descent, @descent_to(level, inputs, point))
+  proof has_the_same_end(self, inputs, point, @map.top_level())
+  @landing(@descend(Descent(inputs, point), @map.top_level()))
+}
 
-    descent = descent.step(@quad(level, descent.block.column, descent.block.row))
+// Steers a point from a block of this level down to a cell.
+fn Region.descend(self, start: Descent, level: Size) -> Descent {
+  proved require level < @map.levels.size, @is_on_course(start, level)
+
+  claim identical(result, @end_of(start, level))
+
+  var descent = start
+  for below in reverse 0..level {
+    invariant @is_on_course(descent, below)
+    invariant identical(@end_of(descent, below), @end_of(start, level))
+
+    descent = descent.step(@quad(below, descent.block.column, descent.block.row))
   }
 
-  @landing(descent)
+  descent
 }
 
 // Rescales a point that has reached level 0, from its patch to its cell.
@@ -96,6 +107,17 @@ spec fn Region.descent_to(self, level: Size, inputs: Patch, point: Point) -> Des
   if level == @map.levels.size - 1 { return Descent(inputs, point) }
   above = @descent_to(level + 1, inputs, point)
   above.step(@quad(level, above.block.column, above.block.row))
+}
+
+// Where a point ends up, from a block of this level.
+spec fn Region.end_of(self, descent: Descent, level: Size) -> Descent {
+  require level < @map.levels.size, @is_on_course(descent, level)
+  decreases level
+
+  claim @is_on_course(result, 0) and is_under(result.block, level, descent.block)
+
+  if level == 0 { return descent }
+  @end_of(descent.step(@quad(level - 1, descent.block.column, descent.block.row)), level - 1)
 }
 
 spec fn Region.is_on_course(self, descent: Descent, level: Int) -> Bool {

@@ -43,17 +43,17 @@ proof fn quads_agree(a: Region, b: Region, edited: Cell, level: Size, block: Cel
   weights_agree(a, b, edited, level - 1, 2 * column + 1, 2 * row + 1)
 }
 
-proof fn same_descent_same_dot(a: Region, b: Region, edited: Cell, descent: Descent, level: Size) {
+proof fn same_descent_same_end(a: Region, b: Region, edited: Cell, descent: Descent, level: Size) {
   require agree(a, b, edited), level < a.map.levels.size, not is_under(edited, level, descent.block)
   require a.is_on_course(descent, level), b.is_on_course(descent, level)
   decreases level
-  claim identical(a.dot_from(descent, level), b.dot_from(descent, level))
+  claim identical(a.end_of(descent, level), b.end_of(descent, level))
 
   if level == 0 { return }
   quads_agree(a, b, edited, level, descent.block)
   levels_add_up(edited, level - 1, 1)
   next = descent.step(a.quad(level - 1, descent.block.column, descent.block.row))
-  same_descent_same_dot(a, b, edited, next, level - 1)
+  same_descent_same_end(a, b, edited, next, level - 1)
 }
 
 proof fn same_lot_same_dots(a: Region, b: Region, edited: Cell, worth: Worth, lot: Lot) {
@@ -69,7 +69,7 @@ proof fn same_lot_same_dots(a: Region, b: Region, edited: Cell, worth: Worth, lo
     }
   } else if a.is_undivided(worth, lot) {
     quads_agree(a, b, edited, lot.level, lot.block)
-    same_descent_same_dot(a, b, edited, a.aimed(lot.level, lot.block), lot.level)
+    same_descent_same_end(a, b, edited, a.aimed(lot.level, lot.block), lot.level)
   } else {
     quads_agree(a, b, edited, lot.level, lot.block)
     levels_add_up(edited, lot.level - 1, 1)

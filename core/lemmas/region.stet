@@ -173,6 +173,18 @@ proof fn density_fits_share(weight: Weight, total: Weight, width: Side, height: 
   if weight == 0 { return }
 }
 
+// A point ends up in the same place from any level on its way down.
+proof fn has_the_same_end(region: Region, inputs: Patch, point: Point, level: Size) {
+  require inputs.has(point), level < region.map.levels.size
+  decreases level
+  claim identical(
+    region.end_of(region.descent_to(level, inputs, point), level),
+    region.descent_to(0, inputs, point),
+  )
+
+  if level > 0 { has_the_same_end(region, inputs, point, level - 1) }
+}
+
 // A point passes through a block exactly when it's in that block's patch.
 proof fn reaches_its_block(region: Region, inputs: Patch, point: Point, level: Size, block: Cell) {
   require inputs.has(point), level < region.map.levels.size
