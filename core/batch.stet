@@ -6,9 +6,7 @@ part of region
 pub fn Region.warp_all(self, inputs: [Point]) -> List<Sample> fails Problem {
   claim terminates
   claim succeeds == inputs.all(input => input.is_in_square())
-  claim if succeeds {
-    result.size == inputs.size and every sample in result { @allows(sample.position, sample.cell) }
-  }
+  claim if succeeds { result.size == inputs.size }
 
   // So all that warp claims is true of each sample, and of the input that has the same index.
   claim if succeeds {
@@ -33,7 +31,6 @@ fn Region.warp_batch(self, points: [Point]) -> List<Sample> {
   proved require every point in points { Patch.full().has(point) }
 
   claim result.size == points.size
-  claim every sample in result { @allows(sample.position, sample.cell) }
   claim every i, point in points {
     identical(result[i], @landing(@descent_to(0, Patch.full(), point)))
   }
