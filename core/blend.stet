@@ -17,7 +17,7 @@ import ./region {
   lands_in_its_cell, share_is_counted, total_is_its_cells,
 }
 import ./scale { total_bits }
-import ./span { Patch, Span, checked_input, is_fair, part_gets_its_share, ratio }
+import ./span { Patch, Span, checked_input, is_in_proportion, part_gets_its_share, ratio }
 import ./weights { Weight, checked_total }
 
 // Layers get points in proportion to their shares, however heavy their maps are.
@@ -32,7 +32,9 @@ pub type Blend {
   claim @total_share > 0 and @total_share == @layers.sum(layer => layer.share)
   claim @strips.size == @layers.size and are_cut_for(@strips, @layers, 1.0)
   claim are_in_order(@strips, 1.0)
-  claim every i, strip in @strips { is_fair(strip, @layers[i].share, @total_share, i + 2) }
+  claim every i, strip in @strips {
+    is_in_proportion(strip, @layers[i].share, @total_share, i + 2)
+  }
 
 // Where a point landed. The layer is an index, and the cell is in that layer's map. The density is
 // that of all the layers together.
@@ -54,7 +56,8 @@ pub fn Blend.new(take layers: List<Layer>) -> Blend fails Problem {
     invariant are_in_order(strips, rest.low)
 
     // What's left is as wide as the later shares, and each cut adds a little rounding.
-    invariant later_shares <= total_share and is_fair(rest, later_shares, total_share, i + 1)
+    invariant later_shares <= total_share
+      and is_in_proportion(rest, later_shares, total_share, i + 1)
 
     later_shares -= layer.share
     proof part_gets_its_share(rest, layer.share, later_shares, false, total_share, i + 1)

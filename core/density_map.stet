@@ -152,7 +152,7 @@ pub fn DensityMap.set(edit self, cell: Cell, weight: Int) fails Problem {
 
   claim if succeeds { @weight(cell) == weight } else { identical(self, old self) }
   claim every other: Cell { other == cell or @weight(other) == (old self).weight(other) }
-  claim @has_the_shape_of(old self)
+  claim @has_the_size_and_ground_of(old self)
 
   previous = @weight(cell) else fail :cell_off_map(cell)
   _ = checked_total([@total() - previous, weight])
@@ -176,11 +176,16 @@ pub fn DensityMap.set(edit self, cell: Cell, weight: Int) fails Problem {
   }
 }
 
-pub spec fn DensityMap.has_the_shape_of(self, other: DensityMap) -> Bool {
+pub spec fn DensityMap.has_the_size_and_ground_of(self, other: DensityMap) -> Bool {
   @width() == other.width()
     and @height() == other.height()
     and @top_level() == other.top_level()
     and @ground == other.ground
+}
+
+// This older name is kept only because a caller's claims may use it.
+pub spec fn DensityMap.has_the_shape_of(self, other: DensityMap) -> Bool {
+  @has_the_size_and_ground_of(other)
 }
 
 // The level is in the pyramid, and the block's first cell is on the map.

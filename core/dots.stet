@@ -40,8 +40,9 @@ pub fn Region.dots_by_count(self, count: Int) -> List<Dot> fails Problem {
 // A block, and the number of dots that it has been given.
 data Lot { level: Size, block: Cell, count: DotCount }
 
-// A block's dots depend only on its own cells and its count, and one more dot leaves the others
-// where they were. An edit can therefore cost each block beside its path only one dot.
+// On a map of a given size and ground, and at a given worth, a block's dots depend only on its own
+// cells and its count. One more dot leaves the others where they were, so an edit can cost each
+// block beside its path only one dot.
 fn Region.dots(self, worth: Worth, count: DotCount) -> List<Dot> {
   proved require worth.is_fair(count, @total)
 
@@ -56,7 +57,7 @@ fn Region.dots(self, worth: Worth, count: DotCount) -> List<Dot> {
   var pending: List<Lot> = [@top_lot(count)]
   while pending.pop() is some(lot) {
     decreases work_in(pending)
-    invariant every waiting in pending { @is_fair(worth, waiting) }
+    invariant every waiting in pending { @is_valid_lot(worth, waiting) }
     invariant identical(dots + @dots_to_come(worth, pending), @dots_of(worth, @top_lot(count)))
 
     if lot.count == 0 { continue }
@@ -72,16 +73,17 @@ fn Region.dots(self, worth: Worth, count: DotCount) -> List<Dot> {
 
 // A cell has no quarters, and a block that's due at most one dot has nothing to share among them.
 fn Region.is_undivided(self, worth: Worth, lot: Lot) -> Bool {
-  proved require @is_fair(worth, lot), lot.count > 0
+  proved require @is_valid_lot(worth, lot), lot.count > 0
 
-  claim result == (lot.level == 0 or @weight_of(lot.level, lot.block) * worth.dots <= worth.weight)
+  claim result
+    == (lot.level == 0 or @block_weight(lot.level, lot.block) * worth.dots <= worth.weight)
 
   lot.level == 0
     or worth.is_one_at_most(@quad(lot.level - 1, lot.block.column, lot.block.row).total())
 }
 
 fn Region.place(self, worth: Worth, lot: Lot, edit dots: List<Dot>) {
-  proved require @is_fair(worth, lot), lot.count > 0, @is_undivided(worth, lot)
+  proved require @is_valid_lot(worth, lot), lot.count > 0, @is_undivided(worth, lot)
 
   claim identical(dots, old dots + @dots_of(worth, lot))
 
@@ -94,10 +96,10 @@ fn Region.place(self, worth: Worth, lot: Lot, edit dots: List<Dot>) {
 }
 
 fn Region.hand_down(self, worth: Worth, lot: Lot, edit pending: List<Lot>) {
-  proved require @is_fair(worth, lot), lot.count > 0, not @is_undivided(worth, lot)
-  proved require every waiting in pending { @is_fair(worth, waiting) }
+  proved require @is_valid_lot(worth, lot), lot.count > 0, not @is_undivided(worth, lot)
+  proved require every waiting in pending { @is_valid_lot(worth, waiting) }
 
-  claim every waiting in pending { @is_fair(worth, waiting) }
+  claim every waiting in pending { @is_valid_lot(worth, waiting) }
   claim work_in(pending) < work_in(old pending) + blocks_under(lot.level)
   claim identical(
     @dots_to_come(worth, pending),
@@ -123,9 +125,12 @@ fn Region.top_lot(self, count: DotCount) -> Lot {
 }
 
 fn Region.quarters(self, worth: Worth, lot: Lot) -> [Lot; 4] {
-  proved require @is_fair(worth, lot), lot.level > 0, @weight_of(lot.level, lot.block) > 0
+  proved require @is_valid_lot(worth, lot), lot.level > 0, @block_weight(lot.level, lot.block) > 0
 
-  claim every quarter in result { @is_fair(worth, quarter) and quarter.level == lot.level - 1 }
+  claim every quarter in result {
+    @is_valid_lot(worth, quarter) and quarter.level == lot.level - 1
+  }
+
   claim every quarter in result { is_under(quarter.block, 1, lot.block) }
   claim result[0].count + result[1].count + result[2].count + result[3].count == lot.count
 
@@ -145,7 +150,7 @@ fn Region.quarters(self, worth: Worth, lot: Lot) -> [Lot; 4] {
 // Places a block's only dot, by warping one input. Any cell with weight is fair, and this keeps the
 // dot in step with its neighbors', which new aims at each level wouldn't.
 fn Region.lone_dot(self, level: Size, block: Cell) -> Dot {
-  proved require 0 < level < @map.levels.size, @weight_of(level, block) > 0
+  proved require 0 < level < @map.levels.size, @block_weight(level, block) > 0
 
   claim identical(result, @dot_from(@aimed(level, block), level))
 
@@ -154,7 +159,7 @@ fn Region.lone_dot(self, level: Size, block: Cell) -> Dot {
 }
 
 fn Region.aimed(self, level: Size, block: Cell) -> Descent {
-  proved require 0 < level < @map.levels.size, @weight_of(level, block) > 0
+  proved require 0 < level < @map.levels.size, @block_weight(level, block) > 0
 
   quad = @quad(level - 1, block.column, block.row)
   point = pattern.lone_dot_input(@map.lattice, level, block, quad)
@@ -162,7 +167,7 @@ fn Region.aimed(self, level: Size, block: Cell) -> Descent {
 }
 
 fn Region.dot(self, cell: Cell, index: Size) -> Dot {
-  proved require @weight_of(0, cell) > 0
+  proved require @block_weight(0, cell) > 0
 
   claim @allows(result.position, result.cell) and result.cell == cell
 
@@ -213,27 +218,28 @@ spec fn is_under(part: Cell, levels: Size, block: Cell) -> Bool {
   part.column >> levels == block.column and part.row >> levels == block.row
 }
 
-spec fn Region.weight_of(self, level: Int, block: Cell) -> Int {
+spec fn Region.block_weight(self, level: Int, block: Cell) -> Int {
   weight_at(@map, @borders, level, block.column, block.row)
 }
 
-spec fn Region.is_fair(self, worth: Worth, lot: Lot) -> Bool {
-  lot.level < @map.levels.size and worth.is_fair(lot.count, @weight_of(lot.level, lot.block))
+// The lot's level is in the pyramid, and its count is fair for its block.
+spec fn Region.is_valid_lot(self, worth: Worth, lot: Lot) -> Bool {
+  lot.level < @map.levels.size and worth.is_fair(lot.count, @block_weight(lot.level, lot.block))
 }
 
 // The dots that a lot comes to. The code keeps a stack, since recursion could run out of room.
 spec fn Region.dots_of(self, worth: Worth, lot: Lot) -> [Dot] {
   decreases lot.level
 
-  claim if @is_fair(worth, lot) { result.size == lot.count }
+  claim if @is_valid_lot(worth, lot) { result.size == lot.count }
   claim every dot in result { @allows(dot.position, dot.cell) }
 
-  if lot.count == 0 or not @is_fair(worth, lot) { return [] }
+  if lot.count == 0 or not @is_valid_lot(worth, lot) { return [] }
   if lot.level == 0 {
     return range_list(0, lot.count).map(index => @dot(lot.block, index))
   }
 
-  if @weight_of(lot.level, lot.block) * worth.dots <= worth.weight {
+  if @block_weight(lot.level, lot.block) * worth.dots <= worth.weight {
     return [@dot_from(@aimed(lot.level, lot.block), lot.level)]
   }
 

@@ -19,15 +19,15 @@ pub fn Blend.merged(self) -> DensityMap fails Problem {
   // No weights or shares can make it fail.
   claim every width: Side {
     every height: Side {
-      if @fits(@layers.size, width, height)
-          and @allows(@layers.size, width * height)
+      if @is_common_multiple(@layers.size, width, height)
+          and @is_within_limit(@layers.size, width * height)
           and @is_covered(width, height) {
         succeeds
       }
     }
   } by {
     if @merged_size() returns size
-        and @fits(@layers.size, width, height)
+        and @is_common_multiple(@layers.size, width, height)
         and @is_covered(width, height) {
       covers_a_divisor(self, size.0, size.1, width, height)
     }
@@ -42,7 +42,7 @@ pub fn Blend.merged(self) -> DensityMap fails Problem {
   claim if succeeds {
     every cell: Cell {
       if result.weight(cell) is some(weight) {
-        weight == @weight_of(cell, result.width(), result.height())
+        weight == @weight_if_merged(cell, result.width(), result.height())
       }
     }
   }
@@ -63,7 +63,7 @@ pub fn Blend.merged(self) -> DensityMap fails Problem {
 
   map = DensityMap(width, height, weights)
   prove every cell: Cell {
-    if map.weight(cell) is some(weight) { weight == @weight_of(cell, width, height) }
+    if map.weight(cell) is some(weight) { weight == @weight_if_merged(cell, width, height) }
   }
 
   map.covering(@ground())
@@ -81,13 +81,16 @@ fn Blend.merged_size(self) -> (Side, Side) fails Problem {
 
   claim every width: Side {
     every height: Side {
-      if @fits(@layers.size, width, height) and @allows(@layers.size, width * height) { succeeds }
+      if @is_common_multiple(@layers.size, width, height)
+          and @is_within_limit(@layers.size, width * height) {
+        succeeds
+      }
     }
   }
 
   var limit = max_merged_cells
   for i, layer in @layers {
-    invariant limit <= 1 << 48 and @allows(i, limit)
+    invariant limit <= 1 << 48 and @is_within_limit(i, limit)
     invariant limit >= max_merged_cells
       and every j in 0..i { @layers[j].share == 0 or cells_of(@layers[j]) <= limit }
 
@@ -98,7 +101,7 @@ fn Blend.merged_size(self) -> (Side, Side) fails Problem {
 
   var width: Side = 1, height: Side = 1
   for i, layer in @layers {
-    invariant @fits(i, width, height) and @divides_all_that_fit(i, width, height)
+    invariant @is_common_multiple(i, width, height) and @divides_common_multiples(i, width, height)
 
     if layer.share == 0 { continue }
     width = least_common_multiple(width, layer.region.map.width()) else fail :too_large(limit)
@@ -143,13 +146,13 @@ fn mean_weight(width: Side, height: Side) -> F64 {
 
 // Each side is the least common multiple of the layers' sides, and the size is within the limit.
 spec fn Blend.is_merged_size(self, width: Side, height: Side) -> Bool {
-  @fits(@layers.size, width, height)
-    and @divides_all_that_fit(@layers.size, width, height)
-    and @allows(@layers.size, width * height)
+  @is_common_multiple(@layers.size, width, height)
+    and @divides_common_multiples(@layers.size, width, height)
+    and @is_within_limit(@layers.size, width * height)
 }
 
 // Each side is a multiple of that side in each of the first few layers that has a share.
-spec fn Blend.fits(self, count: Size, width: Side, height: Side) -> Bool {
+spec fn Blend.is_common_multiple(self, count: Size, width: Side, height: Side) -> Bool {
   require count <= @layers.size
 
   every i in 0..count {
@@ -158,12 +161,12 @@ spec fn Blend.fits(self, count: Size, width: Side, height: Side) -> Bool {
   }
 }
 
-spec fn Blend.divides_all_that_fit(self, count: Size, width: Side, height: Side) -> Bool {
+spec fn Blend.divides_common_multiples(self, count: Size, width: Side, height: Side) -> Bool {
   require count <= @layers.size
 
   every other_width: Side {
     every other_height: Side {
-      if @fits(count, other_width, other_height) {
+      if @is_common_multiple(count, other_width, other_height) {
         other_width % width == 0 and other_height % height == 0
       }
     }
@@ -171,7 +174,7 @@ spec fn Blend.divides_all_that_fit(self, count: Size, width: Side, height: Side)
 }
 
 // There are no more cells than 2^26, or than one of the first few layers that has a share.
-spec fn Blend.allows(self, count: Size, cells: Int) -> Bool {
+spec fn Blend.is_within_limit(self, count: Size, cells: Int) -> Bool {
   require count <= @layers.size
 
   cells <= 1 << 26 or any i in 0..count { @layers[i].share > 0 and cells <= cells_of(@layers[i]) }
@@ -188,13 +191,13 @@ spec fn Blend.is_covered(self, width: Side, height: Side) -> Bool {
 // The total is 2^52, to within 6.9e-7 of that.
 spec fn is_near_its_aim(total: Int) -> Bool { (total - (1 << 52)).abs() <= 3_100_000_000 }
 
-// No cell of a map can have the weight that stands for a failure.
-spec fn Blend.weight_of(self, cell: Cell, width: Side, height: Side) -> Int {
+// This is merged_weight, with -1 for a failure. No cell of a map can have that weight.
+spec fn Blend.weight_if_merged(self, cell: Cell, width: Side, height: Side) -> Int {
   @merged_weight(cell, width, height) catch _ { -1 }
 }
 
 spec fn Blend.nth_weight(self, index: Int, width: Side, height: Side) -> Int {
-  if 0 <= index < 1 << 48 { @weight_of(nth_cell(index, width), width, height) } else { -1 }
+  if 0 <= index < 1 << 48 { @weight_if_merged(nth_cell(index, width), width, height) } else { -1 }
 }
 
 // The layer's own cell that a merged cell lies in.

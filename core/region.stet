@@ -12,7 +12,7 @@ import ./lemmas/sums { goes_by_rows }
 import ./pattern
 import ./pixel_axis { is_middle, is_pixel_for, pixel_for, pixel_middle_is_in_cell }
 import ./problem { Problem }
-import ./span { Patch, Span, checked_input, corner_is_fair, ratio, shares_multiply }
+import ./span { Patch, Span, checked_input, corner_is_in_proportion, ratio, shares_multiply }
 import ./weights { Quad, Weight }
 import ./worth { DotCount, Worth, max_dots, no_quarter_loses }
 

@@ -8,7 +8,7 @@ pub data SnappedDot { pixel: Pixel, position: Point, cell: Cell }
 // Returns the dots of dots_by_worth, in the same order, each at the middle of a pixel.
 pub fn Region.snapped_dots_by_worth(self, worth: Int, picture: Picture) -> List<SnappedDot>
     fails Problem {
-  claim succeeds == (fits(@map, picture) and @dots_by_worth(worth) returns _)
+  claim succeeds == (is_allowed_picture(@map, picture) and @dots_by_worth(worth) returns _)
   claim if succeeds { @are_snapped(result, @dots_by_worth(worth), picture) }
   claim if succeeds {
     every dot in result { @allows_snapped(dot, picture) }
@@ -21,7 +21,7 @@ pub fn Region.snapped_dots_by_worth(self, worth: Int, picture: Picture) -> List<
 // Returns the dots of dots_by_count, in the same order, each at the middle of a pixel.
 pub fn Region.snapped_dots_by_count(self, count: Int, picture: Picture) -> List<SnappedDot>
     fails Problem {
-  claim succeeds == (fits(@map, picture) and @dots_by_count(count) returns _)
+  claim succeeds == (is_allowed_picture(@map, picture) and @dots_by_count(count) returns _)
   claim if succeeds { @are_snapped(result, @dots_by_count(count), picture) }
   claim if succeeds {
     every dot in result { @allows_snapped(dot, picture) }
@@ -41,7 +41,7 @@ fn check_picture(map: DensityMap, picture: Picture) fails Problem {
 
 // This reads no weights, so an edit can't move a snapped dot unless it moves the dot itself.
 fn Region.snapped(self, dot: Dot, picture: Picture) -> SnappedDot {
-  proved require fits(@map, picture), @allows(dot.position, dot.cell)
+  proved require is_allowed_picture(@map, picture), @allows(dot.position, dot.cell)
 
   claim @is_snapped(result, dot, picture) and @allows_snapped(result, picture)
 
@@ -60,7 +60,7 @@ fn Region.snapped(self, dot: Dot, picture: Picture) -> SnappedDot {
 
 // The claims are written in terms of these definitions, which are never compiled.
 
-spec fn fits(map: DensityMap, picture: Picture) -> Bool {
+spec fn is_allowed_picture(map: DensityMap, picture: Picture) -> Bool {
   map.width() <= picture.width <= 1_000_000 and map.height() <= picture.height <= 1_000_000
 }
 
@@ -70,7 +70,7 @@ pub spec fn Region.are_snapped(self, dots: [SnappedDot], plain: [Dot], picture: 
 }
 
 pub spec fn Region.is_snapped(self, dot: SnappedDot, plain: Dot, picture: Picture) -> Bool {
-  fits(@map, picture)
+  is_allowed_picture(@map, picture)
     and dot.cell == plain.cell
     and is_middle(dot.position.x, dot.pixel.column, picture.width)
     and is_middle(dot.position.y, dot.pixel.row, picture.height)

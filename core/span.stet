@@ -112,6 +112,6 @@ pub spec fn Patch.area(self) -> F64 {
 pub spec fn ratio(weight: Int, whole: Int) -> F64 { F64(weight) / F64(whole) }
 
 // The span is as long as a weight's fraction of the total, less the rounding of so many cuts.
-pub spec fn is_fair(span: Span, weight: Int, total: Int, cuts: Int) -> Bool {
+pub spec fn is_in_proportion(span: Span, weight: Int, total: Int, cuts: Int) -> Bool {
   weight == 0 or (span.length() - ratio(weight, total)).abs() <= F64(cuts) * 1e-14
 }

@@ -61,15 +61,16 @@ pub proof fn a_dot_that_stays_keeps_its_pixel(
   first: SnappedDot,
   second: SnappedDot,
 ) {
-  require before.map.has_the_shape_of(after.map)
+  require before.map.has_the_size_and_ground_of(after.map)
   require before.is_snapped(first, dot, picture), after.is_snapped(second, dot, picture)
 
   claim first == second
 }
 
-// The two regions have the same rectangle, and the same weights inside it but for one cell.
+// The two regions have the same size, ground and rectangle, and the same weights inside that
+// rectangle but for one cell.
 pub spec fn Region.differs_only_at(self, other: Region, edited: Cell) -> Bool {
-  @map.has_the_shape_of(other.map) and @rect == other.rect and every cell: Cell {
+  @map.has_the_size_and_ground_of(other.map) and @rect == other.rect and every cell: Cell {
     if cell != edited and @rect.has(cell.column, cell.row) {
       @map.weight(cell) == other.map.weight(cell)
     }

@@ -3,8 +3,8 @@
 part of region
 
 spec fn agree(a: Region, b: Region, edited: Cell) -> Bool {
-  a.map.has_the_shape_of(b.map) and every cell: Cell {
-    cell == edited or a.weight_of(0, cell) == b.weight_of(0, cell)
+  a.map.has_the_size_and_ground_of(b.map) and every cell: Cell {
+    cell == edited or a.block_weight(0, cell) == b.block_weight(0, cell)
   }
 }
 
@@ -16,7 +16,7 @@ proof fn weights_agree(a: Region, b: Region, edited: Cell, level: Size, column: 
   spec is_above = edited.column >> level == column and edited.row >> level == row
   claim weight_at(a.map, a.borders, level, column, row)
       - weight_at(b.map, b.borders, level, column, row)
-    == if is_above { a.weight_of(0, edited) - b.weight_of(0, edited) } else { 0 }
+    == if is_above { a.block_weight(0, edited) - b.block_weight(0, edited) } else { 0 }
 
   if level == 0 { return }
 
@@ -31,7 +31,7 @@ proof fn weights_agree(a: Region, b: Region, edited: Cell, level: Size, column: 
 
 proof fn quads_agree(a: Region, b: Region, edited: Cell, level: Size, block: Cell) {
   require agree(a, b, edited), 0 < level < a.map.levels.size, not is_under(edited, level, block)
-  require a.weight_of(level, block) > 0
+  require a.block_weight(level, block) > 0
 
   spec (column, row) = (block.column, block.row)
   claim a.quad(level - 1, column, row) == b.quad(level - 1, column, row)
@@ -57,9 +57,11 @@ proof fn same_descent_same_end(a: Region, b: Region, edited: Cell, descent: Desc
 }
 
 proof fn same_lot_same_dots(a: Region, b: Region, edited: Cell, worth: Worth, lot: Lot) {
-  require agree(a, b, edited), a.is_fair(worth, lot), not is_under(edited, lot.level, lot.block)
+  require agree(a, b, edited),
+    a.is_valid_lot(worth, lot),
+    not is_under(edited, lot.level, lot.block)
   decreases lot.level
-  claim b.is_fair(worth, lot) and identical(a.dots_of(worth, lot), b.dots_of(worth, lot))
+  claim b.is_valid_lot(worth, lot) and identical(a.dots_of(worth, lot), b.dots_of(worth, lot))
 
   weights_agree(a, b, edited, lot.level, lot.block.column, lot.block.row)
   if lot.count == 0 { return }
@@ -98,8 +100,9 @@ proof fn changes_add_up(a: [Dot], more_a: [Dot], b: [Dot], more_b: [Dot], edited
   missing_adds_up(b, more_b, a, more_a, edited)
 }
 
-spec fn is_divided(region: Region, worth: Worth, lot: Lot) -> Bool {
-  region.is_fair(worth, lot) and lot.count > 0 and not region.is_undivided(worth, lot)
+// The lot has dots, and shares them among its quarters.
+spec fn is_handed_down(region: Region, worth: Worth, lot: Lot) -> Bool {
+  region.is_valid_lot(worth, lot) and lot.count > 0 and not region.is_undivided(worth, lot)
 }
 
 proof fn quarters_changes_add_up(
@@ -110,7 +113,7 @@ proof fn quarters_changes_add_up(
   first: Lot,
   second: Lot,
 ) {
-  require is_divided(a, worth, first), is_divided(b, worth, second)
+  require is_handed_down(a, worth, first), is_handed_down(b, worth, second)
 
   spec (these, those) = (a.quarters(worth, first), b.quarters(worth, second))
   spec (a0, b0) = (a.dots_of(worth, these[0]), b.dots_of(worth, those[0]))
@@ -137,14 +140,14 @@ proof fn only_the_extra_dots_change(dots: [Dot], extra: [Dot], edited: Cell) {
 
 // Giving a block more dots leaves the ones that it had.
 proof fn more_dots_move_none(region: Region, edited: Cell, worth: Worth, fewer: Lot, more: Lot) {
-  require region.is_fair(worth, fewer), region.is_fair(worth, more)
+  require region.is_valid_lot(worth, fewer), region.is_valid_lot(worth, more)
   require fewer.level == more.level, fewer.block == more.block, fewer.count <= more.count
   decreases fewer.level
 
   spec (before, after) = (region.dots_of(worth, fewer), region.dots_of(worth, more))
   claim changes(before, after, edited) <= more.count - fewer.count
 
-  if not is_divided(region, worth, fewer) {
+  if not is_handed_down(region, worth, fewer) {
     prove identical(after, before + after[fewer.count..])
     only_the_extra_dots_change(before, after[fewer.count..], edited)
     return
@@ -176,11 +179,11 @@ proof fn a_light_block_has_few(
   first: Lot,
   second: Lot,
 ) {
-  require agree(a, b, edited), a.is_fair(worth, first), b.is_fair(worth, second)
+  require agree(a, b, edited), a.is_valid_lot(worth, first), b.is_valid_lot(worth, second)
   require first.level == second.level,
     first.block == second.block,
     is_under(edited, first.level, first.block)
-  require first.level > 0, not is_divided(a, worth, first)
+  require first.level > 0, not is_handed_down(a, worth, first)
 
   spec (before, after) = (a.dots_of(worth, first), b.dots_of(worth, second))
   claim changes(before, after, edited) <= 3
@@ -189,7 +192,7 @@ proof fn a_light_block_has_few(
   count_is_fair(b, worth, second, 0, edited)
   prove missing(before, after, edited) <= 1
   prove missing(after, before, edited) + count_in(after, 0, edited) <= second.count
-  prove (b.weight_of(first.level, first.block) - b.weight_of(0, edited)) * worth.dots
+  prove (b.block_weight(first.level, first.block) - b.block_weight(0, edited)) * worth.dots
     <= worth.weight
 }
 
@@ -201,7 +204,7 @@ proof fn few_dots_change(
   first: Lot,
   second: Lot,
 ) {
-  require agree(a, b, edited), a.is_fair(worth, first), b.is_fair(worth, second)
+  require agree(a, b, edited), a.is_valid_lot(worth, first), b.is_valid_lot(worth, second)
   require first.level == second.level, first.block == second.block
   decreases first.level
 
@@ -221,9 +224,9 @@ proof fn few_dots_change(
   } else if first.level == 0 {
     prove every dot in before { dot.cell == edited }
     prove every dot in after { dot.cell == edited }
-  } else if not is_divided(a, worth, first) {
+  } else if not is_handed_down(a, worth, first) {
     a_light_block_has_few(a, b, edited, worth, first, second)
-  } else if not is_divided(b, worth, second) {
+  } else if not is_handed_down(b, worth, second) {
     a_light_block_has_few(b, a, edited, worth, second, first)
   } else {
     (these, those) = (a.quarters(worth, first), b.quarters(worth, second))

@@ -36,7 +36,7 @@ proof fn quarters_weigh_as_much(region: Region, level: Size, block: Cell) {
   require 0 < level < region.map.levels.size
 
   spec (left, top) = (2 * block.column, 2 * block.row)
-  claim region.weight_of(level, block)
+  claim region.block_weight(level, block)
     == weight_at(region.map, region.borders, level - 1, left, top)
       + weight_at(region.map, region.borders, level - 1, left + 1, top)
       + weight_at(region.map, region.borders, level - 1, left, top + 1)
@@ -48,7 +48,8 @@ proof fn quarters_weigh_as_much(region: Region, level: Size, block: Cell) {
 proof fn a_part_weighs_no_more(region: Region, level: Size, part: Cell, levels: Size) {
   require level + levels < region.map.levels.size
   decreases levels
-  claim region.weight_of(level, part) <= region.weight_of(level + levels, block_above(part, levels))
+  claim region.block_weight(level, part)
+    <= region.block_weight(level + levels, block_above(part, levels))
 
   if levels == 0 { return }
   a_part_weighs_no_more(region, level, part, levels - 1)
@@ -57,8 +58,8 @@ proof fn a_part_weighs_no_more(region: Region, level: Size, part: Cell, levels: 
 
 proof fn two_quarters_weigh_no_more(region: Region, level: Size, a: Cell, b: Cell) {
   require level + 1 < region.map.levels.size, a != b, block_above(a, 1) == block_above(b, 1)
-  claim region.weight_of(level, a) + region.weight_of(level, b)
-    <= region.weight_of(level + 1, block_above(a, 1))
+  claim region.block_weight(level, a) + region.block_weight(level, b)
+    <= region.block_weight(level + 1, block_above(a, 1))
 
   quarters_weigh_as_much(region, level + 1, block_above(a, 1))
 }
@@ -67,8 +68,8 @@ proof fn two_parts_weigh_no_more(region: Region, level: Size, a: Cell, b: Cell, 
   require level + levels < region.map.levels.size, a != b
   require block_above(a, levels) == block_above(b, levels)
   decreases levels
-  claim region.weight_of(level, a) + region.weight_of(level, b)
-    <= region.weight_of(level + levels, block_above(a, levels))
+  claim region.block_weight(level, a) + region.block_weight(level, b)
+    <= region.block_weight(level + levels, block_above(a, levels))
 
   if levels == 0 { return }
   levels_add_up(a, levels - 1, 1)
@@ -89,11 +90,11 @@ proof fn two_parts_weigh_no_more(region: Region, level: Size, a: Cell, b: Cell, 
 
 // A block that's due at most one dot can put it in any cell that has weight.
 proof fn a_lone_dot_is_fair(region: Region, worth: Worth, lot: Lot, level: Size, block: Cell) {
-  require region.is_fair(worth, lot), lot.count > 0, level < lot.level
+  require region.is_valid_lot(worth, lot), lot.count > 0, level < lot.level
   require region.is_undivided(worth, lot), is_under(block, lot.level - level, lot.block)
   claim worth.is_fair(
     count_in(region.dots_of(worth, lot), level, block),
-    region.weight_of(level, block),
+    region.block_weight(level, block),
   )
 
   cell = region.dot_from(region.aimed(lot.level, lot.block), lot.level).cell
@@ -111,7 +112,10 @@ proof fn is_under_its_lot(region: Region, worth: Worth, lot: Lot, dot: Dot) {
   decreases lot.level
   claim is_under(dot.cell, lot.level, lot.block)
 
-  if lot.count == 0 or not region.is_fair(worth, lot) or region.is_undivided(worth, lot) { return }
+  if lot.count == 0 or not region.is_valid_lot(worth, lot) or region.is_undivided(worth, lot) {
+    return
+  }
+
   quarters = region.quarters(worth, lot)
   levels_add_up(dot.cell, lot.level - 1, 1)
   prove every quarter in quarters {
@@ -133,12 +137,12 @@ proof fn has_none_of_anothers(region: Region, worth: Worth, lot: Lot, level: Siz
 
 // Each block under a lot gets its fair count of that lot's dots, and any other block gets none.
 proof fn count_is_fair(region: Region, worth: Worth, lot: Lot, level: Size, block: Cell) {
-  require region.is_fair(worth, lot), level <= lot.level
+  require region.is_valid_lot(worth, lot), level <= lot.level
   decreases lot.level
 
   spec count = count_in(region.dots_of(worth, lot), level, block)
   claim if is_under(block, lot.level - level, lot.block) {
-    worth.is_fair(count, region.weight_of(level, block))
+    worth.is_fair(count, region.block_weight(level, block))
   } else {
     count == 0
   }

@@ -40,7 +40,7 @@ proof fn reads_the_cell_around(layer: Layer, cell: Cell, width: Side, height: Si
 
 proof fn weighs_where_a_layer_does(blend: Blend, cell: Cell, width: Side, height: Side) {
   require 0 <= cell.column < width, 0 <= cell.row < height
-  require blend.fits(blend.layers.size, width, height)
+  require blend.is_common_multiple(blend.layers.size, width, height)
   claim if blend.merged_weight(cell, width, height) returns weight {
     (weight > 0) == any layer in blend.layers {
       own = cell_around(layer, cell, width, height)
@@ -74,7 +74,7 @@ proof fn has_the_blends_density(blend: Blend, map: DensityMap, cell: Cell) {
   spec height = map.height()
 
   require width * height <= 1 << 27, is_near_its_aim(map.total())
-  require map.weight(cell) is some(weight) and weight == blend.weight_of(cell, width, height)
+  require map.weight(cell) is some(weight) and weight == blend.weight_if_merged(cell, width, height)
 
   spec middle = cell_middle(cell, width, height)
   spec cells = F64(width) * F64(height)

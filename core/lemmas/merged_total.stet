@@ -266,7 +266,7 @@ proof fn nearly_add_up(first: F64, second: F64, both: F64) {
 proof fn map_gains_its_share(blend: Blend, count: Size, width: Side, height: Side) {
   require count < blend.layers.size,
     width * height <= 1 << 27,
-    blend.fits(blend.layers.size, width, height)
+    blend.is_common_multiple(blend.layers.size, width, height)
   require blend.total_mass(count, width, height) <= 2_400_000_000_000_000_000
 
   spec due = portion(all_units, blend.layers[count].share, blend.total_share)
@@ -369,7 +369,7 @@ proof fn layer_fills_the_cells(
 // The first few layers have the units that their shares should, and each adds a little rounding.
 proof fn layers_get_their_units(blend: Blend, count: Size, width: Side, height: Side) {
   require count <= blend.layers.size,
-    blend.fits(blend.layers.size, width, height),
+    blend.is_common_multiple(blend.layers.size, width, height),
     blend.is_covered(width, height)
   decreases count
 
@@ -462,7 +462,8 @@ proof fn steps_follow_units(exact: F64, amount: F64) {
 
 // The masses add up to nearly all the units, so the weights add up to nearly all the steps.
 proof fn total_is_near_its_aim(blend: Blend, width: Side, height: Side) {
-  require blend.fits(blend.layers.size, width, height), blend.is_covered(width, height)
+  require blend.is_common_multiple(blend.layers.size, width, height),
+    blend.is_covered(width, height)
 
   spec total = range_list(0, width * height).sum(i => blend.nth_weight(i, width, height))
   claim blend.weights_fit(width, height)

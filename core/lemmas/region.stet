@@ -232,7 +232,7 @@ proof fn block_gets_its_share(region: Region, inputs: Patch, level: Size, column
   above = region.patch_at(inputs, level + 1, column / 2, row / 2)
   is_part_of_total(region, level + 1, column / 2, row / 2)
   block_gets_its_share(region, inputs, level + 1, column / 2, row / 2)
-  corner_is_fair(above, quad, column % 2 == 1, row % 2 == 1)
+  corner_is_in_proportion(above, quad, column % 2 == 1, row % 2 == 1)
   shares_multiply(area, above.area(), inputs.area(), weight, quad.sum(), region.total, steps)
 }
 

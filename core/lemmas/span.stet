@@ -1,7 +1,7 @@
 part of span
 
 // Each part of a span is as long as its weight says.
-proof fn cut_is_fair(span: Span, first: Weight, second: Weight, is_second: Bool) {
+proof fn cut_is_in_proportion(span: Span, first: Weight, second: Weight, is_second: Bool) {
   require 0 < first + second <= Int.max_value()
 
   spec part = span.part(span.cut((first, second)), is_second)
@@ -10,7 +10,12 @@ proof fn cut_is_fair(span: Span, first: Weight, second: Weight, is_second: Bool)
 }
 
 // The column's share of the quad, times the corner's share of the column, is the corner's share.
-internal proof fn corner_is_fair(patch: Patch, quad: Quad, is_right: Bool, is_lower: Bool) {
+internal proof fn corner_is_in_proportion(
+  patch: Patch,
+  quad: Quad,
+  is_right: Bool,
+  is_lower: Bool,
+) {
   spec weight = if is_lower { quad.column(is_right).1 } else { quad.column(is_right).0 }
 
   require weight > 0, quad.sum() <= Int.max_value()
@@ -22,8 +27,8 @@ internal proof fn corner_is_fair(patch: Patch, quad: Quad, is_right: Bool, is_lo
   (left, right) = quad.columns()
   (top, bottom) = quad.column(is_right)
   corner = patch.corner(quad, is_right, is_lower)
-  cut_is_fair(patch.x, left, right, is_right)
-  cut_is_fair(patch.y, top, bottom, is_lower)
+  cut_is_in_proportion(patch.x, left, right, is_right)
+  cut_is_in_proportion(patch.y, top, bottom, is_lower)
   sides_multiply(
     patch.x.length(),
     patch.y.length(),
@@ -116,14 +121,14 @@ internal proof fn part_gets_its_share(
 ) {
   require first + second <= total <= Int.max_value(),
     cuts <= 1 << 48,
-    is_fair(span, first + second, total, cuts)
+    is_in_proportion(span, first + second, total, cuts)
 
   spec part = span.part(span.cut((first, second)), is_second)
   spec weight = if is_second { second } else { first }
-  claim is_fair(part, weight, total, cuts + 1)
+  claim is_in_proportion(part, weight, total, cuts + 1)
 
   if weight == 0 { return }
-  cut_is_fair(span, first, second, is_second)
+  cut_is_in_proportion(span, first, second, is_second)
   ratios_multiply(weight, first + second, total)
   prove 1.0 * ratio(first + second, total) == ratio(first + second, total)
   prove 1.0 * ratio(weight, total) == ratio(weight, total)
