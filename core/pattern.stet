@@ -106,7 +106,7 @@ fn lean_between(halves: (Weight, Weight)) -> Int {
 // be abreast. Both then go by the lattice at that edge, and move a third of a block along it, in
 // opposite ways. A third of a block is two thirds of a quarter, which comes to a third the other
 // way, so the levels take turns.
-fn staggered_point(
+inline fn staggered_point(
   lattice: Lattice,
   level: Int,
   block: Cell,

@@ -37,7 +37,7 @@ internal fn Region.warp_from(self, inputs: Patch, point: Point) -> Sample {
 }
 
 // Steers a point from a block of this level down to a cell.
-fn Region.descend(self, start: Descent, level: Size) -> Descent {
+inline fn Region.descend(self, start: Descent, level: Size) -> Descent {
   proved require level < @map.levels.size, @is_on_course(start, level)
 
   claim identical(result, @end_of(start, level))
