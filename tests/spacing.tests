@@ -1,7 +1,7 @@
 import pointwarp { Blend, Cell, DensityMap, Layer, Point, Rect, Region }
 import random
-import ./helpers/crowding { crowding, warp_crowding }
-import ./helpers/maps { blend_of, hill, noise, ones, ring, thin_line }
+import ./helpers/crowding { crowding, dot_crowding, warp_crowding }
+import ./helpers/maps { blend_of, hill, map_by, noise, ones, ring, thin_line }
 import ./helpers/points { lattice }
 
 fn square_grid(side: Size) -> List<Point> {
@@ -120,4 +120,11 @@ test "a square grid that's stretched eight times falls into lines, and a lattice
 test "a thin slanting line has more seams" {
   line = thin_line()
   expect 0.1 < warp_crowding(:unit_square, Region.whole(line), lattice(each(500, 2000))) < 0.15
+}
+
+test "a narrow diagonal band crowds over a quarter of a few hundred points or dots" {
+  map = map_by(1024, 1024, (column, row) => max(8 - (column - row).abs(), 0))
+  region = Region.whole(map)
+  expect 0.25 < warp_crowding(:unit_square, region, lattice(300)) < 0.3
+  expect 0.25 < dot_crowding(:square_cells, region, 300) < 0.3
 }
