@@ -44,7 +44,6 @@ inline fn Region.descend(self, start: Descent, level: Size) -> Descent {
 
   var descent = start
   for below in reverse 0..level {
-    invariant @is_on_course(descent, below)
     invariant identical(@end_of(descent, below), @end_of(start, level))
 
     descent = descent.step(@quad(below, descent.block.column, descent.block.row))

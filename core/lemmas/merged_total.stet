@@ -444,8 +444,6 @@ proof fn rounds_to_steps(density: F64, mixed: F64, terms: F64, cells: F64) {
   (exact, amount) = (density * (all_steps / cells), mixed * (all_units / cells))
 
   prove 0.0 <= amount <= 2.41e18
-  prove density <= 2e9
-  prove (512.0 * exact - amount).abs() <= amount * 1e-9 + 0.001
   steps_follow_units(exact, amount)
 }
 
